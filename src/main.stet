@@ -1,0 +1,65 @@
+// restore-points FOLDER
+//
+// Reads a folder of backup listings, and browses them on the terminal.
+import cli
+import io
+import screen_io { ScreenIo }
+import terminal
+import extra/term_ui as ui
+import ./listing
+import ./stamp
+import ./view
+
+// Shows records as they stood on any date, and the backup volumes needed to restore them.
+data Options {
+  folder: cli.File,  // the folder that has a listing for each backup
+}
+
+Options is cli.Cli { folder as "FOLDER" }
+
+// How long the program has to finish after a signal such as SIGTERM.
+const time_to_stop = 5s
+
+type Failure { message: LogLine }
+
+// Every file but a hidden one has to be a listing. If one were passed over for its name, a date
+// would silently show an earlier backup.
+fn load(folder: Path) -> List<Text> {
+  var backups = List<Text>()
+  for name in io.list_names(folder) {
+    if name.starts_with(".") { continue }
+    text = io.read_text("{folder}/{name}")
+    parsed = listing.parse(text) catch e { fail Failure { message: "{name}: {e}" } }
+    backups.push("{stamp.format(parsed.taken)}  {parsed.name}")
+  }
+
+  backups
+}
+
+// Takes over the terminal, runs the view until it ends, and then puts the terminal back.
+fn run_on_screen(backups: [Text]) -> ui.Ending {
+  (ending, received) = terminal.full_screen(time_to_stop, screen => with ScreenIo = screen.io() {
+    ui.run_without_undo((edit provider) => with ui.View = edit provider { view.show(backups) })
+  }) catch e {
+    fail Failure { message: "can't use the terminal: {e}" }
+  }
+
+  // If a signal stopped the program, it exits by that signal once main has returned.
+  if received is some(signal) { Signals.exit_with_signal(signal) }
+  ending
+}
+
+fn main() -> u8 {
+  options = cli.read<Options>("restore-points") catch e { return cli.report(e) }
+  ending = run_on_screen(load(options.folder.path())) catch e {
+    return match e {
+      Failure(failure) => io.report(1, "restore-points: {failure.message}")
+      io.Error(reason) => io.report(1, "restore-points: {reason}")
+    }
+  }
+
+  match ending {
+    :quit => 0
+    :interrupted => 130  // as a shell reports Ctrl-C
+  }
+}

@@ -1,0 +1,67 @@
+// These tests run the real main on a fake terminal. Time is simulated, so waiting takes no time.
+import sockets { FakeSignals }
+import system { FakeDisk, FakeEnv, FakeLog, FakeStdin, FakeStdout }
+import unix { FakeTerminal }
+
+const monday = """
+  backup monday
+  taken 2026-03-02T02:00
+  complete
+  file 2026-02-27T09:30 1200 9f2c TLL-1,TLL-2 land/parcels.db
+  end
+  """
+
+fn disk_with_listing() -> FakeDisk {
+  var disk = FakeDisk.new()
+  disk.files["listings/mon.txt"] = copy monday.bytes
+  disk.files["listings/.DS_Store"] = [0xff]
+  disk
+}
+
+with Env = FakeEnv { vars: Map(), arguments: ["listings"] },
+  Fs, Disk = disk_with_listing(),
+  Log = FakeLog.new(),
+  Signals = FakeSignals.new(),
+  Stdin = FakeStdin { input: [], stays_open: true },
+  Stdout, Console = FakeStdout.new(),
+  Terminal = FakeTerminal.new()
+
+fn has_logged(text: Str) -> Bool { Log.lines.any(line => line.contains(text)) }
+
+test "it shows the backup, q quits, and the terminal is put back" {
+  run_as_written()  // If the q were lost, the program would rightly keep running.
+  Stdin.after(1s, "q")
+  expect main() == 0 and Terminal.mode is :normal
+  expect Stdout.out.contains("monday")
+}
+
+test "Ctrl-C isn't a success" {
+  run_as_written()
+  Stdin.after(1s, "\x03")
+  expect main() == 130
+}
+
+test "the terminal is put back after SIGTERM" {
+  run_as_written()  // If the signal were lost, the program would rightly keep running.
+  Signals.after(1s, :term)
+  _ = main()
+  expect Terminal.mode is :normal and Signals.exit_signal == :term
+}
+
+test "it says so if there's no terminal" {
+  Terminal.attached = false
+  expect main() == 1 and has_logged("can't use the terminal")
+}
+
+test "a damaged listing is named, and nothing is shown" {
+  run_as_written()
+  Fs.files["listings/tue.txt"] = copy "backup tuesday\ntaken at dawn".bytes
+  expect main() == 1 and Stdout.out.is_empty()
+  expect has_logged("\"tue.txt\": line 2: expected `taken YYYY-MM-DDTHH:MM`")
+}
+
+test "a missing folder is named" {
+  run_as_written()
+  Env.arguments = ["elsewhere"]
+  expect main() == 1 and has_logged("elsewhere")
+}
