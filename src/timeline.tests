@@ -1,0 +1,27 @@
+fn held(reports: [Report]) -> List<Size?> {
+  timeline = Timeline.new(reports)
+  List.filled_by(reports.size, backup => timeline.version_at(backup))
+}
+
+test "a file is absent until it's stored, and then carries over" {
+  expect held([:gone, :unchanged_since(0), :stored(0), :unchanged_since(2), :stored(1)])
+    == [none, none, 0, 0, 1]
+}
+
+test "a deleted file stays deleted until it's stored again" {
+  expect held([:stored(0), :gone, :unchanged_since(1), :stored(1)]) == [0, none, none, 1]
+}
+
+test "a backup builds on the one that it names, and not on the one before it" {
+  expect held([:stored(0), :stored(1), :unchanged_since(0), :unchanged_since(1)]) == [0, 1, 0, 1]
+}
+
+test "building on a backup from before a deletion doesn't bring the file back" {
+  expect held([:stored(0), :gone, :unchanged_since(0)]) == [0, none, none]
+  expect held([:stored(0), :gone, :stored(1), :unchanged_since(0)]) == [0, none, 1, none]
+}
+
+test "a version that's stored again doesn't begin a new span" {
+  timeline = Timeline.new([:gone, :stored(0), :stored(0), :gone, :gone])
+  expect timeline.spans == [Span { start: 1, version: 0 }, Span { start: 3, version: none }]
+}
