@@ -6,8 +6,8 @@ import io
 import screen_io { ScreenIo }
 import terminal
 import extra/term_ui as ui
+import ./catalog { Builder, Catalog }
 import ./listing
-import ./stamp
 import ./view
 
 // Shows records as they stood on any date, and the backup volumes needed to restore them.
@@ -24,22 +24,22 @@ type Failure { message: LogLine }
 
 // Every file but a hidden one has to be a listing. If one were passed over for its name, a date
 // would silently show an earlier backup.
-fn load(folder: Path) -> List<Text> {
-  var backups = List<Text>()
+fn load(folder: Path) -> Catalog {
+  var builder = Builder.new()
   for name in io.list_names(folder) {
     if name.starts_with(".") { continue }
     text = io.read_text("{folder}/{name}")
     parsed = listing.parse(text) catch e { fail Failure { message: "{name}: {e}" } }
-    backups.push("{stamp.format(parsed.taken)}  {parsed.name}")
+    builder.add(parsed)
   }
 
-  backups
+  builder.finish()
 }
 
 // Takes over the terminal, runs the view until it ends, and then puts the terminal back.
-fn run_on_screen(backups: [Text]) -> ui.Ending {
+fn run_on_screen(records: Catalog) -> ui.Ending {
   (ending, received) = terminal.full_screen(time_to_stop, screen => with ScreenIo = screen.io() {
-    ui.run_without_undo((edit provider) => with ui.View = edit provider { view.show(backups) })
+    ui.run_without_undo((edit provider) => with ui.View = edit provider { view.show(records) })
   }) catch e {
     fail Failure { message: "can't use the terminal: {e}" }
   }
@@ -54,6 +54,7 @@ fn main() -> u8 {
   ending = run_on_screen(load(options.folder.path())) catch e {
     return match e {
       Failure(failure) => io.report(1, "restore-points: {failure.message}")
+      catalog.Mismatch(mismatch) => io.report(1, "restore-points: {mismatch}")
       io.Error(reason) => io.report(1, "restore-points: {reason}")
     }
   }

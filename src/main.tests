@@ -65,3 +65,9 @@ test "a missing folder is named" {
   Env.arguments = ["elsewhere"]
   expect main() == 1 and has_logged("elsewhere")
 }
+
+test "a listing that another builds on has to be there" {
+  run_as_written()
+  Fs.files["listings/mon.txt"] = copy monday.replace("complete", "changes-since sunday").bytes
+  expect main() == 1 and has_logged("monday has the changes since sunday, which has no listing")
+}

@@ -1,0 +1,51 @@
+// All that the listings say: the backups, the volumes, and each file's versions.
+import time { Date }
+import ./listing { Content }
+import ./timeline { Timeline }
+
+part catalog_builder
+
+// A position in the catalog's volumes.
+pub type Volume = distinct Int
+
+// `base` is the position of the backup that this one holds the changes since.
+pub data Backup { name: Text, taken: Moment, base: Size? }
+
+// A version as one backup stored it, with the volume of each piece.
+pub data StoredCopy { backup: Size, pieces: Pieces }
+
+pub type Pieces = List<Volume> where it.size > 0
+
+// The copies are in the order of their backups.
+pub data Version { content: Content, copies: List<StoredCopy> }
+
+pub data File { path: Text, versions: List<Version>, timeline: Timeline }
+
+// Volumes are in the order of their names, and files in the order of their paths, which keeps each
+// folder's files together.
+pub type Catalog {
+  pub readonly backups: List<Backup>,
+  pub readonly volumes: List<Text>,
+  pub readonly files: List<File>,
+}
+  where every i in 0..backups.size {
+    every j in 0..i { backups[j].taken <= backups[i].taken }
+  }
+
+// Returns the last backup that had been taken by the end of `date`.
+pub fn Catalog.backup_on(self, date: Date) -> Size? {
+  claim (result is none) == every backup in @backups { time.date(backup.taken) > date }
+  claim if result is some(chosen) {
+    time.date(@backups[chosen].taken) <= date and every backup in @backups {
+      if time.date(backup.taken) <= date { backup.taken <= @backups[chosen].taken }
+    }
+  }
+
+  @backups.find_last_where(backup => time.date(backup.taken) <= date)
+}
+
+pub fn Catalog.volume_name(self, volume: Volume) -> Str { @volumes[Int(volume)] }
+
+pub fn Catalog.find_volume(self, name: Str) -> Volume? {
+  Volume(try @volumes.find_where(known => known == name))
+}

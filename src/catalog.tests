@@ -1,0 +1,69 @@
+import ./fixtures { catalog_of, file_line, island, listing_on, march }
+
+fn paths_at(catalog: Catalog, backup: Size) -> List<Text> {
+  catalog.files.filter(file => file.timeline.version_at(backup) is not none).map(file => file.path)
+}
+
+test "a date has the last backup that was taken by the end of it" {
+  catalog = island()
+  expect [1, 2, 4, 5, 31].map(day => catalog.backup_on(march(day))) == [none, 0, 0, 1, 2]
+}
+
+test "changes are laid over the backup that they build on" {
+  catalog = island()
+  expect paths_at(catalog, 0) == ["births.db", "land/deeds/1.pdf", "land/draft.txt", "land/map.tif"]
+  expect paths_at(catalog, 2)
+    == ["births.db", "land/deeds/1.pdf", "land/deeds/2.pdf", "land/map.tif"]
+}
+
+test "a file that a complete backup leaves out is gone" {
+  catalog = catalog_of([listing_on(1, none, [file_line("a", 1, "A")]), listing_on(2, none, [])])
+  expect paths_at(catalog, 1).is_empty()
+}
+
+test "listings may come in any order, and a version that's stored twice has two copies" {
+  catalog = catalog_of([
+    listing_on(3, none, [file_line("a", 1, "Z,B")]),
+    listing_on(1, none, [file_line("a", 1, "C")]),
+  ])
+  expect catalog.volumes == ["B", "C", "Z"]
+  [version] = catalog.files[0].versions else panic("it should have one version")
+  expect version.copies == [
+    StoredCopy { backup: 0, pieces: [Volume(1)] },
+    StoredCopy { backup: 1, pieces: [Volume(2), Volume(0)] },
+  ]
+}
+
+test "a file whose contents changed is a new version, even with the same time and size" {
+  line = file_line("a", 1, "A")
+  catalog = catalog_of([listing_on(1, none, [line]), listing_on(2, 1, [line.replace("sum", "x")])])
+  expect catalog.files[0].versions.size == 2
+}
+
+test "backups that were taken together are in the order of their names" {
+  first = listing_on(1, none, [])
+  catalog = catalog_of([first.replace("d1", "mirror"), first])
+  expect catalog.backups.map(backup => backup.name) == ["d1", "mirror"]
+  expect catalog.backup_on(march(1)) == 1
+}
+
+test "listings that don't fit together are refused" {
+  first = listing_on(1, none, [file_line("land/a", 1, "A")])
+  expect catalog_of([]) fails Mismatch.no_listings
+  expect catalog_of([first, first]) fails Mismatch.repeated_name("d1")
+  expect catalog_of([first, listing_on(3, 2, [])]) fails Mismatch.missing_base("d3", "d2")
+  expect catalog_of([listing_on(2, 2, [])]) fails Mismatch.late_base("d2", "d2")
+  expect catalog_of([listing_on(2, 3, []), listing_on(3, 2, [])]) fails Mismatch.late_base(
+    "d2",
+    "d3",
+  )
+  expect catalog_of([first, listing_on(2, 1, ["deleted land"])]) fails Mismatch.unknown_deletion(
+    "d2",
+    "land",
+  )
+}
+
+test "sizes too large to add up are refused" {
+  huge = "file 2026-03-01T09:30 9223372036854775807 x A"
+  expect catalog_of([listing_on(1, none, ["{huge} a", "{huge} b"])]) fails Mismatch.too_large("d1")
+}

@@ -1,0 +1,134 @@
+// Gathers listings one at a time, in any order, and checks that they fit together.
+part of catalog
+
+import ./listing { Listing }
+import ./timeline { Report }
+
+pub type Mismatch =
+  | no_listings
+  | repeated_name(backup: Text)
+  | missing_base(backup: Text, base: Text)
+  | late_base(backup: Text, base: Text)
+  | unknown_deletion(backup: Text, path: Text)
+  | too_large(backup: Text)
+
+pub Mismatch is Shown {
+  fn text(self) -> LogLine {
+    match self {
+      :no_listings => "the folder has no listings"
+      :repeated_name(backup) => "two listings are for the backup {backup}"
+      :missing_base(backup, base) =>
+        "the backup {backup} has the changes since {base}, which has no listing"
+      :late_base(backup, base) =>
+        "the backup {backup} has the changes since {base}, which isn't earlier"
+      :unknown_deletion(backup, path) =>
+        "the backup {backup} deletes {path}, which no earlier backup has as a file"
+      :too_large(backup) => "with {backup}, the files' sizes add up to more than can be counted"
+    }
+  }
+}
+
+// Until `finish` sorts them, backups and volumes are numbered in the order that they were met.
+pub type Builder {
+  headings: List<Heading> = [],
+  volumes: Set<Text> = Set(),
+  drafts: Map<Text, Draft> = Map(),
+  // Keeping this in range lets any folder's sizes be added up.
+  total_size: Int = 0,
+}
+
+type Heading { name: Text, taken: Moment, base: Text? }
+type Draft { versions: List<Version> = [], deleted_in: List<Size> = [] }
+
+pub fn Builder.new() -> Builder { Builder {} }
+
+pub fn Builder.add(edit self, added: Listing) {
+  backup = @headings.size
+  @headings.push(Heading { name: added.name, taken: added.taken, base: added.base })
+  for entry in added.entries {
+    edit draft = @drafts.get_or_insert(entry.path, Draft {})
+    :stored(content, names) = entry.change else {
+      draft.deleted_in.push(backup)
+      continue
+    }
+
+    stored = StoredCopy { backup, pieces: names.map(name => number_volume(edit @volumes, name)) }
+    if draft.versions.find_last_where(version => version.content == content) is some(known) {
+      draft.versions[known].copies.push(stored)
+    } else {
+      @total_size = @total_size.checked_add(content.size) else fail Mismatch.too_large(added.name)
+      draft.versions.push(Version { content, copies: [stored] })
+    }
+  }
+}
+
+fn number_volume(edit volumes: Set<Text>, name: Str) -> Volume {
+  if volumes.position(name) is some(known) { return Volume(known) }
+  volumes.add(name)
+  Volume(volumes.size - 1)
+}
+
+pub fn Builder.finish(take self) -> Catalog {
+  if @headings.is_empty() { fail Mismatch.no_listings }
+  headings = @headings.sorted_by(heading => (heading.taken, heading.name[..]))
+  var positions = Map<Text, Size>()
+  for position, heading in headings {
+    if positions.has(heading.name) { fail Mismatch.repeated_name(heading.name) }
+    positions[heading.name] = position
+  }
+
+  backups = headings.map(heading => link(heading, headings, positions))
+  volumes = @volumes.keys().sorted()
+  order = Order {
+    backups: @headings.map(heading => positions.get(heading.name) else panic("all were added")),
+    volumes: @volumes.map(name => Volume(volumes.partition_point(other => other < name))),
+  }
+
+  var files = List<File>()
+  for path, draft in take @drafts { files.push(finish_file(path, draft, backups, order)) }
+  files.sort_by(file => file.path[..])
+  Catalog { backups, volumes, files }
+}
+
+// The final position of each backup and volume, by the number that the Builder gave it.
+type Order { backups: List<Size>, volumes: List<Volume> }
+
+fn link(heading: Heading, headings: [Heading], positions: Map<Text, Size>) -> Backup {
+  name = heading.name
+  base_name = heading.base else return Backup { name, taken: heading.taken, base: none }
+  base = positions.get(base_name) else fail Mismatch.missing_base(name, base_name)
+  if headings[base].taken >= heading.taken { fail Mismatch.late_base(name, base_name) }
+  Backup { name, taken: heading.taken, base }
+}
+
+fn finish_file(take path: Text, take draft: Draft, backups: [Backup], order: Order) -> File {
+  var reports = backups.map(silent_report)
+  var versions = take draft.versions
+  for number, edit version in versions {
+    for edit stored in version.copies {
+      stored.backup = order.backups[stored.backup]
+      stored.pieces = stored.pieces.map(volume => order.volumes[Int(volume)])
+      reports[stored.backup] = :stored(number)
+    }
+
+    version.copies.sort_by_int(stored => stored.backup)
+  }
+
+  for listed in draft.deleted_in {
+    backup = order.backups[listed]
+
+    // This is a folder or a misspelling. Passing over it would show what was meant to be deleted.
+    if not reports[..backup].any(report => report is :stored(_)) {
+      fail Mismatch.unknown_deletion(backups[backup].name, path)
+    }
+
+    reports[backup] = :gone
+  }
+
+  File { path, versions, timeline: Timeline.new(reports) }
+}
+
+// What a backup says about a file that its listing doesn't mention.
+fn silent_report(backup: Backup) -> Report {
+  if backup.base is some(base) { :unchanged_since(base) } else { :gone }
+}

@@ -1,0 +1,39 @@
+// Listings for the tests to share. All of their dates are in March 2026.
+import time { Date }
+import ./catalog { Builder, Catalog, Volume }
+import ./listing
+
+pub fn march(day: Int) -> Date { Date.of(2026, 3, day) else panic("March has that day") }
+
+// The backup is called d1, d2 and so on, after its day.
+pub fn listing_on(day: Int, base: Int?, lines: [Text]) -> Text {
+  kind = if base is some(earlier) { "changes-since d{earlier}" } else { "complete" }
+  "backup d{day}\ntaken {march(day)}T22:00\n{kind}\n{lines.join("\n")}\nend\n"
+}
+
+pub fn file_line(path: Str, day: Int, volumes: Str) -> Text {
+  "file {march(day)}T09:30 {day * 100} sum{day} {volumes} {path}"
+}
+
+pub fn catalog_of(listings: [Text]) -> Catalog {
+  var builder = Builder.new()
+  for text in listings { builder.add(listing.parse(text)) }
+  builder.finish()
+}
+
+pub fn volumes_named(within: Catalog, names: [Str]) -> Set<Volume> {
+  Set.of(names.map(name => within.find_volume(name) else panic("there's no volume {name}")))
+}
+
+pub fn island() -> Catalog {
+  catalog_of([
+    listing_on(2, none, [
+      file_line("births.db", 1, "A"),
+      file_line("land/deeds/1.pdf", 1, "A"),
+      file_line("land/draft.txt", 1, "A"),
+      file_line("land/map.tif", 2, "A,B"),
+    ]),
+    listing_on(5, 2, [file_line("land/map.tif", 4, "C,D"), "deleted land/draft.txt"]),
+    listing_on(9, 5, [file_line("land/deeds/2.pdf", 8, "E"), file_line("births.db", 9, "F")]),
+  ])
+}
