@@ -1,0 +1,99 @@
+// Lays a restore point's files out as rows of folders and files.
+import ./catalog { File }
+import ./recovery { Fate }
+
+// All that's in a folder, at any depth. `with_older` counts the lost files that have an older
+// version to offer.
+pub data Tally { files: Int = 0, bytes: Int = 0, lost: Int = 0, with_older: Int = 0 }
+
+// A folder's path ends in a slash, apart from the top one's, which is empty.
+pub data Row { path: Text, depth: Size, kind: Kind }
+
+// A file has its position in the catalog.
+pub type Kind = folder(tally: Tally, is_open: Bool) | file(Size)
+
+// Which rows to show. `folds` says whether each folder that the user has opened or closed is open.
+pub data Outline { folds: Map<Text, Bool> = Map() }
+
+fn Outline.is_open(self, folder: Str) -> Bool { @folds.get(folder) else folder.is_empty() }
+
+// `fates` has an item for each file. The first row is always the top folder.
+pub fn rows_of(files: [File], fates: [Fate], outline: Outline) -> List<Row> {
+  var layout = Layout {}
+  layout.enter("", outline)
+  for number, file in files {
+    tally = tally_of(file, fates[number]) else continue
+    while not file.path.starts_with(layout.innermost().path) { layout.leave() }
+    while layout.innermost().is_open {
+      start = layout.innermost().path.size
+      slash = file.path[start..].find('/') else {
+        layout.rows.push(Row { path: file.path, depth: layout.folders.size, kind: :file(number) })
+        break
+      }
+
+      layout.enter(file.path[..start + slash + 1], outline)
+    }
+
+    layout.innermost().tally.add(tally)
+  }
+
+  while not layout.folders.is_empty() { layout.leave() }
+  layout.rows
+}
+
+// `folders` has the folders around the file that's being placed, from the top one down.
+type Layout { rows: List<Row> = [], folders: List<Folder> = [] }
+type Folder { path: Text, row: Size, is_open: Bool, tally: Tally = Tally {} }
+
+fn Layout.innermost(self) -> edit Folder { @folders[@folders.size - 1] }
+
+fn Layout.enter(edit self, path: Str, outline: Outline) {
+  is_open = outline.is_open(path)
+  @rows.push(Row { path, depth: @folders.size, kind: :folder(Tally {}, is_open) })
+  @folders.push(Folder { path, row: @rows.size - 1, is_open })
+}
+
+fn Layout.leave(edit self) {
+  folder = @folders.pop() else panic("every path is inside the top folder")
+  @rows[folder.row].kind = :folder(folder.tally, folder.is_open)
+  if not @folders.is_empty() { @innermost().tally.add(folder.tally) }
+}
+
+fn tally_of(file: File, fate: Fate) -> Tally? {
+  match fate {
+    :absent => none
+    :recoverable(source) => Tally { files: 1, bytes: file.versions[source.version].content.size }
+    :lost(version, older) => Tally {
+      files: 1,
+      bytes: file.versions[version].content.size,
+      lost: 1,
+      with_older: if older is none { 0 } else { 1 },
+    }
+  }
+}
+
+fn Tally.add(edit self, other: Tally) {
+  @files += other.files
+  @bytes += other.bytes
+  @lost += other.lost
+  @with_older += other.with_older
+}
+
+// Returns the folder that a file or a folder is in. The top folder is in itself.
+pub fn parent_of(path: Str) -> Str {
+  slash = path.trim_suffix("/").find_last('/') else return ""
+  path[..slash + 1]
+}
+
+pub fn Row.name(self) -> Str {
+  if @path.is_empty() { "/" } else { @path[parent_of(@path).size..] }
+}
+
+// Returns the row that has this path, or else the nearest folder around it that has a row.
+pub fn nearest_row(rows: [Row], path: Str) -> Size {
+  found = rows.find_last_where(row => {
+    row.path == path or (row.kind is :folder(_, _) and path.starts_with(row.path))
+  })
+
+  found else panic("every path is inside the top folder")
+}
