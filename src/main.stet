@@ -6,6 +6,7 @@ import io
 import screen_io { ScreenIo }
 import terminal
 import extra/term_ui as ui
+import ./app { App }
 import ./catalog { Builder, Catalog }
 import ./listing
 import ./view
@@ -38,8 +39,11 @@ fn load(folder: Path) -> Catalog {
 
 // Takes over the terminal, runs the view until it ends, and then puts the terminal back.
 fn run_on_screen(records: Catalog) -> ui.Ending {
+  var state = view.Screen.new(App.new(records))
   (ending, received) = terminal.full_screen(time_to_stop, screen => with ScreenIo = screen.io() {
-    ui.run_without_undo((edit provider) => with ui.View = edit provider { view.show(records) })
+    ui.run(edit state, (edit draft, edit provider) => with ui.View = edit provider {
+      view.show(edit draft, records)
+    })
   }) catch e {
     fail Failure { message: "can't use the terminal: {e}" }
   }

@@ -1,13 +1,73 @@
 // What the screen shows, and what each key does.
+//
+// All of this runs again after every key, so change the state only inside a handler, such as
+// `if ui.is_pressed(…)`.
+import printf
+import time { Date }
 import extra/term_ui as ui
+import extra/tui { Run, Style }
+import ./app { App }
 import ./catalog { Catalog }
+import ./recovery
 import ./stamp
 
-pub fn show(records: Catalog) {
-  ui.panel("Backups", () => ui.scroll_list("backups", records.backups.size, i => {
-    ui.label("{stamp.format(records.backups[i].taken)}  {records.backups[i].name}")
-  }))
+part view_dates, view_tree
 
+pub type Screen { pub readonly app: App, dialog: Dialog? = none }
+
+type Dialog = dates(DatePicker)
+
+const strong = Style { bold: true }
+const muted = Style { dim: true }
+const good = Style { color: :green }
+const bad = Style { color: :red, bold: true }
+
+pub fn Screen.new(take app: App) -> Screen { Screen { app } }
+
+pub fn show(edit screen: Screen, records: Catalog) {
+  heading(screen.app, records)
+  tree_panel(edit screen, records)
+  if ui.is_pressed(:char('d'), help: "date") {
+    screen.dialog = :dates(DatePicker { row: screen.app.backup else 0 })
+  }
+
+  if ui.is_pressed(:char('['), help: "earlier") { screen.app.step_back(records) }
+  if ui.is_pressed(:char(']'), help: "later") { screen.app.step_forward(records) }
   if ui.is_pressed(:char('q'), help: "quit") { ui.quit() }
-  ui.key_help()
+  if screen.dialog is none { ui.key_help() } else { ui.label("") }
+  show_dialog(edit screen, records)
 }
+
+fn show_dialog(edit screen: Screen, records: Catalog) {
+  edit dialog = screen.dialog else return
+  is_done = match edit dialog {
+    :dates(picker) => date_dialog(edit picker, edit screen.app, records)
+  }
+
+  if is_done { screen.dialog = none }
+}
+
+fn heading(app: App, records: Catalog) {
+  ui.row(padding: (1, 0), style: Style { reverse: true }, () => {
+    ui.label("Records as of {app.date}", style: strong)
+    ui.label("Restore Point Browser", align: :right, width: :fill)
+  })
+
+  chosen = app.backup else {
+    first = stamp.format(records.backups[0].taken)
+    return ui.label(" No backup had been taken by then. The first is from {first}.", style: bad)
+  }
+
+  backup = records.backups[chosen]
+  ui.label(
+    " Backup {chosen + 1} of {records.backups.size}, taken {stamp.format(backup.taken)}: "
+      + "{backup.name}, {kind_of(backup, records)}"
+  )
+}
+
+fn kind_of(backup: catalog.Backup, records: Catalog) -> Text {
+  base = backup.base else return "complete"
+  "changes since {records.backups[base].name}"
+}
+
+fn size_text(bytes: Int) -> Text { printf.format_size(bytes, :decimal) }

@@ -1,0 +1,82 @@
+// The state of the browser, and what the user can do to it. This knows nothing about the screen.
+import time { Date }
+import ./catalog { Catalog, Volume }
+import ./recovery { Fate }
+import ./tree { Outline, Row }
+
+pub type App {
+  pub readonly date: Date,
+  // This is none if the date is before the first backup.
+  pub readonly backup: Size? = none,
+  pub readonly unavailable: Set<Volume> = Set(),
+  pub readonly outline: Outline = Outline {},
+  // These two follow from the fields above. They're frozen because each key copies the App.
+  pub readonly fates: Frozen<List<Fate>> = Frozen.of([]),
+  pub readonly rows: Frozen<List<Row>> = Frozen.of([]),
+  pub readonly selected: Size = 0,
+  // What the user last selected. It's kept while it has no row, and is selected when it's back.
+  wanted_path: Text = "",
+}
+
+// Starts at the last backup.
+pub fn App.new(records: Catalog) -> App {
+  last = records.backups.size - 1
+  var app = App { date: time.date(records.backups[last].taken) }
+  app.choose_backup(records, last)
+  app
+}
+
+pub fn App.choose_date(edit self, records: Catalog, date: Date) {
+  @date = date
+  @backup = records.backup_on(date)
+  @reassess(records)
+}
+
+pub fn App.choose_backup(edit self, records: Catalog, backup: Size) {
+  @date = time.date(records.backups[backup].taken)
+  @backup = backup
+  @reassess(records)
+}
+
+pub fn App.step_back(edit self, records: Catalog) {
+  if @backup is some(backup) and backup > 0 { @choose_backup(records, backup - 1) }
+}
+
+pub fn App.step_forward(edit self, records: Catalog) {
+  next = if @backup is some(backup) { backup + 1 } else { 0 }
+  if next < records.backups.size { @choose_backup(records, next) }
+}
+
+pub fn App.selected_row(self) -> read Row { @rows[@selected] }
+
+pub fn App.select(edit self, row: Size) {
+  @selected = row
+  @wanted_path = @rows[row].path
+}
+
+// Opens or closes the selected row, if it's a folder.
+pub fn App.set_open(edit self, records: Catalog, is_open: Bool) {
+  if @selected_row().kind is not :folder(_, _) { return }
+  @select(@selected)
+  @outline.folds[@wanted_path] = is_open
+  @lay_out(records)
+}
+
+// Closes the selected folder, or else moves to the folder around the selection.
+pub fn App.go_up(edit self, records: Catalog) {
+  if @selected > 0 and @selected_row().kind is :folder(_, true) { return @set_open(records, false) }
+  @select(tree.nearest_row(@rows, tree.parent_of(@selected_row().path)))
+}
+
+fn App.reassess(edit self, records: Catalog) {
+  @fates = Frozen.of(records.files.map(file => {
+    recovery.fate_of(file, @backup else return Fate.absent, @unavailable)
+  }))
+
+  @lay_out(records)
+}
+
+fn App.lay_out(edit self, records: Catalog) {
+  @rows = Frozen.of(tree.rows_of(records.files, @fates, @outline))
+  @selected = tree.nearest_row(@rows, @wanted_path)
+}

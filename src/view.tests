@@ -1,0 +1,86 @@
+// A Session runs the view with no terminal.
+import ./fixtures { island }
+
+const up = "\x1b[A"
+const down = "\x1b[B"
+const right = "\x1b[C"
+const left = "\x1b[D"
+const escape = "\x1b"
+
+type Browser { records: Catalog, screen: Screen, session: ui.Session }
+
+fn Browser.new(take records: Catalog, size: (Int, Int) = (80, 24)) -> Browser {
+  Browser { screen: Screen.new(App.new(records)), records, session: ui.Session.new(size) }
+}
+
+fn Browser.draw(edit self) -> tui.Frame {
+  @session.render((edit provider) => with ui.View = edit provider { show(edit @screen, @records) })
+}
+
+// Types the keys, and returns the screen with each run of spaces made into one.
+fn Browser.press(edit self, keys: Str) -> Text {
+  @session.send_keys(keys, uses_alt: false)
+  @draw().text().lines().map(line => line.words().list().join(" ")).join("\n")
+}
+
+fn Browser.selected_path(self) -> Str { @screen.app.selected_row().path }
+
+fn screen_after(keys: Str) -> Text {
+  var browser = Browser(island())
+  browser.press(keys)
+}
+
+test "it starts at the last backup" {
+  shown = screen_after("")
+  expect shown.contains("Records as of 2026-03-09")
+  expect shown.contains("Backup 3 of 3, taken 2026-03-09 22:00: d9, changes since d5")
+  expect shown.contains("births.db 900 B 2026-03-09 recoverable")
+  expect shown.contains("▸ land/ 1.3 kB 3 files")
+}
+
+test "the arrows and Enter open and close folders" {
+  var browser = Browser(island())
+  expect browser.press(down + down + each(right, "\r")).contains("map.tif")
+  expect browser.press(down + left).contains("map.tif") and browser.selected_path() == "land/"
+  expect not browser.press(each(left, "\r")).contains("map.tif")
+}
+
+test "a deleted file is shown only before its deletion" {
+  var browser = Browser(island())
+  expect not browser.press(down + down + right).contains("draft.txt")
+  expect not browser.press("[").contains("draft.txt")
+  expect browser.press("[[").contains("draft.txt")
+  expect browser.press("]]]").contains("Backup 3 of 3")
+}
+
+test "a typed date shows the last backup by then" {
+  shown = screen_after("d2026-03-08\r")
+  expect shown.contains("Records as of 2026-03-08") and shown.contains("taken 2026-03-05 22:00")
+  expect shown.contains("births.db 100 B 2026-03-01")
+  expect screen_after("d9999-12-31\r").contains("Backup 3 of 3")
+}
+
+test "a date before the first backup shows nothing" {
+  shown = screen_after("d2026-03-01\r")
+  expect shown.contains("No backup had been taken by then") and not shown.contains("births.db")
+  expect screen_after("d2026-03-01\r[]").contains("Backup 1 of 3")
+}
+
+test "a backup can be picked from the list" {
+  expect screen_after("d{up}\r").contains("Records as of 2026-03-05")
+  expect screen_after("d2026-03-08{up}\r").contains("Records as of 2026-03-02")
+}
+
+test "a date that isn't real is refused" {
+  var browser = Browser(island())
+  expect browser.press("d2026-02-30\r").contains("Write a real date")
+  expect browser.press(escape).contains("Records as of 2026-03-09")
+}
+
+test "the selection comes back with its file" {
+  var browser = Browser(island())
+  _ = browser.press("[[{down}{down}{right}{down}{down}]")
+  expect browser.selected_path() == "land/"
+  _ = browser.press("[")
+  expect browser.selected_path() == "land/draft.txt"
+}
