@@ -47,6 +47,16 @@ pub fn App.step_forward(edit self, records: Catalog) {
   if next < records.backups.size { @choose_backup(records, next) }
 }
 
+pub fn App.set_unavailable(edit self, records: Catalog, take volumes: Set<Volume>) {
+  @unavailable = volumes
+  @reassess(records)
+}
+
+pub fn App.toggle_volume(edit self, records: Catalog, volume: Volume) {
+  if not @unavailable.swap_remove(volume) { @unavailable.add(volume) }
+  @reassess(records)
+}
+
 pub fn App.selected_row(self) -> read Row { @rows[@selected] }
 
 pub fn App.select(edit self, row: Size) {

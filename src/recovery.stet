@@ -78,3 +78,11 @@ pub fn readable_copy(version: Version, backup: Size, unavailable: Set<Volume>) -
 pub fn is_readable(stored: StoredCopy, unavailable: Set<Volume>) -> Bool {
   not stored.pieces.any(volume => unavailable.has(volume))
 }
+
+// Returns the unavailable volumes of the copy that would otherwise have been read.
+pub fn missing_volumes(version: Version, backup: Size, unavailable: Set<Volume>) -> List<Volume> {
+  usual = readable_copy(version, backup, Set()) else panic("every version has a copy")
+  var missing = Set.of(version.copies[usual].pieces)
+  missing.retain_all(unavailable)
+  missing.into_list()
+}

@@ -7,32 +7,46 @@ import time { Date }
 import extra/term_ui as ui
 import extra/tui { Run, Style }
 import ./app { App }
-import ./catalog { Catalog }
-import ./recovery
+import ./catalog { Catalog, Volume }
+import ./recovery { Fate }
 import ./stamp
 
-part view_dates, view_tree
+part view_dates, view_tree, view_volumes
 
-pub type Screen { pub readonly app: App, dialog: Dialog? = none }
+pub type Screen {
+  pub readonly app: App,
+  dialog: Dialog? = none,
+  shows_volumes: Bool = false,
+  volume_row: Size = 0,
+}
 
 type Dialog = dates(DatePicker)
 
 const strong = Style { bold: true }
 const muted = Style { dim: true }
 const good = Style { color: :green }
+const warning = Style { color: :yellow }
 const bad = Style { color: :red, bold: true }
 
 pub fn Screen.new(take app: App) -> Screen { Screen { app } }
 
 pub fn show(edit screen: Screen, records: Catalog) {
   heading(screen.app, records)
-  tree_panel(edit screen, records)
+  unavailable_line(screen.app, records)
+  ui.row(() => {
+    tree_panel(edit screen, records)
+    if screen.shows_volumes { volume_panel(edit screen, records) }
+  })
+
+  details(screen.app, records)
+
   if ui.is_pressed(:char('d'), help: "date") {
     screen.dialog = :dates(DatePicker { row: screen.app.backup else 0 })
   }
 
   if ui.is_pressed(:char('['), help: "earlier") { screen.app.step_back(records) }
   if ui.is_pressed(:char(']'), help: "later") { screen.app.step_forward(records) }
+  if ui.is_pressed(:char('v'), help: "volumes") { screen.shows_volumes = not screen.shows_volumes }
   if ui.is_pressed(:char('q'), help: "quit") { ui.quit() }
   if screen.dialog is none { ui.key_help() } else { ui.label("") }
   show_dialog(edit screen, records)

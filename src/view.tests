@@ -84,3 +84,49 @@ test "the selection comes back with its file" {
   _ = browser.press("[")
   expect browser.selected_path() == "land/draft.txt"
 }
+
+// Marks the volumes, which are given by their letters, and closes the panel.
+fn marking(letters: Str) -> Text {
+  marks = "ABCDEF".char_list().map(letter => if letters.contains("{letter}") { " " } else { "" })
+  "v\x1b[H{marks.join(down)}v"
+}
+
+const to_map = "{down}{down}{right}{down}{down}"
+
+test "marking a volume shows at once what's lost, and unmarking it undoes that" {
+  var browser = Browser(island())
+  shown = browser.press("v ")
+  expect shown.contains("[✗] A") and shown.contains("1 volume unavailable: A")
+  expect shown.contains("▸ land/ 1 lost of 3") and shown.contains("3 of 4 files can be recovered")
+  undone = browser.press(each(" ", "a"))
+  expect undone.contains("All volumes are available") and not undone.contains("lost of")
+}
+
+test "the marks last when the date changes" {
+  expect screen_after(marking("A") + "[[").contains("4 lost of 4")
+}
+
+test "a file's details name its volumes" {
+  expect screen_after(to_map).contains("2026-03-04 09:30 recoverable from C, D")
+  shown = screen_after(marking("BD") + to_map)
+  expect shown.contains("map.tif 400 B 2026-03-04 lost │")
+  expect shown.contains("2026-03-04 09:30 lost without D\nNo older version can be recovered.")
+}
+
+test "an older version is offered with its own date" {
+  shown = screen_after(marking("D") + to_map)
+  expect shown.contains("map.tif 400 B 2026-03-04 lost; 2026-03-02 offered")
+  expect shown.contains("2026-03-02 09:30 older version, offered from A, B")
+}
+
+test "no screen is so narrow that an offer loses its date" {
+  var browser = Browser(island(), (each(1..90), 24))
+  for line in browser.press(marking("D") + to_map + each("", "v")).lines() {
+    expect line.contains("2026-03-02") or not (line.contains("offer") or line.contains("older v"))
+  }
+}
+
+test "there may be no volumes to mark" {
+  var browser = Browser(fixtures.catalog_of([fixtures.listing_on(1, none, [])]))
+  expect browser.press("v ").contains("All volumes are available")
+}

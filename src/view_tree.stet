@@ -1,7 +1,8 @@
-// The table of folders and files.
+// The table of folders and files, and the details of the selected one.
 part of view
 
-import ./tree { Row }
+import ./catalog { File }
+import ./tree { Row, Tally }
 
 table Column | title: Str | width: ui.Length | align: ui.Align {
   path       | "Name"     | :fill            | :left
@@ -10,10 +11,18 @@ table Column | title: Str | width: ui.Length | align: ui.Align {
   state      | "State"    | :fixed(24)       | :left
 }
 
+// A narrower table has room for only the names and their states.
+const full_table_width = 66
+
 fn tree_panel(edit screen: Screen, records: Catalog) {
   edit app = screen.app
-  ui.panel("Records", width: :fill, () => {
-    columns = Column.all
+  ui.panel("Records", width: :fill, () => ui.with_size((width, _) => {
+    columns: List<Column> = if width >= full_table_width {
+      copy Column.all
+    } else {
+      [:path, :state]
+    }
+
     headings = columns.map(column => {
       ui.TableColumn { title: column.title, width: column.width, align: column.align }
     })
@@ -30,7 +39,7 @@ fn tree_panel(edit screen: Screen, records: Catalog) {
     if ui.is_pressed(:enter, help: "open") {
       if app.selected_row().kind is :folder(_, is_open) { app.set_open(records, not is_open) }
     }
-  })
+  }))
 }
 
 fn tree_cell(row: Row, column: Column, app: App, records: Catalog) -> Run {
@@ -40,7 +49,7 @@ fn tree_cell(row: Row, column: Column, app: App, records: Catalog) -> Run {
       :path => Run { text: "{indent}{if is_open { "▾" } else { "▸" }} {row.name()}", style: strong }
       :size => Run { text: size_text(tally.bytes) }
       :modified => Run { text: "" }
-      :state => Run { text: tally.files.with_noun("file"), style: muted }
+      :state => folder_state(tally)
     }
     :file(number) => {
       file = records.files[number]
@@ -49,13 +58,73 @@ fn tree_cell(row: Row, column: Column, app: App, records: Catalog) -> Run {
         :path => Run { text: "{indent}  {row.name()}" }
         :size => Run { text: size_text(content.size) }
         :modified => Run { text: "{time.date(content.modified)}" }
-        :state => Run { text: "recoverable", style: good }
+        :state => file_state(file, app.fates[number])
       }
     }
   }
 }
 
-fn version_in(fate: recovery.Fate) -> Size {
+fn folder_state(tally: Tally) -> Run {
+  if tally.lost == 0 {
+    return Run { text: tally.files.with_noun("file"), style: muted }
+  }
+
+  Run { text: "{tally.lost.with_commas()} lost of {tally.files.with_commas()}", style: bad }
+}
+
+// Here and in `file_details`, an older version's date comes before the words that offer it, so that
+// a narrow screen can't cut off the date and leave the offer.
+fn file_state(file: File, fate: Fate) -> Run {
+  match fate {
+    :absent => panic("an absent file has no row")
+    :recoverable(_) => Run { text: "recoverable", style: good }
+    :lost(_, none) => Run { text: "lost", style: bad }
+    :lost(_, some(older)) => {
+      date = time.date(file.versions[older.version].content.modified)
+      Run { text: "lost; {date} offered", style: warning }
+    }
+  }
+}
+
+fn details(app: App, records: Catalog) {
+  row = app.selected_row()
+  ui.column(height: :fixed(3), padding: (1, 0), () => {
+    ui.label("/{row.path}", style: strong)
+    match row.kind {
+      :folder(tally, _) => folder_details(tally)
+      :file(number) => file_details(records.files[number], app.fates[number], app, records)
+    }
+  })
+}
+
+fn folder_details(tally: Tally) {
+  recoverable = tally.files - tally.lost
+  ui.label("{recoverable.with_commas()} of {tally.files.with_noun("file")} can be recovered.")
+  if tally.lost > 0 {
+    older = tally.with_older.with_commas()
+    ui.label("{tally.lost.with_commas()} lost, {older} with an older version.", style: bad)
+  }
+}
+
+fn file_details(file: File, fate: Fate, app: App, records: Catalog) {
+  version = file.versions[version_in(fate)]
+  modified = stamp.format(version.content.modified)
+  if fate is :recoverable(source) {
+    volumes = records.volume_names(recovery.pieces_of(file, source))
+    return ui.label("{modified}  recoverable from {volumes}", style: good)
+  }
+
+  backup = app.backup else panic("a file is shown only at a backup")
+  missing = records.volume_names(recovery.missing_volumes(version, backup, app.unavailable))
+  ui.label("{modified}  lost without {missing}", style: bad)
+  :lost(_, some(older)) = fate else return ui.label("No older version can be recovered.")
+
+  older_modified = stamp.format(file.versions[older.version].content.modified)
+  volumes = records.volume_names(recovery.pieces_of(file, older))
+  ui.label("{older_modified}  older version, offered from {volumes}", style: warning)
+}
+
+fn version_in(fate: Fate) -> Size {
   match fate {
     :absent => panic("an absent file has no row")
     :recoverable(source) => source.version
