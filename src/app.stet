@@ -2,7 +2,7 @@
 import time { Date }
 import ./catalog { Catalog, Volume }
 import ./recovery { Fate }
-import ./tree { Outline, Row }
+import ./tree { Filter, Outline, Row }
 
 pub type App {
   pub readonly date: Date,
@@ -55,6 +55,20 @@ pub fn App.set_unavailable(edit self, records: Catalog, take volumes: Set<Volume
 pub fn App.toggle_volume(edit self, records: Catalog, volume: Volume) {
   if not @unavailable.swap_remove(volume) { @unavailable.add(volume) }
   @reassess(records)
+}
+
+pub fn App.set_filter(edit self, records: Catalog, take filter: Filter) {
+  @outline.filter = filter
+
+  // No match is left in a closed folder, and what was selected stays in sight.
+  @outline.folds.retain((_, is_open) => is_open)
+  var folder = tree.parent_of(@wanted_path)
+  while not folder.is_empty() {
+    @outline.folds[folder] = true
+    folder = tree.parent_of(folder)
+  }
+
+  @lay_out(records)
 }
 
 pub fn App.selected_row(self) -> read Row { @rows[@selected] }

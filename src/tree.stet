@@ -1,4 +1,5 @@
 // Lays a restore point's files out as rows of folders and files.
+import unicode
 import ./catalog { File }
 import ./recovery { Fate }
 
@@ -13,39 +14,70 @@ pub data Row { path: Text, depth: Size, kind: Kind }
 pub type Kind = folder(tally: Tally, is_open: Bool) | file(Size)
 
 // Which rows to show. `folds` says whether each folder that the user has opened or closed is open.
-pub data Outline { folds: Map<Text, Bool> = Map() }
+pub data Outline { filter: Filter = Filter {}, folds: Map<Text, Bool> = Map() }
 
-fn Outline.is_open(self, folder: Str) -> Bool { @folds.get(folder) else folder.is_empty() }
+// Keeps the files whose paths have `text` in them, in any case.
+pub data Filter { text: Text = "", only_lost: Bool = false }
 
-// `fates` has an item for each file. The first row is always the top folder.
+pub fn Filter.is_on(self) -> Bool { @only_lost or not @text.is_blank() }
+
+fn Outline.is_open(self, folder: Str) -> Bool {
+  @folds.get(folder) else (folder.is_empty() or @filter.is_on())
+}
+
+// `fates` has an item for each file. The first row is always the top folder. A filter hides rows,
+// but a folder's tally still has all of its files, so that it never looks safer than it is.
 pub fn rows_of(files: [File], fates: [Fate], outline: Outline) -> List<Row> {
+  sought = unicode.name_key(outline.filter.text)
   var layout = Layout {}
   layout.enter("", outline)
   for number, file in files {
     tally = tally_of(file, fates[number]) else continue
+    is_match = (tally.lost > 0 or not outline.filter.only_lost) and has_text(file.path, sought)
     while not file.path.starts_with(layout.innermost().path) { layout.leave() }
     while layout.innermost().is_open {
       start = layout.innermost().path.size
       slash = file.path[start..].find('/') else {
-        layout.rows.push(Row { path: file.path, depth: layout.folders.size, kind: :file(number) })
+        if is_match { layout.add_file(file.path, number) }
         break
       }
 
       layout.enter(file.path[..start + slash + 1], outline)
     }
 
-    layout.innermost().tally.add(tally)
+    layout.innermost().count(tally, is_match)
   }
 
   while not layout.folders.is_empty() { layout.leave() }
   layout.rows
 }
 
+// The slash lets a filter begin as the screen writes a path, with /land/.
+fn has_text(path: Str, sought: Str) -> Bool {
+  sought.is_empty() or "/{unicode.name_key(path)}".contains(sought)
+}
+
 // `folders` has the folders around the file that's being placed, from the top one down.
 type Layout { rows: List<Row> = [], folders: List<Folder> = [] }
-type Folder { path: Text, row: Size, is_open: Bool, tally: Tally = Tally {} }
+
+type Folder {
+  path: Text,
+  row: Size,
+  is_open: Bool,
+  tally: Tally = Tally {},
+  has_match: Bool = false,
+}
+
+fn Folder.count(edit self, tally: Tally, has_match: Bool) {
+  @tally.add(tally)
+  @has_match = @has_match or has_match
+}
 
 fn Layout.innermost(self) -> edit Folder { @folders[@folders.size - 1] }
+
+fn Layout.add_file(edit self, path: Str, number: Size) {
+  @rows.push(Row { path, depth: @folders.size, kind: :file(number) })
+}
 
 fn Layout.enter(edit self, path: Str, outline: Outline) {
   is_open = outline.is_open(path)
@@ -56,7 +88,9 @@ fn Layout.enter(edit self, path: Str, outline: Outline) {
 fn Layout.leave(edit self) {
   folder = @folders.pop() else panic("every path is inside the top folder")
   @rows[folder.row].kind = :folder(folder.tally, folder.is_open)
-  if not @folders.is_empty() { @innermost().tally.add(folder.tally) }
+  if @folders.is_empty() { return }
+  @innermost().count(folder.tally, folder.has_match)
+  if not folder.has_match { @rows.truncate(folder.row) }
 }
 
 fn tally_of(file: File, fate: Fate) -> Tally? {

@@ -44,3 +44,26 @@ test "a path that has no row is found at the folder around it" {
   expect paths.map(path => rows[nearest_row(rows, path)].path)
     == ["land/map.tif", "land/deeds/", "land/", "", ""]
 }
+
+test "a filter opens the folders that have a match, and hides the others" {
+  outline = Outline { filter: Filter { text: each("2.PDF", " /land/deeds/2 ") } }
+  rows = rows_at(island(), 2, ["A"], outline)
+  expect drawn(rows) == ["/", " land/", "  deeds/", "   2.pdf"]
+  expect rows[2].kind is :folder(Tally { files: 2, lost: 1, .. }, true)
+}
+
+test "a filter doesn't find a deleted file" {
+  expect drawn(rows_at(island(), 1, [], Outline { filter: Filter { text: "draft" } })) == ["/"]
+}
+
+test "a filter finds an accented letter however it was typed" {
+  catalog = catalog_of([listing_on(1, none, [file_line("Ta\u{304}ne.pdf", 1, "A")])])
+  expect rows_at(catalog, 0, [], Outline { filter: Filter { text: "tāne" } }).size == 2
+}
+
+test "only lost files can be shown, with or without a text" {
+  lost = Outline { filter: Filter { only_lost: true } }
+  expect drawn(rows_at(island(), 2, ["D", "F"], lost)) == ["/", " births.db", " land/", "  map.tif"]
+  lost_births = Outline { filter: Filter { text: "b", only_lost: true } }
+  expect drawn(rows_at(island(), 2, ["D", "F"], lost_births)) == ["/", " births.db"]
+}

@@ -11,11 +11,12 @@ import ./catalog { Catalog, Volume }
 import ./recovery { Fate }
 import ./stamp
 
-part view_dates, view_tree, view_volumes
+part view_dates, view_filter, view_tree, view_volumes
 
 pub type Screen {
   pub readonly app: App,
   dialog: Dialog? = none,
+  is_typing_filter: Bool = false,
   shows_volumes: Bool = false,
   volume_row: Size = 0,
 }
@@ -46,9 +47,18 @@ pub fn show(edit screen: Screen, records: Catalog) {
 
   if ui.is_pressed(:char('['), help: "earlier") { screen.app.step_back(records) }
   if ui.is_pressed(:char(']'), help: "later") { screen.app.step_forward(records) }
+  filter_keys(edit screen, records)
   if ui.is_pressed(:char('v'), help: "volumes") { screen.shows_volumes = not screen.shows_volumes }
   if ui.is_pressed(:char('q'), help: "quit") { ui.quit() }
-  if screen.dialog is none { ui.key_help() } else { ui.label("") }
+
+  if screen.is_typing_filter {
+    filter_input(edit screen, records)
+  } else if screen.dialog is none {
+    ui.key_help()
+  } else {
+    ui.label("")
+  }
+
   show_dialog(edit screen, records)
 }
 

@@ -130,3 +130,30 @@ test "there may be no volumes to mark" {
   var browser = Browser(fixtures.catalog_of([fixtures.listing_on(1, none, [])]))
   expect browser.press("v ").contains("All volumes are available")
 }
+
+test "a filter narrows the records as it's typed, and takes the letters that are keys" {
+  var browser = Browser(island())
+  shown = browser.press("/deed")
+  expect shown.contains("2.pdf") and not shown.contains("births.db")
+  expect browser.press("q").contains("Nothing matches") and not browser.session.has_quit()
+  expect browser.press(escape).contains("births.db")
+}
+
+test "a filter lasts after Enter, and what it found stays selected once it's cleared" {
+  var browser = Browser(island())
+  expect browser.press("/2.pdf\r{down}{down}{down}").contains(`Records matching "2.pdf"`)
+  expect browser.press(escape).contains("1.pdf") and browser.selected_path() == "land/deeds/2.pdf"
+}
+
+test "a filter opens a folder that had been closed" {
+  expect screen_after("{down}{down}{right}{left}/map").contains("map.tif")
+}
+
+test "l shows only what's lost, and then everything again" {
+  var browser = Browser(island())
+  shown = browser.press(marking("D") + "l")
+  expect shown.contains("Lost records")
+    and shown.contains("map.tif")
+    and not shown.contains("births")
+  expect browser.press("l").contains("births.db")
+}

@@ -16,7 +16,7 @@ const full_table_width = 66
 
 fn tree_panel(edit screen: Screen, records: Catalog) {
   edit app = screen.app
-  ui.panel("Records", width: :fill, () => ui.with_size((width, _) => {
+  ui.panel(filter_title(app.outline.filter), width: :fill, () => ui.with_size((width, _) => {
     columns: List<Column> = if width >= full_table_width {
       copy Column.all
     } else {
@@ -89,7 +89,12 @@ fn file_state(file: File, fate: Fate) -> Run {
 fn details(app: App, records: Catalog) {
   row = app.selected_row()
   ui.column(height: :fixed(3), padding: (1, 0), () => {
-    ui.label("/{row.path}", style: strong)
+    is_fruitless =
+      app.outline.filter.is_on() and app.rows.size == 1 and row.kind is :folder(_, true)
+    ui.label(
+      if is_fruitless { "Nothing matches the filter." } else { "/{row.path}" },
+      style: strong,
+    )
     match row.kind {
       :folder(tally, _) => folder_details(tally)
       :file(number) => file_details(records.files[number], app.fates[number], app, records)

@@ -1,0 +1,35 @@
+// The filter's keys, and the line in which it's typed.
+part of view
+
+import ./tree { Filter }
+
+fn filter_keys(edit screen: Screen, records: Catalog) {
+  filter = screen.app.outline.filter
+  if ui.is_pressed(:char('/'), help: "filter") { screen.is_typing_filter = true }
+  if ui.is_pressed(:char('l'), help: "lost") {
+    screen.app.set_filter(records, Filter { ..filter, only_lost: not filter.only_lost })
+  }
+
+  if filter.is_on() and ui.is_pressed(:escape) { screen.app.set_filter(records, Filter {}) }
+}
+
+fn filter_input(edit screen: Screen, records: Catalog) {
+  var filter = screen.app.outline.filter
+  ui.component("filter line", () => ui.row(gap: 1, () => {
+    ui.label("Filter:", style: strong)
+    ui.autofocus("filter")
+    if ui.text_input("filter", edit filter.text, placeholder: "part of a path") {
+      screen.is_typing_filter = false
+    }
+
+    if ui.is_pressed(:escape) { (filter.text, screen.is_typing_filter) = ("", false) }
+    ui.label("enter keep  escape clear", style: muted)
+  }))
+
+  if filter != screen.app.outline.filter { screen.app.set_filter(records, filter) }
+}
+
+fn filter_title(filter: Filter) -> Text {
+  subject = if filter.only_lost { "Lost records" } else { "Records" }
+  if filter.text.is_blank() { subject } else { "{subject} matching \"{filter.text}\"" }
+}
