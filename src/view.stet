@@ -11,7 +11,7 @@ import ./catalog { Catalog, Volume }
 import ./recovery { Fate }
 import ./stamp
 
-part view_dates, view_filter, view_tree, view_volumes
+part view_dates, view_filter, view_tree, view_versions, view_volumes
 
 pub type Screen {
   pub readonly app: App,
@@ -21,7 +21,7 @@ pub type Screen {
   volume_row: Size = 0,
 }
 
-type Dialog = dates(DatePicker)
+type Dialog = dates(DatePicker) | history(History)
 
 const strong = Style { bold: true }
 const muted = Style { dim: true }
@@ -66,6 +66,7 @@ fn show_dialog(edit screen: Screen, records: Catalog) {
   edit dialog = screen.dialog else return
   is_done = match edit dialog {
     :dates(picker) => date_dialog(edit picker, edit screen.app, records)
+    :history(history) => history_dialog(edit history, screen.app, records)
   }
 
   if is_done { screen.dialog = none }

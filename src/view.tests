@@ -157,3 +157,27 @@ test "l shows only what's lost, and then everything again" {
     and not shown.contains("births")
   expect browser.press("l").contains("births.db")
 }
+
+test "opening a file shows its versions, each with its date, and the selected one's pieces" {
+  var browser = Browser(island())
+  shown = browser.press(marking("D") + to_map + "\r")
+  expect shown.contains("2026-03-04 09:30 400 B 2026-03-05 lost ◂ on the chosen date")
+  expect shown.contains("2026-03-02 09:30 200 B 2026-03-02 recoverable older, offered")
+  expect shown.contains("400 bytes, checksum sum4, 1 copy")
+    and shown.contains("d5: C, D (unavailable)")
+  expect browser.press(down).contains("d2: A, B")
+  expect not browser.press(escape).contains("Versions of")
+}
+
+test "a history sets apart what's later and what's from before a deletion" {
+  var browser = Browser(fixtures.catalog_of([
+    fixtures.listing_on(1, none, [fixtures.file_line("a", 1, "A")]),
+    fixtures.listing_on(2, 1, ["deleted a"]),
+    fixtures.listing_on(3, 2, [fixtures.file_line("a", 3, "B")]),
+    fixtures.listing_on(4, 3, [fixtures.file_line("a", 4, "C")]),
+  ]))
+  shown = browser.press("[{down}\r")
+  expect shown.contains("2026-03-04 recoverable later") and shown.contains("deleted 2026-03-02")
+  expect shown.contains("2026-03-01 recoverable before a deletion")
+  expect browser.press(down).contains("Gone as of d2.")
+}

@@ -37,7 +37,10 @@ fn tree_panel(edit screen: Screen, records: Catalog) {
     if ui.is_pressed(:right) { app.set_open(records, true) }
     if ui.is_pressed(:left) { app.go_up(records) }
     if ui.is_pressed(:enter, help: "open") {
-      if app.selected_row().kind is :folder(_, is_open) { app.set_open(records, not is_open) }
+      match app.selected_row().kind {
+        :folder(_, is_open) => app.set_open(records, not is_open)
+        :file(number) => screen.dialog = :history(History.new(number, app, records))
+      }
     }
   }))
 }

@@ -1,0 +1,137 @@
+// The dialog that shows a file's history, and each copy of the selected version.
+part of view
+
+import ./catalog { File, StoredCopy, Version }
+
+// `span` is the selected span of the file's timeline.
+type History { file: Size, backup: Size, span: Size }
+
+fn History.new(file: Size, app: App, records: Catalog) -> History {
+  backup = app.backup else panic("a file is shown only at a backup")
+  span = records.files[file].timeline.span_at(backup) else panic("an absent file has no row")
+  History { file, backup, span }
+}
+
+table HistoryColumn | title: Str   | width: ui.Length | align: ui.Align {
+  modified          | "Modified"   | :fit             | :left
+  size              | "Size"       | :fixed(8)        | :right
+  since             | "Held since" | :fixed(10)       | :left
+  state             | "State"      | :fixed(11)       | :left
+  remark            | ""           | :fill            | :left
+}
+
+// Returns true when it should close.
+fn history_dialog(edit history: History, app: App, records: Catalog) -> Bool {
+  file = records.files[history.file]
+  spans = file.timeline.spans
+  var is_done = false
+  ui.dialog(
+    "history",
+    "Versions of /{file.path}",
+    width: :percent(96),
+    height: :percent(80),
+    () => {
+      headings = HistoryColumn.all.map(column => {
+        ui.TableColumn { title: column.title, width: column.width, align: column.align }
+      })
+
+      // The newest is at the top.
+      last = spans.size - 1
+      row = ui.table_list(
+        "versions",
+        headings,
+        spans.size,
+        last - history.span,
+        (row, position) => {
+          column = HistoryColumn.all[position]
+          cell = history_cell(history, last - row, column, app, records)
+          ui.label(cell.text, style: cell.style, align: column.align)
+        },
+      )
+      history.span = last - row
+
+      ui.separator()
+      ui.component("span {history.span}", () => ui.scroll("copies", () => {
+        span = spans[history.span]
+        number = span.version else return ui.text("Gone as of {records.backups[span.start].name}.")
+        version_details(file.versions[number], app, records)
+      }))
+
+      if ui.is_pressed(:escape, help: "back") or ui.is_pressed(:enter) { is_done = true }
+      ui.key_help()
+    },
+  )
+
+  is_done
+}
+
+fn history_cell(
+  history: History,
+  position: Size,
+  column: HistoryColumn,
+  app: App,
+  records: Catalog,
+) -> Run {
+  file = records.files[history.file]
+  span = file.timeline.spans[position]
+  since = Run { text: "{time.date(records.backups[span.start].taken)}" }
+  number = span.version else return match column {
+    :modified => Run { text: "deleted", style: muted }
+    :since => since
+    :size | :state | :remark => Run { text: "" }
+  }
+
+  version = file.versions[number]
+  match column {
+    :modified => Run { text: stamp.format(version.content.modified) }
+    :size => Run { text: size_text(version.content.size) }
+    :since => since
+    :state => if recovery.readable_copy(version, history.backup, app.unavailable) is none {
+      Run { text: "lost", style: bad }
+    } else {
+      Run { text: "recoverable", style: good }
+    }
+    :remark => remark_on(file, position, history.backup, app.fates[history.file])
+  }
+}
+
+// Says how a span of the timeline stands to the chosen backup.
+fn remark_on(file: File, position: Size, backup: Size, fate: Fate) -> Run {
+  spans = file.timeline.spans
+  current = file.timeline.span_at(backup) else panic("an absent file has no row")
+  if position == current { return Run { text: "◂ on the chosen date", style: strong } }
+  if position > current { return Run { text: "later", style: muted } }
+  if spans[position..current].any(span => span.version is none) {
+    return Run { text: "before a deletion", style: muted }
+  }
+
+  if fate is :lost(_, some(older)) and spans[position].version == older.version {
+    Run { text: "older, offered", style: warning }
+  } else {
+    Run { text: "older", style: muted }
+  }
+}
+
+fn version_details(version: Version, app: App, records: Catalog) {
+  size = version.content.size.with_noun("byte")
+  copies = version.copies.size.with_noun("copy", "copies")
+  ui.text("{size}, checksum {version.content.checksum}, {copies}:")
+  for stored in reverse version.copies { ui.styled_text(copy_line(stored, app, records)) }
+}
+
+fn copy_line(stored: StoredCopy, app: App, records: Catalog) -> List<Run> {
+  var runs: List<Run> = [Run { text: "  {records.backups[stored.backup].name}: " }]
+  for piece, volume in stored.pieces {
+    if piece > 0 { runs.push(Run { text: ", " }) }
+    name = records.volume_name(volume)
+    runs.push(
+      if app.unavailable.has(volume) {
+        Run { text: "{name} (unavailable)", style: bad }
+      } else {
+        Run { text: name, style: good }
+      }
+    )
+  }
+
+  runs
+}
