@@ -8,6 +8,7 @@ import extra/term_ui as ui
 import extra/tui { Run, Style }
 import ./app { App }
 import ./catalog { Catalog, Volume }
+import ./plan
 import ./recovery { Fate }
 import ./stamp
 

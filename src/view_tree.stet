@@ -75,8 +75,8 @@ fn folder_state(tally: Tally) -> Run {
   Run { text: "{tally.lost.with_commas()} lost of {tally.files.with_commas()}", style: bad }
 }
 
-// Here and in `file_details`, an older version's date comes before the words that offer it, so that
-// a narrow screen can't cut off the date and leave the offer.
+// An older version's date comes before the word that offers it, so that a narrow screen can't cut
+// off the date and leave the offer.
 fn file_state(file: File, fate: Fate) -> Run {
   match fate {
     :absent => panic("an absent file has no row")
@@ -116,20 +116,16 @@ fn folder_details(tally: Tally) {
 
 fn file_details(file: File, fate: Fate, app: App, records: Catalog) {
   version = file.versions[version_in(fate)]
-  modified = stamp.format(version.content.modified)
   if fate is :recoverable(source) {
+    modified = stamp.format(version.content.modified)
     volumes = records.volume_names(recovery.pieces_of(file, source))
     return ui.label("{modified}  recoverable from {volumes}", style: good)
   }
 
   backup = app.backup else panic("a file is shown only at a backup")
-  missing = records.volume_names(recovery.missing_volumes(version, backup, app.unavailable))
-  ui.label("{modified}  lost without {missing}", style: bad)
+  ui.label(plan.loss_text(version, backup, app.unavailable, records), style: bad)
   :lost(_, some(older)) = fate else return ui.label("No older version can be recovered.")
-
-  older_modified = stamp.format(file.versions[older.version].content.modified)
-  volumes = records.volume_names(recovery.pieces_of(file, older))
-  ui.label("{older_modified}  older version, offered from {volumes}", style: warning)
+  ui.label(plan.offer_text(file, older, records), style: warning)
 }
 
 fn version_in(fate: Fate) -> Size {

@@ -1,0 +1,129 @@
+// Works out which volumes are needed to restore a folder, and words that as a list to print.
+import printf
+import time { Date }
+import ./catalog { Catalog, File, Volume }
+import ./recovery { Source, fate_of, pieces_of }
+import ./stamp
+
+pub data Plan {
+  // How many files can be restored as they stood, and the volumes that they're on.
+  recoverable: Int = 0,
+  volumes: Set<Volume> = Set(),
+  // The positions of the other files, and the volumes of the older versions offered for them.
+  lost: List<Size> = [],
+  older_volumes: Set<Volume> = Set(),
+}
+
+spec fn can_restore(file: File, version: Size, volumes: Set<Volume>) -> Bool {
+  any stored in file.versions[version].copies {
+    every volume in stored.pieces { volumes.has(volume) }
+  }
+}
+
+// `folder` is empty or ends in a slash.
+pub fn plan_for(files: [File], folder: Str, backup: Size, unavailable: Set<Volume>) -> Plan {
+  // Someone who fetches just these volumes gets back every file that isn't named as lost.
+  claim every number, file in files {
+    if file.path.starts_with(folder) and file.timeline.version_at(backup) is some(version) {
+      can_restore(file, version, result.volumes) or result.lost.has(number)
+    }
+  }
+
+  // Nobody is sent for an unavailable volume, or told that a file is lost when it isn't.
+  claim every volume in result.volumes { not unavailable.has(volume) }
+  claim every volume in result.older_volumes { not unavailable.has(volume) }
+  claim every number in result.lost {
+    files[number].path.starts_with(folder)
+      and fate_of(files[number], backup, unavailable) is :lost(_, _)
+  }
+
+  var plan = Plan {}
+  for number, file in files {
+    invariant every done in 0..number {
+      if files[done].path.starts_with(folder)
+          and files[done].timeline.version_at(backup) is some(version) {
+        can_restore(files[done], version, plan.volumes) or plan.lost.has(done)
+      }
+    }
+
+    if not file.path.starts_with(folder) { continue }
+    match fate_of(file, backup, unavailable) {
+      :absent => {}
+      :recoverable(source) => {
+        plan.recoverable += 1
+        plan.volumes.extend(pieces_of(file, source))
+      }
+      :lost(_, older) => {
+        plan.lost.push(number)
+        if older is some(source) { plan.older_volumes.extend(pieces_of(file, source)) }
+      }
+    }
+  }
+
+  plan
+}
+
+pub data Request { folder: Str, date: Date, backup: Size, unavailable: read Set<Volume> }
+
+// Returns the lines to print. Names come from listings, so their control characters are replaced.
+pub fn restore_list(records: Catalog, request: Request) -> List<Text> {
+  plan = plan_for(records.files, request.folder, request.backup, request.unavailable)
+  backup = records.backups[request.backup]
+  marked = records.volume_names(request.unavailable.keys().sorted())
+  total = (plan.recoverable + plan.lost.size).with_noun("file")
+  var lines: List<Text> = [
+    "To restore /{request.folder} as of {request.date}",
+    "Backup: {backup.name}, taken {stamp.format(backup.taken)}",
+    "Unavailable: {if marked.is_empty() { "none" } else { marked }}",
+    "Recoverable: {plan.recoverable.with_commas()} of {total}",
+  ]
+
+  add_volumes(edit lines, "Volumes needed", plan.volumes, records)
+  more = plan.older_volumes.difference(plan.volumes)
+  if not more.is_empty() {
+    add_volumes(edit lines, "More volumes, for older versions", more, records)
+  }
+
+  if not plan.lost.is_empty() {
+    lines.append(["", "Lost files ({plan.lost.size.with_commas()}):"])
+  }
+
+  for number in plan.lost {
+    add_lost_file(edit lines, records.files[number], request, records)
+  }
+
+  lines.map(line => printf.replace_control_chars(line))
+}
+
+fn add_volumes(edit lines: List<Text>, title: Str, volumes: Set<Volume>, records: Catalog) {
+  lines.append(["", "{title} ({volumes.size.with_commas()}):"])
+  for volume in volumes.keys().sorted() { lines.push("  {records.volume_name(volume)}") }
+}
+
+fn add_lost_file(edit lines: List<Text>, file: File, request: Request, records: Catalog) {
+  :lost(version, older) = fate_of(file, request.backup, request.unavailable) else {
+    panic("a plan names only files that are lost")
+  }
+
+  lines.push("  /{file.path}")
+  lines.push(
+    "    {loss_text(file.versions[version], request.backup, request.unavailable, records)}"
+  )
+  if older is some(source) { lines.push("    {offer_text(file, source, records)}") }
+}
+
+pub fn loss_text(
+  version: catalog.Version,
+  backup: Size,
+  unavailable: Set<Volume>,
+  records: Catalog,
+) -> Text {
+  missing = records.volume_names(recovery.missing_volumes(version, backup, unavailable))
+  "{stamp.format(version.content.modified)}  lost without {missing}"
+}
+
+// The date comes first, so that a narrow screen can't cut it off and leave the offer.
+pub fn offer_text(file: File, older: Source, records: Catalog) -> Text {
+  modified = stamp.format(file.versions[older.version].content.modified)
+  "{modified}  older version, offered from {records.volume_names(pieces_of(file, older))}"
+}
