@@ -1,6 +1,7 @@
 // restore-points FOLDER
 //
-// Reads a folder of backup listings, and browses them on the terminal.
+// Reads a folder of backup listings, browses them on the terminal, and then prints the restore
+// list of each folder that was chosen.
 import cli
 import io
 import screen_io { ScreenIo }
@@ -9,7 +10,7 @@ import extra/term_ui as ui
 import ./app { App }
 import ./catalog { Builder, Catalog }
 import ./listing
-import ./view
+import ./view { Screen }
 
 // Shows records as they stood on any date, and the backup volumes needed to restore them.
 data Options {
@@ -37,14 +38,17 @@ fn load(folder: Path) -> Catalog {
   builder.finish()
 }
 
-// Takes over the terminal, runs the view until it ends, and then puts the terminal back.
-fn run_on_screen(records: Catalog) -> ui.Ending {
-  var state = view.Screen.new(App.new(records))
-  (ending, received) = terminal.full_screen(time_to_stop, screen => with ScreenIo = screen.io() {
-    ui.run(edit state, (edit draft, edit provider) => with ui.View = edit provider {
-      view.show(edit draft, records)
+// Takes over the terminal, even if the output is going to a file, and puts it back at the end.
+fn run_on_screen(edit state: Screen, records: Catalog) -> ui.Ending {
+  (ending, received) = terminal.take_over_output(
+    () => terminal.full_screen(time_to_stop, screen => {
+      with ScreenIo = screen.io() {
+        ui.run(edit state, (edit draft, edit provider) => with ui.View = edit provider {
+          view.show(edit draft, records)
+        })
+      }
     })
-  }) catch e {
+  ) catch e {
     fail Failure { message: "can't use the terminal: {e}" }
   }
 
@@ -53,18 +57,22 @@ fn run_on_screen(records: Catalog) -> ui.Ending {
   ending
 }
 
+fn run(options: Options) -> u8 {
+  records = load(options.folder.path())
+  var state = Screen.new(App.new(records))
+  if run_on_screen(edit state, records) is :interrupted { return 130 }  // as a shell reports Ctrl-C
+
+  io.write_stdout(state.printout()) catch e { fail Failure { message: "can't print: {e}" } }
+  0
+}
+
 fn main() -> u8 {
   options = cli.read<Options>("restore-points") catch e { return cli.report(e) }
-  ending = run_on_screen(load(options.folder.path())) catch e {
-    return match e {
+  run(options) catch e {
+    match e {
       Failure(failure) => io.report(1, "restore-points: {failure.message}")
       catalog.Mismatch(mismatch) => io.report(1, "restore-points: {mismatch}")
       io.Error(reason) => io.report(1, "restore-points: {reason}")
     }
-  }
-
-  match ending {
-    :quit => 0
-    :interrupted => 130  // as a shell reports Ctrl-C
   }
 }

@@ -35,10 +35,17 @@ test "it shows the backup, q quits, and the terminal is put back" {
   expect Stdout.out.contains("monday")
 }
 
-test "Ctrl-C isn't a success" {
+test "a chosen folder's volumes are printed once the screen has closed" {
   run_as_written()
-  Stdin.after(1s, "\x03")
-  expect main() == 130
+  Terminal.has_piped_output = each(false, true)
+  Stdin.after(1s, "\x1b[Bpq")
+  expect main() == 0 and Stdout.out.ends_with("Volumes needed (2):\n  TLL-1\n  TLL-2\n")
+}
+
+test "Ctrl-C isn't a success, and prints nothing" {
+  run_as_written()
+  Stdin.after(1s, "p\x03")
+  expect main() == 130 and not Stdout.out.ends_with("TLL-2\n")
 }
 
 test "the terminal is put back after SIGTERM" {

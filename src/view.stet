@@ -11,18 +11,20 @@ import ./catalog { Catalog, Volume }
 import ./plan
 import ./recovery { Fate }
 import ./stamp
+import ./tree
 
-part view_dates, view_filter, view_tree, view_versions, view_volumes
+part view_dates, view_filter, view_print, view_tree, view_versions, view_volumes
 
 pub type Screen {
   pub readonly app: App,
   dialog: Dialog? = none,
+  chosen: List<RestoreList> = [],
   is_typing_filter: Bool = false,
   shows_volumes: Bool = false,
   volume_row: Size = 0,
 }
 
-type Dialog = dates(DatePicker) | history(History)
+type Dialog = dates(DatePicker) | history(History) | restore_list(RestoreList)
 
 const strong = Style { bold: true }
 const muted = Style { dim: true }
@@ -50,6 +52,10 @@ pub fn show(edit screen: Screen, records: Catalog) {
   if ui.is_pressed(:char(']'), help: "later") { screen.app.step_forward(records) }
   filter_keys(edit screen, records)
   if ui.is_pressed(:char('v'), help: "volumes") { screen.shows_volumes = not screen.shows_volumes }
+  if screen.app.backup is some(backup) and ui.is_pressed(:char('p'), help: "print") {
+    screen.choose_folder(records, backup)
+  }
+
   if ui.is_pressed(:char('q'), help: "quit") { ui.quit() }
 
   if screen.is_typing_filter {
@@ -68,6 +74,7 @@ fn show_dialog(edit screen: Screen, records: Catalog) {
   is_done = match edit dialog {
     :dates(picker) => date_dialog(edit picker, edit screen.app, records)
     :history(history) => history_dialog(edit history, screen.app, records)
+    :restore_list(lines) => restore_dialog(lines)
   }
 
   if is_done { screen.dialog = none }

@@ -181,3 +181,40 @@ test "a history sets apart what's later and what's from before a deletion" {
   expect shown.contains("2026-03-01 recoverable before a deletion")
   expect browser.press(down).contains("Gone as of d2.")
 }
+
+test "choosing a folder, or a file in it, shows its volumes" {
+  shown = screen_after(each("{down}{down}", to_map) + "p")
+  expect shown.contains("To restore /land/ as of 2026-03-09")
+    and shown.contains("Volumes needed (4)")
+}
+
+test "a filter doesn't shorten a folder's list of volumes" {
+  expect screen_after("/map\r{down}p").contains("Volumes needed (4)")
+}
+
+test "each list is printed once, in the order chosen" {
+  var browser = Browser(island())
+  _ = browser.press("p\rp\r[p")
+  headings =
+    browser.screen.printout().lines().filter(line => line.starts_with("To restore")).join(";")
+  expect headings == "To restore / as of 2026-03-09;To restore / as of 2026-03-05"
+}
+
+test "there's nothing to print before the first backup" {
+  expect not screen_after("d2020-01-01\rp").contains("To restore")
+}
+
+test "no keys or clicks cause a panic, on a screen of any size" (
+  choices: List<u8>,
+  width: u8,
+  height: u8,
+) {
+  var browser = Browser(island(), (width % 100, height % 30))
+  _ = browser.draw()
+  for choice in choices.first_items(60) {
+    events = browser.session.active_events()
+    browser.session.send_event(events[choice % events.size])
+    _ = browser.draw()
+    expect browser.screen.app.selected < browser.screen.app.rows.size
+  }
+}
