@@ -44,29 +44,66 @@ pub fn show(edit screen: Screen, records: Catalog) {
 
   details(screen.app, records)
 
-  if ui.is_pressed(:char('d'), help: "date") {
+  if ui.is_pressed(:char('d')) {
     screen.dialog = :dates(DatePicker { row: screen.app.backup else 0 })
   }
 
-  if ui.is_pressed(:char('['), help: "earlier") { screen.app.step_back(records) }
-  if ui.is_pressed(:char(']'), help: "later") { screen.app.step_forward(records) }
+  if ui.is_pressed(:char('[')) { screen.app.step_back(records) }
+  if ui.is_pressed(:char(']')) { screen.app.step_forward(records) }
   filter_keys(edit screen, records)
-  if ui.is_pressed(:char('v'), help: "volumes") { screen.shows_volumes = not screen.shows_volumes }
-  if screen.app.backup is some(backup) and ui.is_pressed(:char('p'), help: "print") {
+  if ui.is_pressed(:char('v')) { screen.shows_volumes = not screen.shows_volumes }
+  if screen.app.backup is some(backup) and ui.is_pressed(:char('p')) {
     screen.choose_folder(records, backup)
   }
 
-  if ui.is_pressed(:char('q'), help: "quit") { ui.quit() }
+  if ui.is_pressed(:char('q')) { ui.quit() }
 
-  if screen.is_typing_filter {
-    filter_input(edit screen, records)
-  } else if screen.dialog is none {
-    ui.key_help()
-  } else {
-    ui.label("")
-  }
+  ui.column(height: :fixed(2), padding: (1, 0), () => {
+    if screen.is_typing_filter {
+      filter_input(edit screen, records)
+    } else if screen.dialog is none {
+      help_lines()
+    }
+  })
 
   show_dialog(edit screen, records)
+}
+
+// These are written out because `ui.key_help` would wrap between a key and its meaning.
+fn help_lines() {
+  if ui.has_focus("volumes") {
+    help_line([
+      ("↑↓", "move"),
+      ("space", "mark or unmark"),
+      ("a", "all available"),
+      ("tab", "records"),
+    ])
+  } else {
+    help_line([
+      ("↑↓", "move"),
+      ("←→", "close, open"),
+      ("enter", "open"),
+      ("p", "print the folder's volumes"),
+    ])
+  }
+
+  help_line([
+    ("d", "date"),
+    ("[ ]", "earlier, later"),
+    ("/", "filter"),
+    ("l", "lost only"),
+    ("v", "volumes"),
+    ("q", "quit"),
+  ])
+}
+
+fn help_line(keys: [(Str, Str)]) {
+  var runs = List<Run>()
+  for (key, meaning) in keys {
+    runs.append([Run { text: key, style: strong }, Run { text: " {meaning}  ", style: muted }])
+  }
+
+  ui.styled_text(runs, wraps: false)
 }
 
 fn show_dialog(edit screen: Screen, records: Catalog) {

@@ -218,3 +218,8 @@ test "no keys or clicks cause a panic, on a screen of any size" (
     expect browser.screen.app.selected < browser.screen.app.rows.size
   }
 }
+
+test "the help fits in 80 columns, and follows the focus" {
+  expect screen_after("").ends_with("l lost only v volumes q quit")
+  expect screen_after("v").contains("space mark") and screen_after("v\t").contains("enter open")
+}

@@ -36,7 +36,7 @@ fn tree_panel(edit screen: Screen, records: Catalog) {
 
     if ui.is_pressed(:right) { app.set_open(records, true) }
     if ui.is_pressed(:left) { app.go_up(records) }
-    if ui.is_pressed(:enter, help: "open") {
+    if ui.is_pressed(:enter) {
       match app.selected_row().kind {
         :folder(_, is_open) => app.set_open(records, not is_open)
         :file(number) => screen.dialog = :history(History.new(number, app, records))

@@ -13,13 +13,11 @@ fn volume_panel(edit screen: Screen, records: Catalog) {
       }
     })
 
-    if not records.volumes.is_empty() and ui.is_pressed(:char(' '), help: "mark") {
+    if not records.volumes.is_empty() and ui.is_pressed(:char(' ')) {
       screen.app.toggle_volume(records, Volume(screen.volume_row))
     }
 
-    if ui.is_pressed(:char('a'), help: "all available") {
-      screen.app.set_unavailable(records, Set())
-    }
+    if ui.is_pressed(:char('a')) { screen.app.set_unavailable(records, Set()) }
 
     if ui.is_pressed(:escape) { screen.shows_volumes = false }
   })
