@@ -1,0 +1,43 @@
+#!/usr/bin/env python3
+"""Restores the sample's land registry while a volume is unavailable."""
+from pathlib import Path
+
+from driver import printed_after
+
+DOWN = "\x1b[B"
+sample = Path(__file__).resolve().parent.parent / "sample"
+
+# The map has a piece on LUX-02, but a later backup stored the same version in Suva.
+printed = printed_after(str(sample), f"d2026-03-20\rv{DOWN} v{DOWN * 4}pq")
+assert printed == """\
+To restore /land/ as of 2026-03-20
+Backup: weekly-0315, taken 2026-03-15 02:00
+Unavailable: LUX-02
+Recoverable: 5 of 5 files
+
+Volumes needed (4):
+  LUX-01
+  SUVA-01
+  SUVA-02
+  TALLINN-02
+""", printed
+
+# This is the example in README.md.
+printed = printed_after(str(sample), f"v{DOWN * 3} v{DOWN * 4}pq")
+assert printed == """\
+To restore /land/ as of 2026-04-05
+Backup: weekly-0405, taken 2026-04-05 02:00
+Unavailable: LUX-04
+Recoverable: 4 of 6 files
+
+Volumes needed (2):
+  TALLINN-03
+  TALLINN-04
+
+Lost files (2):
+  /land/deeds/south-0098.pdf
+    2026-04-02 09:55  lost without LUX-04
+  /land/parcels.db
+    2026-04-02 10:05  lost without LUX-04
+    2026-03-27 10:10  older version, offered from TALLINN-04
+""", printed
