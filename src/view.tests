@@ -223,3 +223,7 @@ test "the help fits in 80 columns, and follows the focus" {
   expect screen_after("").ends_with("l lost only v volumes q quit")
   expect screen_after("v").contains("space mark") and screen_after("v\t").contains("enter open")
 }
+
+test "/ goes back to a filter that was left by Tab" {
+  expect screen_after("/ma\t/p").contains(`Records matching "map"`)
+}

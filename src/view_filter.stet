@@ -5,7 +5,11 @@ import ./tree { Filter }
 
 fn filter_keys(edit screen: Screen, records: Catalog) {
   filter = screen.app.outline.filter
-  if ui.is_pressed(:char('/')) { screen.is_typing_filter = true }
+  if ui.is_pressed(:char('/')) {
+    screen.is_typing_filter = true
+    ui.focus("filter")  // The line may be open already, if the user left it by Tab.
+  }
+
   if ui.is_pressed(:char('l')) {
     screen.app.set_filter(records, Filter { ..filter, only_lost: not filter.only_lost })
   }
