@@ -58,6 +58,7 @@ pub fn Timeline.span_at(self, backup: Size) -> Size? {
 
 pub fn Timeline.version_at(self, backup: Size) -> Size? { @spans[try @span_at(backup)].version }
 
+// This and `is_current` are the claims of `Timeline.new`, for a list with an item for each backup.
 spec fn follows(reports: [Report], versions: [Size?], backup: Int) -> Bool {
   match reports[backup] {
     :stored(version) => versions[backup] == version
@@ -90,11 +91,8 @@ fn replay(reports: [Report]) -> List<Size?> {
   var versions = List<Size?>()
   var present_since = 0
   for backup, report in reports {
-    invariant versions.size == backup and 0 <= present_since <= backup
     invariant present_since == 0 or versions[present_since - 1] is none
     invariant every done in present_since..backup { versions[done] is not none }
-    invariant every done in 0..backup { follows(reports, versions, done) }
-    invariant every done in 0..backup { is_current(reports, versions, done) }
 
     version: Size? = match report {
       :stored(stored) => stored
@@ -116,15 +114,6 @@ fn Timeline.of_versions(versions: [Size?]) -> Timeline {
 
   var spans = List<Span>()
   for start, version in versions {
-    invariant every span in spans { span.start < start }
-    invariant every i in 0..spans.size {
-      every j in 0..i { spans[j].start < spans[i].start }
-    }
-
-    invariant every done in 0..start {
-      versions[done] == spans.last_where(span => span.start <= done)?.version
-    }
-
     if version != spans.last()?.version { spans.push(Span { start, version }) }
   }
 
