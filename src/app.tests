@@ -1,6 +1,6 @@
 // Compares the browser with a model that keeps a whole snapshot for each day. The model writes the
 // listings from its snapshots, so the browser has to work its way back to them.
-import ./fixtures { catalog_of, file_line, listing_on, march }
+import ./fixtures { catalog_of, file_line, find_volume, listing_on, march }
 import ./plan { Request }
 
 // In the order of their paths.
@@ -101,7 +101,7 @@ test "every date shows that day's snapshot, and prints enough to restore it" (
 
   records = catalog_of(model.listings.reversed())
   var app = App.new(records)
-  app.set_unavailable(records, Set.of(unavailable.filter_map(name => records.find_volume(name))))
+  app.set_unavailable(records, Set.of(unavailable.filter_map(name => find_volume(records, name))))
   app.set_filter(records, Filter { text: "/" })  // This opens every folder.
 
   for day, snapshot in model.snapshots {

@@ -49,7 +49,3 @@ pub fn Catalog.volume_name(self, volume: Volume) -> Str { @volumes[Int(volume)] 
 pub fn Catalog.volume_names(self, volumes: [Volume]) -> Text {
   volumes.map(volume => @volume_name(volume)).join(", ")
 }
-
-pub fn Catalog.find_volume(self, name: Str) -> Volume? {
-  Volume(try @volumes.find_where(known => known == name))
-}

@@ -21,8 +21,12 @@ pub fn catalog_of(listings: [Text]) -> Catalog {
   builder.finish()
 }
 
+pub fn find_volume(within: Catalog, name: Str) -> Volume? {
+  Volume(try within.volumes.find_where(known => known == name))
+}
+
 pub fn volumes_named(within: Catalog, names: [Str]) -> Set<Volume> {
-  Set.of(names.map(name => within.find_volume(name) else panic("there's no volume {name}")))
+  Set.of(names.map(name => find_volume(within, name) else panic("there's no volume {name}")))
 }
 
 pub fn island() -> Catalog {
