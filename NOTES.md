@@ -23,3 +23,25 @@
 5. The volumes printed for a folder are enough to restore all of it that can be recovered, and
    what can't be is named.
 6. The browser never changes a listing.
+
+## Other rules
+- Two stored files are the same version if their path, modified time, size and checksum all match.
+  Any backup's copy of it will do, even a later backup's, but pieces of two copies are never mixed.
+- The copy that's used is the last readable one made by the chosen backup, or else the first made
+  after it. So a folder's list has no needless volume for those copies, but may not be the shortest.
+- "Lost without" names the unavailable volumes of the copy that would otherwise have been used.
+- The version offered is the latest readable one that the file had at an earlier backup. Its date is
+  when it was modified, which is later than the lost one's if the file had been rolled back.
+- A file's list of versions has its whole history, and marks those that are later than the chosen
+  backup or from before a deletion.
+- Backups taken at the same time are in the order of their names, and a date gets the last of them.
+- A date before the first backup shows no files.
+- A filter ignores case. It hides rows, but a folder's totals and its restore list still cover all
+  of its files.
+- With a file selected, `p` chooses the folder that it's in. The same list is printed only once, and
+  nothing is printed after Ctrl-C, which exits with 130.
+- Marks on volumes aren't saved between runs.
+- These are refused too, with exit code 1: a folder with no listings, a subfolder or a link that
+  leads outside, two backups with one name, a path listed twice in one listing, sizes that add up to
+  2^63 bytes, and a `deleted` path that no earlier backup has as a file. So a deleted folder has to
+  be listed file by file.
