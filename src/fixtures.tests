@@ -41,3 +41,15 @@ pub fn island() -> Catalog {
     listing_on(9, 5, [file_line("land/deeds/2.pdf", 8, "E"), file_line("births.db", 9, "F")]),
   ])
 }
+
+// One file with three versions, two of which were stored twice. No version was modified on the day
+// of a backup, so a date can't be right by chance.
+pub fn deed_history() -> Catalog {
+  catalog_of([
+    listing_on(2, none, [file_line("deed", 1, "A")]),
+    listing_on(4, none, [file_line("deed", 3, "B")]),
+    listing_on(6, none, [file_line("deed", 3, "C,D")]),
+    listing_on(8, none, [file_line("deed", 7, "E")]),
+    listing_on(10, none, [file_line("deed", 7, "F,G")]),
+  ])
+}

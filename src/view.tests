@@ -1,5 +1,5 @@
 // A Session runs the view with no terminal.
-import ./fixtures { island }
+import ./fixtures { deed_history, island }
 
 const up = "\x1b[A"
 const down = "\x1b[B"
@@ -87,7 +87,7 @@ test "the selection comes back with its file" {
 
 // Marks the volumes, which are given by their letters, and closes the panel.
 fn marking(letters: Str) -> Text {
-  marks = "ABCDEF".char_list().map(letter => if letters.contains("{letter}") { " " } else { "" })
+  marks = "ABCDEFG".char_list().map(letter => if letters.contains("{letter}") { " " } else { "" })
   "v\x1b[H{marks.join(down)}v"
 }
 
@@ -124,6 +124,34 @@ test "no screen is so narrow that an offer loses its date" {
   for line in browser.press(marking("D") + to_map + each("", "v")).lines() {
     expect line.contains("2026-03-02") or not (line.contains("offer") or line.contains("older v"))
   }
+}
+
+test "no list of versions is so narrow that a version loses its date" {
+  var browser = Browser(deed_history(), (each(1..90), 24))
+  for line in browser.press(marking("AEG") + down + "\r").lines() {
+    // The offered version has been held since the 4th, and it's the only one that's recoverable.
+    if ["2026-03-04", "300 B", " rec", "older,", "offer"].any(part => line.contains(part)) {
+      expect line.contains("2026-03-03 09:30")
+    }
+  }
+}
+
+test "a narrow list of versions keeps their states, and leaves out the other dates" {
+  var browser = Browser(deed_history(), (50, 24))
+  shown = browser.press(marking("AEG") + down + "\r")
+  expect shown.contains("2026-03-03 09:30 recoverable older, offered")
+  expect not shown.contains("Held since")
+}
+
+test "80 columns have room for all of a version, even in a list that scrolls" {
+  time = each("09:30", "09:30:15", "09:30:15.250")
+  var browser = Browser(fixtures.catalog_of(List.filled_by(20, index => {
+    line = fixtures.file_line("a", index + 1, if index == 19 { "A" } else { "B" })
+    fixtures.listing_on(index + 2, none, [line.replace("09:30", time)])
+  })))
+
+  shown = browser.press(marking("A") + down + "\r")
+  expect shown.contains("2026-03-19 {time} 1.9 kB 2026-03-20 recoverable older, offered")
 }
 
 test "there may be no volumes to mark" {

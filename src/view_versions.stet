@@ -12,13 +12,17 @@ fn History.new(file: Size, app: App, records: Catalog) -> History {
   History { file, backup, span }
 }
 
-table HistoryColumn | title: Str   | width: ui.Length | align: ui.Align {
-  modified          | "Modified"   | :fit             | :left
-  size              | "Size"       | :fixed(8)        | :right
-  since             | "Held since" | :fixed(10)       | :left
-  state             | "State"      | :fixed(11)       | :left
-  remark            | ""           | :fill            | :left
+// The Modified column is as wide as the file's longest time.
+table HistoryColumn | title: Str   | width: ui.Length? | align: ui.Align {
+  modified          | "Modified"   | none              | :left
+  size              | "Size"       | :fixed(8)         | :right
+  since             | "Held since" | :fixed(10)        | :left
+  state             | "State"      | :fixed(11)        | :left
+  remark            | ""           | :fill             | :left
 }
+
+// What a table needs beside the Modified column, to have every column and a whole "older, offered".
+const other_columns_width = 49
 
 // Returns true when it should close.
 fn history_dialog(edit history: History, app: App, records: Catalog) -> Bool {
@@ -31,25 +35,7 @@ fn history_dialog(edit history: History, app: App, records: Catalog) -> Bool {
     width: :percent(96),
     height: :percent(80),
     () => {
-      headings = HistoryColumn.all.map(column => {
-        ui.TableColumn { title: column.title, width: column.width, align: column.align }
-      })
-
-      // The newest is at the top.
-      last = spans.size - 1
-      row = ui.table_list(
-        "versions",
-        headings,
-        spans.size,
-        last - history.span,
-        (row, position) => {
-          column = HistoryColumn.all[position]
-          cell = history_cell(history, last - row, column, app, records)
-          ui.label(cell.text, style: cell.style, align: column.align)
-        },
-      )
-      history.span = last - row
-
+      ui.with_size((width, _) => history_table(edit history, width, app, records))
       ui.separator()
       ui.component("span {history.span}", () => ui.scroll("copies", () => {
         span = spans[history.span]
@@ -63,6 +49,34 @@ fn history_dialog(edit history: History, app: App, records: Catalog) -> Bool {
   )
 
   is_done
+}
+
+// A version's own date comes first and has a fixed width, since a column that's left to `:fit`
+// gives way to the others on a narrow screen. That would leave "Held since" as the only whole date.
+fn history_table(edit history: History, width: Size, app: App, records: Catalog) {
+  file = records.files[history.file]
+  date_widths = file.versions.map(version => stamp.format(version.content.modified).size)
+  date_width = date_widths.max() else panic("a file that's shown has a version")
+  columns: List<HistoryColumn> = if width >= date_width + other_columns_width {
+    copy HistoryColumn.all
+  } else {
+    [:modified, :state, :remark]
+  }
+
+  headings = columns.map(column => ui.TableColumn {
+    title: column.title,
+    width: column.width else :fixed(date_width),
+    align: column.align,
+  })
+
+  // The newest is at the top.
+  last = file.timeline.spans.size - 1
+  selected = ui.table_list("versions", headings, last + 1, last - history.span, (row, column) => {
+    cell = history_cell(history, last - row, columns[column], app, records)
+    ui.label(cell.text, style: cell.style, align: columns[column].align)
+  })
+
+  history.span = last - selected
 }
 
 fn history_cell(
