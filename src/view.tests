@@ -119,6 +119,51 @@ test "an older version is offered with its own date" {
   expect shown.contains("2026-03-02 09:30 older version, offered from A, B")
 }
 
+// Selects the one file of `deed_history`, with these volumes marked.
+fn deed_without(letters: Str) -> Browser {
+  var browser = Browser(deed_history())
+  _ = browser.press(marking(letters) + down)
+  browser
+}
+
+test "an offer has its own date, and not the first version's" {
+  var browser = deed_without("EG")
+  shown = browser.press("")
+  expect shown.contains("deed 700 B 2026-03-07 lost; 2026-03-03 offered")
+  expect shown.contains("\n2026-03-03 09:30 older version, offered from C, D\n")
+}
+
+test "the volumes that are named are those of a copy that can be read" {
+  (marked, line) = each(
+    ("E", "2026-03-07 09:30 recoverable from F, G"),
+    ("G", "2026-03-07 09:30 recoverable from E"),
+    ("BEG", "2026-03-03 09:30 older version, offered from C, D"),
+    ("DEG", "2026-03-03 09:30 older version, offered from B"),
+  )
+  var browser = deed_without(marked)
+  expect browser.press("").lines().has(line)
+}
+
+test "a lost version names what's missing from the copy that would have been used" {
+  var browser = deed_without("EG")
+  expect browser.press("").lines().has("2026-03-07 09:30 lost without G")
+  expect browser.press("[").lines().has("2026-03-07 09:30 lost without E")
+}
+
+test "each version in a list is judged by all of its copies, and only one is offered" {
+  (marked, newest, middle, oldest) = each(
+    ("AE", "recoverable", "recoverable older", "lost older"),
+    ("BEG", "lost", "recoverable older, offered", "recoverable older"),
+    ("BDEG", "lost", "lost older", "recoverable older, offered"),
+    ("ABCEF", "lost", "lost older", "lost older"),
+  )
+  var browser = deed_without(marked)
+  shown = browser.press("\r")
+  expect shown.contains("2026-03-07 09:30 700 B 2026-03-08 {newest} ◂ on the chosen date │")
+  expect shown.contains("2026-03-03 09:30 300 B 2026-03-04 {middle} │")
+  expect shown.contains("2026-03-01 09:30 100 B 2026-03-02 {oldest} │")
+}
+
 test "no screen is so narrow that an offer loses its date" {
   var browser = Browser(island(), (each(1..90), 24))
   for line in browser.press(marking("D") + to_map + each("", "v")).lines() {
