@@ -1,29 +1,5 @@
-// A Session runs the view with no terminal.
+import ./keyboard { Browser, down, escape, home, left, right, up }
 import ./fixtures { deed_history, island }
-
-const up = "\x1b[A"
-const down = "\x1b[B"
-const right = "\x1b[C"
-const left = "\x1b[D"
-const escape = "\x1b"
-
-type Browser { records: Catalog, screen: Screen, session: ui.Session }
-
-fn Browser.new(take records: Catalog, size: (Int, Int) = (80, 24)) -> Browser {
-  Browser { screen: Screen.new(App.new(records)), records, session: ui.Session.new(size) }
-}
-
-fn Browser.draw(edit self) -> tui.Frame {
-  @session.render((edit provider) => with ui.View = edit provider { show(edit @screen, @records) })
-}
-
-// Types the keys, and returns the screen with each run of spaces made into one.
-fn Browser.press(edit self, keys: Str) -> Text {
-  @session.send_keys(keys, uses_alt: false)
-  @draw().text().lines().map(line => line.words().list().join(" ")).join("\n")
-}
-
-fn Browser.selected_path(self) -> Str { @screen.app.selected_row().path }
 
 fn screen_after(keys: Str) -> Text {
   var browser = Browser(island())
@@ -88,7 +64,7 @@ test "the selection comes back with its file" {
 // Marks the volumes, which are given by their letters, and closes the panel.
 fn marking(letters: Str) -> Text {
   marks = "ABCDEFG".char_list().map(letter => if letters.contains("{letter}") { " " } else { "" })
-  "v\x1b[H{marks.join(down)}v"
+  "v{home}{marks.join(down)}v"
 }
 
 const to_map = "{down}{down}{right}{down}{down}"
@@ -179,6 +155,13 @@ test "no list of versions is so narrow that a version loses its date" {
       expect line.contains("2026-03-03 09:30")
     }
   }
+}
+
+test "a narrow restore list wraps an offer, and cuts nothing from it" {
+  var browser = Browser(deed_history(), (each(14..90), 120))
+  _ = browser.press(marking("EG") + "p")
+  letters = browser.lines_in("Res").join("").replace(" ", "")
+  expect letters.contains("2026-03-0309:30olderversion,offeredfromC,D")
 }
 
 test "a narrow list of versions keeps their states, and leaves out the other dates" {

@@ -1,0 +1,54 @@
+// Types into the view and reads its screen. A Session runs the view with no terminal.
+import extra/term_ui as ui
+import extra/tui
+import ./app { App }
+import ./catalog { Catalog }
+import ./view { Screen }
+
+pub const up = "\x1b[A"
+pub const down = "\x1b[B"
+pub const right = "\x1b[C"
+pub const left = "\x1b[D"
+pub const home = "\x1b[H"
+pub const escape = "\x1b"
+
+pub data Browser { records: Catalog, screen: Screen, session: ui.Session }
+
+pub fn Browser.new(take records: Catalog, size: (Int, Int) = (80, 24)) -> Browser {
+  Browser { screen: Screen.new(App.new(records)), records, session: ui.Session.new(size) }
+}
+
+pub fn Browser.draw(edit self) -> tui.Frame {
+  @session.render((edit provider) => with ui.View = edit provider {
+    view.show(edit @screen, @records)
+  })
+}
+
+// Types the keys, and returns the screen with each run of spaces made into one.
+pub fn Browser.press(edit self, keys: Str) -> Text {
+  @session.send_keys(keys, uses_alt: false)
+  @draw().text().lines().map(squeezed).join("\n")
+}
+
+pub fn Browser.selected_path(self) -> Str { @screen.app.selected_row().path }
+
+// Returns the lines in the panel or the dialog whose title begins so, apart from blanks and rules.
+pub fn Browser.lines_in(edit self, title: Str) -> List<Text> {
+  shown = @draw().text()
+  (above, some(rest)) = shown.cut_text("╭ {title}") else panic("nothing has the title {title}")
+  start = above[(above.find_last('\n') else -1) + 1..].char_count()
+  width = rest.cut_text("╮").0.char_count() + title.char_count() + 1
+
+  var inside = List<Text>()
+  for line in rest.lines()[1..] {
+    cells = line.char_list()
+    if cells[start] == '╰' { break }
+    var text = ""
+    for cell in cells[start + 1..start + 1 + width] { text.push_char(cell) }
+    if not text.is_blank() and not text.contains("─") { inside.push(squeezed(text)) }
+  }
+
+  inside
+}
+
+pub fn squeezed(line: Str) -> Text { line.words().list().join(" ") }
