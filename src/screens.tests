@@ -1,6 +1,6 @@
 // Types generated keys into the browser, and compares what it draws and prints with model.tests.
 import ./fixtures { catalog_of }
-import ./keyboard { Browser, down, home }
+import ./keyboard { Browser, down, escape, home, squeezed }
 import ./model { Edition, Model, Night, Record, Stored, Tape }
 
 type Step = toggle(Tape) | back | forward | type_date(Day) | clear_marks | only_lost
@@ -80,6 +80,80 @@ fn file_details(model: Model, file: Held, backup: Int) -> List<Text> {
   [loss, "2026-03-0{older.edition} 09:30 older version, offered from {names(older.tapes)}"]
 }
 
+// Returns the lines of a file's list of versions, as it opens.
+fn versions(model: Model, file: Held, chosen: Int) -> List<Text> {
+  held = model.history(file.record)
+  var lines: List<Text> = ["Modified Size Held since State"]
+  for backup in reverse 0..held.size {
+    before: Edition? = if backup > 0 { held[backup - 1] } else { none }
+    if held[backup] == before { continue }
+    since = "2026-03-{model.backups[backup].day()}"
+    edition = held[backup] else {
+      lines.push("deleted {since}")
+      continue
+    }
+
+    state = if model.readable(file.record, edition, chosen) is none {
+      "lost"
+    } else {
+      "recoverable"
+    }
+
+    remark = remark_on(held, backup, chosen, file)
+    lines.push("2026-03-0{edition} 09:30 {edition}00 B {since} {state} {remark}")
+  }
+
+  copies = model.copies_of(file.record, file.edition, held.size)
+  lines.push("{file.edition}00 bytes, checksum sum, {copies.size.with_noun("copy", "copies")}:")
+  for stored in copies {
+    tapes =
+      stored.tapes.map(tape => "{tape}{if model.marked.has(tape) { " (unavailable)" } else { "" }}")
+    lines.push("n{stored.backup}: {tapes.join(", ")}")
+  }
+
+  lines + ["escape back"]
+}
+
+fn remark_on(held: [Edition?], backup: Int, chosen: Int, file: Held) -> Str {
+  if backup > chosen { return "later" }
+  since = held[backup..chosen + 1]
+  if since.all(edition => edition == file.edition) { return "◂ on the chosen date" }
+  if since.any(edition => edition is none) { return "before a deletion" }
+  if file.is_lost() and file.restored?.edition == held[backup] { "older, offered" } else { "older" }
+}
+
+// Returns the lines of a folder's restore list, with no blanks or indents.
+fn restore_list(model: Model, folder: Str, day: Int, backup: Int) -> List<Text> {
+  files = held_under(model, folder, backup)
+  lost = files.filter(file => file.is_lost())
+  needed = sorted_tapes(files.filter(file => not file.is_lost()).filter_map(file => file.restored))
+  more = sorted_tapes(lost.filter_map(file => file.restored)).filter(tape => not needed.has(tape))
+  marked = Tape.all.filter(tape => model.marked.has(tape))
+  var lines: List<Text> = [
+    "To restore /{folder} as of 2026-03-{day}",
+    "Backup: n{backup}, taken {model.backups[backup].time()}",
+    "Unavailable: {if marked.is_empty() { "none" } else { names(marked) }}",
+    "Recoverable: {files.size - lost.size} of {files.size.with_noun("file")}",
+    "Volumes needed ({needed.size}):",
+  ]
+
+  lines += needed.map(tape => "{tape}")
+  if not more.is_empty() {
+    lines.push("More volumes, for older versions ({more.size}):")
+  }
+
+  lines += more.map(tape => "{tape}")
+  if not lost.is_empty() { lines.push("Lost files ({lost.size}):") }
+  for file in lost {
+    lines.push("/{file.record.path}")
+    lines.extend(
+      file_details(model, file, backup).first_items(if file.restored is none { 1 } else { 2 })
+    )
+  }
+
+  lines
+}
+
 // Marks or unmarks a tape, if any listing names it, and returns the keys that do the same.
 fn toggle(edit model: Model, tape: Tape) -> Text {
   row = sorted_tapes(model.copies).find(tape) else return ""
@@ -135,6 +209,16 @@ fn check_heading(lines: [Str], model: Model, choice: Choice) {
     }
 }
 
+// Chooses the selected folder, whose list has to be both shown and kept for printing.
+fn check_printing(edit browser: Browser, expected: [Text]) {
+  _ = browser.press("p")
+  expect browser.lines_in("Restore list") == expected + ["escape back q print and quit"]
+  _ = browser.press(escape)
+
+  printed = browser.screen.printout().lines().filter(line => not line.is_empty()).map(squeezed)
+  expect "{printed.join("\n")}\nTo restore".contains("{expected.join("\n")}\nTo restore")
+}
+
 // Selects each row in turn, and checks all that's shown of it.
 fn check_screen(edit browser: Browser, model: Model, choice: Choice) {
   check_heading(browser.press(home).lines(), model, choice)
@@ -150,10 +234,16 @@ fn check_screen(edit browser: Browser, model: Model, choice: Choice) {
     if name.ends_with("/") {
       rows.push(folder_row(name, files))
       expect details == folder_details(files)
+      if choice.backup is some(backup) {
+        check_printing(edit browser, restore_list(model, path, choice.day, backup))
+      }
     } else {
       backup = choice.backup else panic("only a backup holds a file")
       rows.push(file_row(name, files[0]))
       expect details == file_details(model, files[0], backup)
+      _ = browser.press("\r")
+      expect browser.lines_in("Versions of /{path}") == versions(model, files[0], backup)
+      _ = browser.press(escape)
     }
   }
 
