@@ -10,19 +10,44 @@ pub fn pieces_of(file: File, source: Source) -> [Volume] {
   file.versions[source.version].copies[source.stored].pieces
 }
 
-spec fn is_whole(pieces: [Volume], unavailable: Set<Volume>) -> Bool {
+pub spec fn is_whole(pieces: [Volume], unavailable: Set<Volume>) -> Bool {
   every volume in pieces { not unavailable.has(volume) }
 }
 
-spec fn is_lost(version: Version, unavailable: Set<Volume>) -> Bool {
+pub spec fn is_lost(version: Version, unavailable: Set<Volume>) -> Bool {
   every stored in version.copies {
     any volume in stored.pieces { unavailable.has(volume) }
   }
 }
 
 // Whether the file is there at `first`, at `last` and at every backup between them.
-spec fn is_unbroken(file: File, first: Size, last: Size) -> Bool {
+pub spec fn is_unbroken(file: File, first: Size, last: Size) -> Bool {
   every backup in first..=last { file.timeline.version_at(backup) is not none }
+}
+
+// Whether the version that this backup holds has a copy that can be read.
+spec fn can_read_at(file: File, backup: Size, unavailable: Set<Volume>) -> Bool {
+  file.timeline.version_at(backup) is some(number)
+    and file.versions.get(number) is some(version)
+    and not is_lost(version, unavailable)
+}
+
+// Whether `chosen` is the last readable copy made by `backup`, or else the first made after it.
+spec fn is_preferred(
+  version: Version,
+  chosen: Int,
+  backup: Size,
+  unavailable: Set<Volume>,
+) -> Bool {
+  every other, stored in version.copies {
+    if is_whole(stored.pieces, unavailable) {
+      if version.copies[chosen].backup <= backup {
+        other <= chosen or stored.backup > backup
+      } else {
+        other >= chosen and stored.backup > backup
+      }
+    }
+  }
 }
 
 // Says what restoring this file to the given backup would bring back.
@@ -42,6 +67,20 @@ pub fn fate_of(file: File, backup: Size, unavailable: Set<Volume>) -> Fate {
     }
   }
 
+  // If any such version can be read, then one is offered, and it's the latest.
+  claim if result is :lost(_, offer) {
+    every earlier in 0..backup {
+      if is_unbroken(file, earlier, backup) and can_read_at(file, earlier, unavailable) {
+        offer is some(older)
+          and any later in earlier..backup { file.timeline.version_at(later) == older.version }
+      }
+    }
+  }
+
+  claim if result is :recoverable(source) | :lost(_, some(source)) {
+    is_preferred(file.versions[source.version], source.stored, backup, unavailable)
+  }
+
   span = file.timeline.span_at(backup) else return :absent
   version = file.timeline.spans[span].version else return :absent
   if readable_copy(file.versions[version], backup, unavailable) is some(stored) {
@@ -50,7 +89,16 @@ pub fn fate_of(file: File, backup: Size, unavailable: Set<Volume>) -> Fate {
 
   for earlier in reverse 0..span {
     invariant every later in earlier..=span { file.timeline.spans[later].version is not none }
+    invariant every later in file.timeline.spans[earlier].start..=backup {
+      not can_read_at(file, later, unavailable)
+    }
 
+    spec end = file.timeline.spans[earlier + 1].start - 1
+    prove every within in file.timeline.spans[earlier].start..=end {
+      file.timeline.version_at(within) == file.timeline.spans[earlier].version
+    }
+
+    prove file.timeline.version_at(end) == file.timeline.spans[earlier].version
     older = file.timeline.spans[earlier].version else break
     if readable_copy(file.versions[older], backup, unavailable) is some(stored) {
       prove file.timeline.version_at(file.timeline.spans[earlier].start) == older
@@ -67,6 +115,7 @@ pub fn fate_of(file: File, backup: Size, unavailable: Set<Volume>) -> Fate {
 pub fn readable_copy(version: Version, backup: Size, unavailable: Set<Volume>) -> Size? {
   claim (result is none) == is_lost(version, unavailable)
   claim if result is some(stored) { is_whole(version.copies[stored].pieces, unavailable) }
+  claim if result is some(stored) { is_preferred(version, stored, backup, unavailable) }
 
   made_by_then = version.copies.find_last_where(stored => {
     stored.backup <= backup and is_readable(stored, unavailable)
@@ -81,6 +130,17 @@ pub fn is_readable(stored: StoredCopy, unavailable: Set<Volume>) -> Bool {
 
 // Returns the unavailable volumes of the copy that would otherwise have been read.
 pub fn missing_volumes(version: Version, backup: Size, unavailable: Set<Volume>) -> List<Volume> {
+  claim any usual, stored in version.copies {
+    is_preferred(version, usual, backup, Set()) and every volume: Volume {
+      result.has(volume) == (stored.pieces.has(volume) and unavailable.has(volume))
+    }
+  }
+
+  // Getting back just these volumes is enough to recover the version.
+  claim any stored in version.copies {
+    every volume in stored.pieces { result.has(volume) or not unavailable.has(volume) }
+  }
+
   usual = readable_copy(version, backup, Set()) else panic("every version has a copy")
   var missing = Set.of(version.copies[usual].pieces)
   missing.retain_all(unavailable)
