@@ -20,6 +20,10 @@ spec fn can_restore(file: File, version: Size, volumes: Set<Volume>) -> Bool {
   }
 }
 
+spec fn is_held(file: File, folder: Str, backup: Size) -> Bool {
+  file.path.starts_with(folder) and file.timeline.version_at(backup) is not none
+}
+
 // `folder` is empty or ends in a slash.
 pub fn plan_for(files: [File], folder: Str, backup: Size, unavailable: Set<Volume>) -> Plan {
   // Someone who fetches just these volumes gets back every file that isn't named as lost.
@@ -36,6 +40,26 @@ pub fn plan_for(files: [File], folder: Str, backup: Size, unavailable: Set<Volum
     files[number].path.starts_with(folder)
       and fate_of(files[number], backup, unavailable) is :lost(_, _)
   }
+
+  // The volumes for older versions have a whole copy of each one that's offered.
+  claim every number in result.lost {
+    if fate_of(files[number], backup, unavailable) is :lost(_, some(older)) {
+      can_restore(files[number], older.version, result.older_volumes)
+    }
+  }
+
+  // Nobody is sent for a volume that the folder has no use for.
+  claim every volume in result.volumes {
+    any file in files {
+      file.path.starts_with(folder)
+        and fate_of(file, backup, unavailable) is :recoverable(source)
+        and pieces_of(file, source).has(volume)
+    }
+  }
+
+  // Each of the folder's files is counted once, as recoverable or as lost.
+  claim result.recoverable + result.lost.size == files.count(file => is_held(file, folder, backup))
+  claim every i in 1..result.lost.size { result.lost[i - 1] < result.lost[i] }
 
   var plan = Plan {}
   for number, file in files {
@@ -67,6 +91,20 @@ pub data Request { folder: Str, date: Date, backup: Size, unavailable: read Set<
 
 // Returns the lines to print. Names come from listings, so their control characters are replaced.
 pub fn restore_list(records: Catalog, request: Request) -> List<Text> {
+  // Each volume that the plan needs has a line, and so does each lost file.
+  spec planned = plan_for(records.files, request.folder, request.backup, request.unavailable)
+  claim every volume in planned.volumes {
+    result.has(printf.replace_control_chars(volume_line(volume, records)))
+  }
+
+  claim every volume in planned.older_volumes {
+    result.has(printf.replace_control_chars(volume_line(volume, records)))
+  }
+
+  claim every number in planned.lost {
+    result.has(printf.replace_control_chars(path_line(records.files[number])))
+  }
+
   plan = plan_for(records.files, request.folder, request.backup, request.unavailable)
   backup = records.backups[request.backup]
   marked = records.volume_names(request.unavailable.keys().sorted())
@@ -88,7 +126,11 @@ pub fn restore_list(records: Catalog, request: Request) -> List<Text> {
     lines.append(["", "Lost files ({plan.lost.size.with_commas()}):"])
   }
 
-  for number in plan.lost {
+  for done, number in plan.lost {
+    invariant every volume in plan.volumes { lines.has(volume_line(volume, records)) }
+    invariant every volume in plan.older_volumes { lines.has(volume_line(volume, records)) }
+    invariant every named in plan.lost[..done] { lines.has(path_line(records.files[named])) }
+
     add_lost_file(edit lines, records.files[number], request, records)
   }
 
@@ -96,16 +138,26 @@ pub fn restore_list(records: Catalog, request: Request) -> List<Text> {
 }
 
 fn add_volumes(edit lines: List<Text>, title: Str, volumes: Set<Volume>, records: Catalog) {
+  claim every line in old lines { lines.has(line) }
+  claim every volume in volumes { lines.has(volume_line(volume, records)) }
+
   lines.append(["", "{title} ({volumes.size.with_commas()}):"])
-  for volume in volumes.keys().sorted() { lines.push("  {records.volume_name(volume)}") }
+  for volume in volumes.keys().sorted() { lines.push(volume_line(volume, records)) }
 }
 
+fn volume_line(volume: Volume, records: Catalog) -> Text { "  {records.volume_name(volume)}" }
+
+fn path_line(file: File) -> Text { "  /{file.path}" }
+
 fn add_lost_file(edit lines: List<Text>, file: File, request: Request, records: Catalog) {
+  claim every line in old lines { lines.has(line) }
+  claim lines.has(path_line(file))
+
   :lost(version, older) = fate_of(file, request.backup, request.unavailable) else {
     panic("a plan names only files that are lost")
   }
 
-  lines.push("  /{file.path}")
+  lines.push(path_line(file))
   lines.push(
     "    {loss_text(file.versions[version], request.backup, request.unavailable, records)}"
   )
@@ -124,6 +176,9 @@ pub fn loss_text(
 
 // The date comes first, so that a narrow screen can't cut it off and leave the offer.
 pub fn offer_text(file: File, older: Source, records: Catalog) -> Text {
+  claim result.starts_with(stamp.format(file.versions[older.version].content.modified))
+  claim result.ends_with(records.volume_names(pieces_of(file, older)))
+
   modified = stamp.format(file.versions[older.version].content.modified)
   "{modified}  older version, offered from {records.volume_names(pieces_of(file, older))}"
 }
