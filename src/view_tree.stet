@@ -78,6 +78,12 @@ fn folder_state(tally: Tally) -> Run {
 // An older version's date comes before the word that offers it, so that a narrow screen can't cut
 // off the date and leave the offer.
 fn file_state(file: File, fate: Fate) -> Run {
+  claim (result.text == "recoverable") == (fate is :recoverable(_))
+  claim if fate is :lost(_, none) { result.text == "lost" }
+  claim if fate is :lost(_, some(older)) {
+    result.text == "lost; {time.date(file.versions[older.version].content.modified)} offered"
+  }
+
   match fate {
     :absent => panic("an absent file has no row")
     :recoverable(_) => Run { text: "recoverable", style: good }

@@ -86,6 +86,17 @@ fn history_cell(
   app: App,
   records: Catalog,
 ) -> Run {
+  // Each version has its own date, and is called recoverable just when it has a whole copy.
+  claim if records.files[history.file].timeline.spans[position].version is some(number) {
+    listed = records.files[history.file].versions[number]
+    match column {
+      :modified => result.text == stamp.format(listed.content.modified)
+      :state => result.text
+        == if recovery.is_lost(listed, app.unavailable) { "lost" } else { "recoverable" }
+      else => true
+    }
+  }
+
   file = records.files[history.file]
   span = file.timeline.spans[position]
   since = Run { text: "{time.date(records.backups[span.start].taken)}" }
@@ -111,6 +122,14 @@ fn history_cell(
 
 // Says how a span of the timeline stands to the chosen backup.
 fn remark_on(file: File, position: Size, backup: Size, fate: Fate) -> Run {
+  // Only the version that's offered is marked so, and not where it's later or since deleted.
+  claim (result.text == "older, offered")
+    == (fate is :lost(_, some(older))
+      and file.timeline.span_at(backup) is some(chosen)
+      and position < chosen
+      and file.timeline.spans[position].version == older.version
+      and every between in position..chosen { file.timeline.spans[between].version is not none })
+
   spans = file.timeline.spans
   current = file.timeline.span_at(backup) else panic("an absent file has no row")
   if position == current { return Run { text: "◂ on the chosen date", style: strong } }
