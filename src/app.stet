@@ -1,6 +1,6 @@
 // The state of the browser, and what the user can do to it. This knows nothing about the screen.
 import time { Date }
-import ./catalog { Catalog, Volume }
+import ./catalog { Catalog, File, Volume }
 import ./recovery { Fate }
 import ./tree { Filter, Outline, Row }
 
@@ -16,7 +16,20 @@ pub type App {
   pub readonly selected: Size = 0,
   // What the user last selected. It's kept while it has no row, and is selected when it's back.
   wanted_path: Text = "",
+  // The files that the fates were worked out for.
+  files: ProofOnly<List<File>> = proof_only([]),
 }
+  // The fates and the rows are never left over from another backup, or from other marks.
+  claim @fates.size == @files.size
+  claim every number, file in @files { @fates[number] == fate_at(file, @backup, @unavailable) }
+  // A file that the chosen backup doesn't hold has no row.
+  claim every row in @rows {
+    if row.kind is :file(number) {
+      number < @files.size
+        and @backup is some(backup)
+        and @files[number].timeline.version_at(backup) is not none
+    }
+  }
 
 // Starts at the last backup.
 pub fn App.new(records: Catalog) -> App {
@@ -27,15 +40,15 @@ pub fn App.new(records: Catalog) -> App {
 }
 
 pub fn App.choose_date(edit self, records: Catalog, date: Date) {
+  claim @date == date and @backup == records.backup_on(date)
+
   @date = date
-  @backup = records.backup_on(date)
-  @reassess(records)
+  @reassess(records, records.backup_on(date), @unavailable)
 }
 
 pub fn App.choose_backup(edit self, records: Catalog, backup: Size) {
   @date = time.date(records.backups[backup].taken)
-  @backup = backup
-  @reassess(records)
+  @reassess(records, backup, @unavailable)
 }
 
 pub fn App.step_back(edit self, records: Catalog) {
@@ -48,13 +61,13 @@ pub fn App.step_forward(edit self, records: Catalog) {
 }
 
 pub fn App.set_unavailable(edit self, records: Catalog, take volumes: Set<Volume>) {
-  @unavailable = volumes
-  @reassess(records)
+  @reassess(records, @backup, volumes)
 }
 
 pub fn App.toggle_volume(edit self, records: Catalog, volume: Volume) {
-  if not @unavailable.swap_remove(volume) { @unavailable.add(volume) }
-  @reassess(records)
+  var volumes = @unavailable
+  if not volumes.swap_remove(volume) { volumes.add(volume) }
+  @set_unavailable(records, volumes)
 }
 
 pub fn App.set_filter(edit self, records: Catalog, take filter: Filter) {
@@ -92,11 +105,19 @@ pub fn App.go_up(edit self, records: Catalog) {
   @select(tree.nearest_row(@rows, tree.parent_of(@selected_row().path)))
 }
 
-fn App.reassess(edit self, records: Catalog) {
-  @fates = Frozen.of(records.files.map(file => {
-    recovery.fate_of(file, @backup else return Fate.absent, @unavailable)
-  }))
+fn fate_at(file: File, backup: Size?, unavailable: Set<Volume>) -> Fate {
+  recovery.fate_of(file, backup else return :absent, unavailable)
+}
 
+// The backup and the marks change only here, together with all that follows from them.
+fn App.reassess(edit self, records: Catalog, backup: Size?, take unavailable: Set<Volume>) {
+  claim @backup == backup and identical(@unavailable, old unavailable)
+  claim identical(@files, records.files)
+
+  @files = proof_only(records.files)
+  @fates = Frozen.of(records.files.map(file => fate_at(file, backup, unavailable)))
+  (@backup, @unavailable) = (backup, unavailable)
+  @rows = Frozen.of([])  // These were for the old fates.
   @lay_out(records)
 }
 

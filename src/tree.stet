@@ -25,9 +25,23 @@ fn Outline.is_open(self, folder: Str) -> Bool {
   @folds.get(folder) else (folder.is_empty() or @filter.is_on())
 }
 
+// Whether each file that has a row is there to be restored or lost, and is under its own path.
+pub spec fn shows_only_held(rows: [Row], files: [File], fates: [Fate]) -> Bool {
+  every row in rows {
+    if row.kind is :file(number) {
+      number < files.size
+        and number < fates.size
+        and fates[number] is not :absent
+        and row.path == files[number].path
+    }
+  }
+}
+
 // `fates` has an item for each file. The first row is always the top folder. A filter hides rows,
 // but a folder's tally still has all of its files, so that it never looks safer than it is.
 pub fn rows_of(files: [File], fates: [Fate], outline: Outline) -> List<Row> {
+  claim shows_only_held(result, files, fates)
+
   sought = unicode.name_key(outline.filter.text)
   var layout = Layout {}
   layout.enter("", outline)
