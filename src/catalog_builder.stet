@@ -101,11 +101,53 @@ fn link(heading: Heading, headings: [Heading], positions: Map<Text, Size>) -> Ba
   Backup { name, taken: heading.taken, base }
 }
 
+// Whether this backup stored a copy of the version at this position.
+spec fn has_copy(versions: [Version], number: Int, backup: Int) -> Bool {
+  versions.get(number) is some(version) and any stored in version.copies { stored.backup == backup }
+}
+
 fn finish_file(take path: Text, take draft: Draft, backups: [Backup], order: Order) -> File {
+  // A backup holds only a version that had been stored by then, with no deletion since.
+  claim if succeeds {
+    every backup in 0..backups.size {
+      if result.timeline.version_at(backup) is some(number) {
+        any source in 0..=backup {
+          has_copy(result.versions, number, source) and every listed in (old draft).deleted_in {
+            not source <= order.backups[listed] <= backup
+          }
+        }
+      }
+    }
+  }
+
+  // A complete backup holds only what it stored itself.
+  claim if succeeds {
+    every position, backup in backups {
+      if backup.base is none and result.timeline.version_at(position) is some(number) {
+        has_copy(result.versions, number, position)
+      }
+    }
+  }
+
   var reports = backups.map(silent_report)
-  var versions = take draft.versions
+  Draft { versions: drafted, deleted_in } = take draft
+  var versions = drafted
   for number, edit version in versions {
-    for edit stored in version.copies {
+    invariant reports.size == backups.size
+    invariant every at, report in reports {
+      report == silent_report(backups[at])
+        or (report is :stored(done) and done < number and has_copy(versions, done, at))
+    }
+
+    spec before = reports
+    for place, edit stored in version.copies {
+      invariant reports.size == backups.size
+      invariant every at, report in reports {
+        report == before[at]
+          or (report == :stored(number)
+            and any done in 0..place { version.copies[done].backup == at })
+      }
+
       stored.backup = order.backups[stored.backup]
       stored.pieces = stored.pieces.map(volume => order.volumes[Int(volume)])
       reports[stored.backup] = :stored(number)
@@ -114,7 +156,12 @@ fn finish_file(take path: Text, take draft: Draft, backups: [Backup], order: Ord
     version.copies.sort_by_int(stored => stored.backup)
   }
 
-  for listed in draft.deleted_in {
+  spec stored_reports = reports
+  for place, listed in deleted_in {
+    invariant reports.size == backups.size
+    invariant every at, report in reports { report == stored_reports[at] or report is :gone }
+    invariant every done in deleted_in[..place] { reports[order.backups[done]] is :gone }
+
     backup = order.backups[listed]
 
     // This is a folder or a misspelling. Passing over it would show what was meant to be deleted.
