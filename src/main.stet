@@ -67,6 +67,9 @@ fn run(options: Options) -> u8 {
 }
 
 fn main() -> u8 {
+  // No listing is ever changed, even if the limits in package.stet are widened.
+  claim never uses files except [files.read]
+
   options = cli.read<Options>("restore-points") catch e { return cli.report(e) }
   run(options) catch e {
     match e {

@@ -78,3 +78,28 @@ test "a listing that another builds on has to be there" {
   Fs.files["listings/mon.txt"] = copy monday.replace("complete", "changes-since sunday").bytes
   expect main() == 1 and has_logged("monday has the changes since sunday, which has no listing")
 }
+
+test "listings that don't fit together are refused, with the reason" {
+  run_as_written()
+  tuesday = monday.replace("monday", "tuesday").replace("03-02", "03-03")
+  (listing, reason) = each(
+    (copy monday, "two listings are for the backup monday"),
+    (
+      tuesday.replace("complete", "changes-since tuesday"),
+      "tuesday has the changes since tuesday, which isn't earlier",
+    ),
+    (
+      tuesday.replace("complete", "changes-since monday\ndeleted land"),
+      "tuesday deletes land, which no earlier backup has as a file",
+    ),
+    (tuesday.replace("1200", "{Int.max_value()}"), "with tuesday, the files' sizes add up"),
+  )
+  Fs.files["listings/tue.txt"] = copy listing.bytes
+  expect main() == 1 and Stdout.out.is_empty() and has_logged(reason)
+}
+
+test "a folder with no listings is refused" {
+  run_as_written()
+  _ = Fs.files.swap_remove("listings/mon.txt")
+  expect main() == 1 and has_logged("the folder has no listings")
+}
