@@ -133,7 +133,6 @@ fn finish_file(take path: Text, take draft: Draft, backups: [Backup], order: Ord
   Draft { versions: drafted, deleted_in } = take draft
   var versions = drafted
   for number, edit version in versions {
-    invariant reports.size == backups.size
     invariant every at, report in reports {
       report == silent_report(backups[at])
         or (report is :stored(done) and done < number and has_copy(versions, done, at))
@@ -141,7 +140,6 @@ fn finish_file(take path: Text, take draft: Draft, backups: [Backup], order: Ord
 
     spec before = reports
     for place, edit stored in version.copies {
-      invariant reports.size == backups.size
       invariant every at, report in reports {
         report == before[at]
           or (report == :stored(number)
@@ -158,7 +156,6 @@ fn finish_file(take path: Text, take draft: Draft, backups: [Backup], order: Ord
 
   spec stored_reports = reports
   for place, listed in deleted_in {
-    invariant reports.size == backups.size
     invariant every at, report in reports { report == stored_reports[at] or report is :gone }
     invariant every done in deleted_in[..place] { reports[order.backups[done]] is :gone }
 
