@@ -40,6 +40,19 @@ test "a file whose contents changed is a new version, even with the same time an
   expect catalog.files[0].versions.size == 2
 }
 
+test "a file with another time or size is a new version, even with the same checksum" {
+  line = file_line("a", 1, "A")
+  changed = each(line.replace("09:30", "09:30:01"), line.replace(" 100 ", " 101 "))
+  catalog = catalog_of([listing_on(1, none, [line]), listing_on(2, 1, [changed])])
+  expect catalog.files[0].versions.size == 2
+}
+
+test "every piece of a file is kept, in order, however many it has" {
+  names = List.filled_by(300, piece => "V{piece * 7 % 290}")
+  catalog = catalog_of([listing_on(1, none, [file_line("a", 1, names.join(","))])])
+  expect catalog.volume_names(catalog.files[0].versions[0].copies[0].pieces) == names.join(", ")
+}
+
 test "backups that were taken together are in the order of their names" {
   first = listing_on(1, none, [])
   catalog = catalog_of([first.replace("d1", "mirror"), first])
@@ -61,6 +74,19 @@ test "listings that don't fit together are refused" {
     "d2",
     "land",
   )
+}
+
+test "a backup can't build on one that was taken at the same time" {
+  mirror = listing_on(1, 1, []).replace("backup d1", "backup mirror")
+  expect catalog_of([listing_on(1, none, []), mirror]) fails Mismatch.late_base("mirror", "d1")
+}
+
+test "a file can't be deleted before it's first stored" {
+  expect catalog_of([
+    listing_on(1, none, []),
+    listing_on(2, 1, ["deleted a"]),
+    listing_on(3, 2, [file_line("a", 3, "A")]),
+  ]) fails Mismatch.unknown_deletion("d2", "a")
 }
 
 test "sizes too large to add up are refused" {

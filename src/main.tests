@@ -95,6 +95,7 @@ test "listings that don't fit together are refused, with the reason" {
     (tuesday.replace("1200", "{Int.max_value()}"), "with tuesday, the files' sizes add up"),
   )
   Fs.files["listings/tue.txt"] = copy listing.bytes
+  Stdin.after(1s, "q")  // If they were accepted, the test would otherwise never end.
   expect main() == 1 and Stdout.out.is_empty() and has_logged(reason)
 }
 

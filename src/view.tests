@@ -47,6 +47,25 @@ test "a backup can be picked from the list" {
   expect screen_after("d2026-03-08{up}\r").contains("Records as of 2026-03-02")
 }
 
+test "the list of backups has each one, and opens at the chosen one" {
+  var browser = Browser(island())
+  _ = browser.press("[d")
+  expect browser.lines_in("Choose a date")[1..4].join("\n") == """
+    2026-03-02 22:00 d2, complete
+    2026-03-05 22:00 d5, changes since d2
+    2026-03-09 22:00 d9, changes since d5
+    """
+  expect browser.press("\r").contains("Backup 2 of 3")
+}
+
+test "a day's earlier backup can be picked, though its date gets the later one" {
+  evening = fixtures.listing_on(1, none, [])
+  morning = evening.replace("d1", "morning").replace("T22", "T08")
+  var browser = Browser(fixtures.catalog_of([evening, morning]))
+  expect browser.press("d{up}\r").contains("Backup 1 of 2, taken 2026-03-01 08:00")
+  expect browser.press("d2026-03-01\r").contains("Backup 2 of 2, taken 2026-03-01 22:00")
+}
+
 test "a date that isn't real is refused" {
   var browser = Browser(island())
   expect browser.press("d2026-02-30\r").contains("Write a real date")
@@ -76,6 +95,12 @@ test "marking a volume shows at once what's lost, and unmarking it undoes that" 
   expect shown.contains("▸ land/ 1 lost of 3") and shown.contains("3 of 4 files can be recovered")
   undone = browser.press(each(" ", "a"))
   expect undone.contains("All volumes are available") and not undone.contains("lost of")
+}
+
+test "the panel shows every mark" {
+  var browser = Browser(island())
+  _ = browser.press(marking("BD") + "v")
+  expect browser.lines_in("Volumes").join(" ") == "[ ] A [✗] B [ ] C [✗] D [ ] E [ ] F"
 }
 
 test "the marks last when the date changes" {
@@ -157,6 +182,19 @@ test "no list of versions is so narrow that a version loses its date" {
   }
 }
 
+test "a wider list of versions never says less of the offer, and has the longest time whole" {
+  var browser = Browser(
+    fixtures.catalog_of([
+      fixtures.listing_on(2, none, [fixtures.file_line("a", 1, "A").replace(":30", ":30:15")]),
+      fixtures.listing_on(4, none, [fixtures.file_line("a", 3, "B")]),
+    ]),
+    (each(54..90), 24),
+  )
+  _ = browser.press(marking("B") + down + "\r")
+  offer = browser.lines_in("Versions")[2]
+  expect offer.starts_with("2026-03-01 09:30:15 ") and offer.ends_with("recoverable older, offered")
+}
+
 test "a narrow restore list wraps an offer, and cuts nothing from it" {
   var browser = Browser(deed_history(), (each(14..90), 120))
   _ = browser.press(marking("EG") + "p")
@@ -236,6 +274,17 @@ test "a history sets apart what's later and what's from before a deletion" {
   expect shown.contains("2026-03-04 recoverable later") and shown.contains("deleted 2026-03-02")
   expect shown.contains("2026-03-01 recoverable before a deletion")
   expect browser.press(down).contains("Gone as of d2.")
+}
+
+test "a later version has its own copies, and a later deletion its own backup" {
+  var browser = Browser(fixtures.catalog_of([
+    fixtures.listing_on(1, none, [fixtures.file_line("a", 1, "A")]),
+    fixtures.listing_on(2, 1, [fixtures.file_line("a", 2, "B")]),
+    fixtures.listing_on(3, 2, ["deleted a"]),
+  ]))
+  shown = browser.press("[[{down}\r{up}")
+  expect shown.contains("checksum sum2") and shown.contains("d2: B")
+  expect browser.press(up).contains("Gone as of d3.")
 }
 
 test "choosing a folder, or a file in it, shows its volumes" {
