@@ -33,8 +33,10 @@
 - The version offered is the latest readable one that the file had at an earlier backup. Its date is
   when it was modified, which is later than the lost one's if the file had been rolled back.
 - A file's list of versions has its whole history, and marks those that are later than the chosen
-  backup or from before a deletion.
+  backup or from before a deletion. On a narrow screen it leaves out Size and Held since, so that
+  each version's own date is the last thing to be cut.
 - Backups taken at the same time are in the order of their names, and a date gets the last of them.
+- `[`, `]` and the list of backups can also choose a day's earlier backup. The heading names it.
 - A date before the first backup shows no files.
 - A filter ignores case. It hides rows, but a folder's totals and its restore list still cover all
   of its files.

@@ -56,23 +56,43 @@ The folder has one UTF-8 text file for each backup, under any name. Hidden files
 - Times have no zone, and may have seconds. Blank lines and lines that begin with `#` are skipped.
 
 ## What's proved
-Each of these is proved of the function that decides it, for any history:
+Each of these is proved of the function that decides it, for any history. The proofs cover the calls
+that return, so they don't rule out a panic.
 - A date gets the last backup taken by the end of that day (src/catalog.stet).
 - A backup holds what its listing stores, or else what its base held, unless the file has been gone
   since. A deleted file is never held again until a backup stores it again (src/timeline.stet).
+- A backup holds only a version that had been stored by then, with no listed deletion since, and a
+  complete one holds only what it stored itself (src/catalog_builder.stet).
+- A file that the chosen backup doesn't hold has no row in the tree, and each file's state is kept
+  in step with that backup and the marks (src/app.stet).
 - A file is found recoverable only if every piece of one copy of its version is on an available
-  volume, and lost only if no copy is. A version that's offered instead can be read, and the file
-  had it at an earlier backup, with no deletion since (src/recovery.stet).
+  volume, and lost only if no copy is. The copy that's used is the one that NOTES.md describes, and
+  getting back the volumes that a file is "lost without" would recover it (src/recovery.stet).
+- A version that's offered instead can be read, and the file had it at an earlier backup, with no
+  deletion since. If there's any such version, the latest is offered (src/recovery.stet).
+- The text of an offer has that version's own date, in a file's row, its list of versions, its
+  details and a restore list. In the last two it also names the volumes of the copy that can be read
+  (src/view_tree.stet, src/view_versions.stet and src/plan.stet).
+- A file's row says "recoverable" just when it was found so, and its list of versions says it of
+  just those that have a whole copy. No other version than the offered one is marked as offered.
 - A folder's volumes are all available, and have a whole copy of each of its files that isn't named
-  as lost. Only its lost files are named so (src/plan.stet).
+  as lost. Each has a piece of a copy that's used. Only its lost files are named so, and the volumes
+  for older versions have a whole copy of each that's offered. The restore list has a line for each
+  of those volumes and lost files (src/plan.stet).
+
+The compiler checks that the program does nothing to a file but read it, so no listing is changed.
+That's also enforced at run time, by the limits in package.stet.
 
 ## What's only tested
-Reading the listings, sorting their lines into each file's history, and all that's drawn or printed
-are only tested. That includes the date on an older version, the states in a file's list of
-versions, and keeping the screen in step with the date and the marks. So are that the version
-offered is the latest that can be read, that its volumes are listed, and that no needless volume is.
-src/app.tests compares generated histories with a model that keeps whole snapshots, and the scripts
-in test/ type into the built program.
+- Reading the listings, refusing bad ones, putting the backups and the copies in order, and
+  gathering each file's lines into versions. So it's only tested that no stored file is left out.
+- That every file which is held and passes the filter has a row, and a folder's totals.
+- What each key does, and that the screen passes the right file, backup and marks to the proved
+  functions. That includes the volumes in the details of a recoverable file.
+- How times and names are written, and the rest of the wording, including the headings and the order
+  of a restore list.
+- The layout, including that no screen up to 90 columns cuts an offer's date and leaves the offer.
 
-That no listing is changed is enforced at run time: package.stet lets the program read the folder
-that it's given, and write no file.
+src/screens.tests types generated keys into generated histories, and compares every row, its
+details, its list of versions and its restore list with the model in src/model.tests. src/app.tests
+compares histories with whole snapshots, and the scripts in test/ run the built program.
