@@ -21,7 +21,7 @@ pub spec fn is_lost(version: Version, unavailable: Set<Volume>) -> Bool {
 }
 
 // Whether the file is there at `first`, at `last` and at every backup between them.
-pub spec fn is_unbroken(file: File, first: Size, last: Size) -> Bool {
+spec fn is_unbroken(file: File, first: Size, last: Size) -> Bool {
   every backup in first..=last { file.timeline.version_at(backup) is not none }
 }
 

@@ -27,5 +27,6 @@ for name, add in ADDITIONS.items():
         start_new_session=True,
         timeout=60,
     )
-    assert ended.returncode == 1 and not ended.stdout and name.encode() in ended.stderr, (name, ended)
+    assert ended.returncode == 1 and not ended.stdout, (name, ended)
+    assert name.encode() in ended.stderr, (name, ended)
     shutil.rmtree("listings")
