@@ -88,7 +88,8 @@ That's also enforced at run time, by the limits in package.stet.
   gathering each file's lines into versions. So it's only tested that no stored file is left out.
 - That every file which is held and passes the filter has a row, and a folder's totals.
 - What each key does, and that the screen passes the right file, backup and marks to the proved
-  functions. That includes the volumes in the details of a recoverable file.
+  functions. That includes how their answers reach a file's details and a restore list: the offer,
+  and the volumes after "lost without" and "recoverable from".
 - How times and names are written, and the rest of the wording, including the headings and the order
   of a restore list.
 - The layout, including that no screen up to 90 columns cuts an offer's date and leaves the offer.
