@@ -21,6 +21,16 @@ test "a file that a complete backup leaves out is gone" {
   expect paths_at(catalog, 1).is_empty()
 }
 
+test "a file that was deleted and put back is kept by a backup that builds on an earlier one" {
+  catalog = catalog_of([
+    listing_on(2, none, [file_line("deed", 1, "A")]),
+    listing_on(3, 2, ["deleted deed"]),
+    listing_on(4, 3, [file_line("deed", 1, "B")]),
+    listing_on(6, 2, []),
+  ])
+  expect paths_at(catalog, 1).is_empty() and paths_at(catalog, 3) == ["deed"]
+}
+
 test "listings may come in any order, and a version that's stored twice has two copies" {
   catalog = catalog_of([
     listing_on(3, none, [file_line("a", 1, "Z,B")]),
