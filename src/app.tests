@@ -45,8 +45,8 @@ fn Model.add_day(edit self, day: Day) {
       continue
     }
 
-    was_remade = base is some(earlier) and @snapshots[earlier..].any(then => not then.has(record))
-    if was != edition or was_remade {
+    // A deleted edition comes back only by being stored, but one backup's copy is enough.
+    if was != edition or not @has_had(record, edition) {
       tapes: List<Text> = ["{day.tapes.0}", "{day.tapes.1}"]
       lines.push(file_line(record.path, edition, tapes.join(",")))
       @copies.push((record, edition, tapes))
@@ -55,6 +55,15 @@ fn Model.add_day(edit self, day: Day) {
 
   @listings.push(listing_on(today + 1, base.map(earlier => earlier + 1), lines))
   @snapshots.push(now)
+}
+
+// Whether the file has had this edition since it was last absent.
+fn Model.has_had(self, record: Record, edition: Edition) -> Bool {
+  for snapshot in reverse @snapshots {
+    if (snapshot.get(record) else return false) == edition { return true }
+  }
+
+  false
 }
 
 fn Model.can_read(self, record: Record, edition: Edition, tapes: [Text]) -> Bool {

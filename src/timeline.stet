@@ -42,6 +42,15 @@ pub fn Timeline.new(reports: [Report]) -> Timeline {
     }
   }
 
+  // No file drops out in silence while its base and the backup before agree that it's there.
+  claim every backup, report in reports {
+    if report is :unchanged_since(base)
+        and result.version_at(base) is some(version)
+        and result.version_at(backup - 1) == version {
+      result.version_at(backup) == version
+    }
+  }
+
   Timeline.of_versions(replay(reports))
 }
 
