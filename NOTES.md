@@ -9,14 +9,17 @@
 - **What if a listing is damaged, or the one that it builds on is missing?** The browser refuses to
   start, and names the listing. Skipping it could bring a deleted file back.
 - **What if listings disagree about a deletion?** Say that Tuesday's backup deletes a file, and
-  Friday's holds the changes since Monday and doesn't mention it. The file stays deleted until a
-  backup stores it again.
+  Friday's holds the changes since Monday and doesn't mention it. Friday has the file only if a
+  backup in between stored Monday's version again. If Wednesday's stored just a different file under
+  that name, Friday has neither. It could instead keep Wednesday's, which no listing deleted.
 - **Is a file that's made under a deleted file's name the same file?** We say no. Nothing from
   before the deletion is offered in its place.
 
 ## Rules that must always hold
 1. A date shows the records as the last backup taken by then had them, and nothing from later.
-2. A file deleted before the chosen backup never reappears in its view.
+2. A file deleted before the chosen backup never reappears in its view, unless it was stored again.
+   And a listing that doesn't mention a file keeps it, if its base and the backup before it both
+   have the same version.
 3. A version is called recoverable only when every piece is on an available volume, and it's
    called lost only when no backup has such a copy.
 4. An older version offered in place of a lost one is always labeled with its own date.

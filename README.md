@@ -60,7 +60,9 @@ Each of these is proved of the function that decides it, for any history. The pr
 that return, so they don't rule out a panic.
 - A date gets the last backup taken by the end of that day (src/catalog.stet).
 - A backup holds what its listing stores, or else what its base held, unless the file has been gone
-  since. A deleted file is never held again until a backup stores it again (src/timeline.stet).
+  and hasn't had that version since. A deleted file is never held again until a backup stores it
+  again. A listing that doesn't mention a file never drops a version that both its base and the
+  backup before it have (src/timeline.stet).
 - A backup holds only a version that had been stored by then, with no listed deletion since, and a
   complete one holds only what it stored itself (src/catalog_builder.stet).
 - A file that the chosen backup doesn't hold has no row in the tree, and each file's state is kept

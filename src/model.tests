@@ -83,7 +83,7 @@ pub fn Model.history(self, record: Record) -> List<Edition?> {
       held.push(stored.edition)
     } else if backup.base is some(base)
         and not backup.deleted.has(record)
-        and held[base..].all(edition => edition is not none) {
+        and held[(held.find_last_where(edition => edition is none) else 0)..].has(held[base]) {
       held.push(held[base])
     } else {
       held.push(none)

@@ -17,17 +17,19 @@ pub type Timeline { pub readonly spans: List<Span> }
 pub fn Timeline.new(reports: [Report]) -> Timeline {
   require looks_back(reports)
 
-  // Each backup holds what its listing says.
+  // Each backup holds what its listing says. It has its base's version only if the file has had
+  // that version since it was last gone.
   claim every backup, report in reports {
     match report {
       :stored(version) => result.version_at(backup) == version
       :gone => result.version_at(backup) is none
-      :unchanged_since(base) => if any between in base..backup {
-        result.version_at(between) is none
+      :unchanged_since(base) => if any since in base..backup {
+        result.version_at(since) == result.version_at(base)
+          and every between in since..backup { result.version_at(between) is not none }
       } {
-        result.version_at(backup) is none
-      } else {
         result.version_at(backup) == result.version_at(base)
+      } else {
+        result.version_at(backup) is none
       }
     }
   }
@@ -72,10 +74,13 @@ spec fn follows(reports: [Report], versions: [Size?], backup: Int) -> Bool {
   match reports[backup] {
     :stored(version) => versions[backup] == version
     :gone => versions[backup] is none
-    :unchanged_since(base) => if any between in base..backup { versions[between] is none } {
-      versions[backup] is none
-    } else {
+    :unchanged_since(base) => if any since in base..backup {
+      versions[since] == versions[base]
+        and every between in since..backup { versions[between] is not none }
+    } {
       versions[backup] == versions[base]
+    } else {
+      versions[backup] is none
     }
   }
 }
@@ -107,7 +112,10 @@ fn replay(reports: [Report]) -> List<Size?> {
       :stored(stored) => stored
       :gone => none
       // The base may be from before a deletion that another backup recorded.
-      :unchanged_since(base) => if base >= present_since { versions[base] } else { none }
+      :unchanged_since(base) => {
+        is_kept = versions[max(base, present_since)..].has(versions[base])
+        if is_kept { versions[base] } else { none }
+      }
     }
 
     if version is none { present_since = backup + 1 }

@@ -21,6 +21,13 @@ test "building on a backup from before a deletion doesn't bring the file back" {
   expect held([:stored(0), :gone, :stored(1), :unchanged_since(0)]) == [0, none, 1, none]
 }
 
+test "once a deleted version is stored again, a backup from before the deletion can be built on" {
+  expect held([:stored(0), :gone, :stored(0), :stored(1), :unchanged_since(0)])
+    == [0, none, 0, 1, 0]
+  expect held([:stored(0), :gone, :stored(0), :gone, :unchanged_since(0)])
+    == [0, none, 0, none, none]
+}
+
 test "a version that's stored again doesn't begin a new span" {
   timeline = Timeline.new([:gone, :stored(0), :stored(0), :gone, :gone])
   expect timeline.spans == [Span { start: 1, version: 0 }, Span { start: 3, version: none }]
