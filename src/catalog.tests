@@ -99,6 +99,14 @@ test "a file can't be deleted before it's first stored" {
   ]) fails Mismatch.unknown_deletion("d2", "a")
 }
 
+test "a folder can't be deleted by its name, even if a file once had that name" {
+  expect catalog_of([
+    listing_on(1, none, [file_line("land", 1, "A")]),
+    listing_on(2, none, [file_line("land/deed", 2, "B")]),
+    listing_on(3, 2, ["deleted land"]),
+  ]) fails Mismatch
+}
+
 test "sizes too large to add up are refused" {
   huge = "file 2026-03-01T09:30 9223372036854775807 x A"
   expect catalog_of([listing_on(1, none, ["{huge} a", "{huge} b"])]) fails Mismatch.too_large("d1")
