@@ -107,6 +107,33 @@ test "a folder can't be deleted by its name, even if a file once had that name" 
   ]) fails Mismatch
 }
 
+// What a complete backup has under the name land.
+table Shape | paths: Str {
+  unused    | ""
+  file      | "land"
+  folder    | "land/deed"
+  deep      | "land/deeds/1.pdf land/map"
+}
+
+test "a deletion is carried out or refused, whatever its name has been" {
+  shapes = [each(Shape.all), each(Shape.all), each(Shape.all)]
+  base = each(0..3)
+  neighbors: List<Text> = ["land.db", "landings/log"]
+  listings = List.filled_by(3, backup => {
+    lines = shapes[backup].paths.words().map(path => file_line(path, 1, "A"))
+    listing_on(backup + 1, none, lines + neighbors.map(path => file_line(path, 1, "A")))
+  })
+
+  has_file_to_delete = shapes[base..].has(:file)
+  catalog = catalog_of(listings + [listing_on(4, base + 1, ["deleted land"])]) catch _ {
+    expect not has_file_to_delete
+    return
+  }
+
+  left = paths_at(catalog, 3)
+  expect not left.has("land") and (has_file_to_delete or left == neighbors)
+}
+
 test "sizes too large to add up are refused" {
   huge = "file 2026-03-01T09:30 9223372036854775807 x A"
   expect catalog_of([listing_on(1, none, ["{huge} a", "{huge} b"])]) fails Mismatch.too_large("d1")
