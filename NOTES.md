@@ -48,5 +48,5 @@
 - Marks on volumes aren't saved between runs.
 - These are refused too, with exit code 1: a folder with no listings, a subfolder or a link that
   leads outside, two backups with one name, a path listed twice in one listing, sizes that add up to
-  2^63 bytes, and a `deleted` path that no earlier backup has as a file. So a deleted folder has to
-  be listed file by file.
+  2^63 bytes, and a `deleted` path that no earlier backup has as a file, or that's a folder in the
+  listing's base and hasn't been a file since. So a deleted folder has to be listed file by file.

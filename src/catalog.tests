@@ -104,7 +104,16 @@ test "a folder can't be deleted by its name, even if a file once had that name" 
     listing_on(1, none, [file_line("land", 1, "A")]),
     listing_on(2, none, [file_line("land/deed", 2, "B")]),
     listing_on(3, 2, ["deleted land"]),
-  ]) fails Mismatch
+  ]) fails Mismatch.folder_deletion("d3", "land")
+}
+
+test "a file can give way to a folder of its name, and the folder to a file" {
+  catalog = catalog_of([
+    listing_on(1, none, [file_line("land", 1, "A")]),
+    listing_on(2, 1, ["deleted land", file_line("land/deed", 2, "B")]),
+    listing_on(3, 2, ["deleted land/deed", file_line("land", 3, "C")]),
+  ])
+  expect paths_at(catalog, 1) == ["land/deed"] and paths_at(catalog, 2) == ["land"]
 }
 
 // What a complete backup has under the name land.

@@ -10,6 +10,7 @@ pub type Mismatch =
   | missing_base(backup: Text, base: Text)
   | late_base(backup: Text, base: Text)
   | unknown_deletion(backup: Text, path: Text)
+  | folder_deletion(backup: Text, path: Text)
   | too_large(backup: Text)
 
 pub Mismatch is Shown {
@@ -23,6 +24,8 @@ pub Mismatch is Shown {
         "the backup {backup} has the changes since {base}, which isn't earlier"
       :unknown_deletion(backup, path) =>
         "the backup {backup} deletes {path}, which no earlier backup has as a file"
+      :folder_deletion(backup, path) =>
+        "the backup {backup} deletes {path}, which is a folder, so list its files instead"
       :too_large(backup) => "with {backup}, the files' sizes add up to more than can be counted"
     }
   }
@@ -84,10 +87,33 @@ pub fn Builder.finish(take self) -> Catalog {
     volumes: @volumes.map(name => Volume(volumes.partition_point(other => other < name))),
   }
 
-  var files = List<File>()
-  for path, draft in take @drafts { files.push(finish_file(path, draft, backups, order)) }
+  var files = List<File>(), deletions = List<(Text, Size)>()
+  for path, draft in take @drafts {
+    for listed in draft.deleted_in { deletions.push((path, order.backups[listed])) }
+    files.push(finish_file(path, draft, backups, order))
+  }
+
   files.sort_by(file => file.path[..])
+  for (path, backup) in deletions {
+    base = backups[backup].base else panic("a complete backup lists no deletion")
+    if is_only_a_folder(files, path, base, backup) {
+      fail Mismatch.folder_deletion(backups[backup].name, path)
+    }
+  }
+
   Catalog { backups, volumes, files }
+}
+
+// Whether `base` has a folder at this file's path, and the file is absent from then until `backup`.
+// Deleting just the file would leave the folder's files in view.
+fn is_only_a_folder(files: [File], path: Str, base: Size, backup: Size) -> Bool {
+  folder = "{path}/"
+  rest = files[files.partition_point(file => file.path < folder)..]
+  inside = rest[..rest.partition_point(file => file.path.starts_with(folder))]
+  if inside.all(file => file.timeline.version_at(base) is none) { return false }
+
+  namesake = files[files.partition_point(file => file.path < path)]
+  every between in base..backup { namesake.timeline.version_at(between) is none }
 }
 
 // The final position of each backup and volume, by the number that the Builder gave it.
