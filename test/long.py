@@ -12,20 +12,44 @@ LINES = range(5)
 
 # Time that grew with the square of the length would give 64.
 MAX_GROWTH = 24
-
-
-def new_files(day):
-    return day - 1, [f"file {time_of(day)} 1 x V births/{day}-{line}" for line in LINES]
+# A shorter run is mostly noise.
+LEAST_SECONDS = 0.1
 
 
 def time_of(day):
     return f"{datetime.date(1970, 1, 1) + datetime.timedelta(day)}T23:00"
 
 
-def seconds_to_restore(shape, days, files):
+def stored(day, folder):
+    return [f"file {time_of(day)} 1 x V {folder}/{line}" for line in LINES]
+
+
+# Each shape gives a day's base, its lines, and the number of folders that there then are.
+def new_files(day):
+    return day - 1, stored(day, day), day + 1
+
+
+def changed_files(day):
+    return day - 1, stored(day, "ledgers"), 1
+
+
+def deleted_files(day):
+    return day - 1, stored(day, day) + [f"deleted {day - 1}/{line}" for line in LINES if day], 1
+
+
+def cumulative_listings(day):
+    base = (day - 1) // 3 * 3
+    return base, [line for made in range(max(base + 1, 0), day + 1) for line in stored(made, made)], day + 1
+
+
+def complete_listings(day):
+    return -1, stored(day, day), 1
+
+
+def seconds_to_restore(shape, days):
     os.mkdir("listings")
     for day in range(days):
-        base, lines = shape(day)
+        base, lines, folders = shape(day)
         kind = "complete" if base < 0 else f"changes-since day{base}"
         with open(f"listings/{day}", "w") as listing:
             listing.write("\n".join([f"backup day{day}", f"taken {time_of(day)}", kind, *lines, "end"]))
@@ -34,15 +58,16 @@ def seconds_to_restore(shape, days, files):
     before = resource.getrusage(resource.RUSAGE_CHILDREN).ru_utime
     printed = printed_after("listings", "pq")
     seconds = resource.getrusage(resource.RUSAGE_CHILDREN).ru_utime - before
+    files = folders * len(LINES)
     assert f"Recoverable: {files:,} of {files:,} files" in printed, printed
     shutil.rmtree("listings")
     return seconds
 
 
-def check(shape, files_after):
-    few, many = (seconds_to_restore(shape, days, files_after(days)) for days in (FEW, MANY))
-    print(f"{shape.__name__}: {few:.2f} s, and then {many:.2f} s")
-    return many <= MAX_GROWTH * max(few, 0.05)
+too_slow = []
+for shape in (new_files, changed_files, deleted_files, cumulative_listings, complete_listings):
+    few, many = seconds_to_restore(shape, FEW), seconds_to_restore(shape, MANY)
+    if many > MAX_GROWTH * max(few, LEAST_SECONDS):
+        too_slow.append(f"{shape.__name__}: {few:.2f} s, and then {many:.2f} s")
 
-
-assert check(new_files, lambda days: days * len(LINES))
+assert not too_slow, "\n".join(too_slow)
