@@ -1,8 +1,9 @@
 // Gathers listings one at a time, in any order, and checks that they fit together.
 part of catalog
 
+import ./chain { Chain }
 import ./listing { Listing }
-import ./timeline { Report }
+import ./timeline { Mention }
 
 pub type Mismatch =
   | no_listings
@@ -87,10 +88,11 @@ pub fn Builder.finish(take self) -> Catalog {
     volumes: @volumes.map(name => Volume(volumes.partition_point(other => other < name))),
   }
 
+  links = Chain.new(backups.map(backup => backup.base))
   var files = List<File>(), deletions = List<(Text, Size)>()
   for path, draft in take @drafts {
     for listed in draft.deleted_in { deletions.push((path, order.backups[listed])) }
-    files.push(finish_file(path, draft, backups, order))
+    files.push(finish_file(path, draft, backups, links, order))
   }
 
   files.sort_by(file => file.path[..])
@@ -132,10 +134,16 @@ spec fn has_copy(versions: [Version], number: Int, backup: Int) -> Bool {
   versions.get(number) is some(version) and any stored in version.copies { stored.backup == backup }
 }
 
-fn finish_file(take path: Text, take draft: Draft, backups: [Backup], order: Order) -> File {
+fn finish_file(
+  take path: Text,
+  take draft: Draft,
+  backups: [Backup],
+  links: Chain,
+  order: Order,
+) -> File {
   // A backup holds only a version that had been stored by then, with no deletion since.
   claim if succeeds {
-    every backup in 0..backups.size {
+    every backup in 0..links.bases.size {
       if result.timeline.version_at(backup) is some(number) {
         any source in 0..=backup {
           has_copy(result.versions, number, source) and every listed in (old draft).deleted_in {
@@ -148,57 +156,50 @@ fn finish_file(take path: Text, take draft: Draft, backups: [Backup], order: Ord
 
   // A complete backup holds only what it stored itself.
   claim if succeeds {
-    every position, backup in backups {
-      if backup.base is none and result.timeline.version_at(position) is some(number) {
+    every position, base in links.bases {
+      if base is none and result.timeline.version_at(position) is some(number) {
         has_copy(result.versions, number, position)
       }
     }
   }
 
-  var reports = backups.map(silent_report)
   Draft { versions: drafted, deleted_in } = take draft
   var versions = drafted
+  var mentions = deleted_in.map(listed => Mention { backup: order.backups[listed], version: none })
+  spec deletions = mentions
   for number, edit version in versions {
-    invariant every at, report in reports {
-      report == silent_report(backups[at])
-        or (report is :stored(done) and done < number and has_copy(versions, done, at))
+    invariant every deletion in deletions { mentions.has(deletion) }
+    invariant every mention in mentions {
+      if mention.version is some(done) {
+        done < number and has_copy(versions, done, mention.backup)
+      }
     }
 
-    spec before = reports
+    spec before = mentions
     for place, edit stored in version.copies {
-      invariant every at, report in reports {
-        report == before[at]
-          or (report == :stored(number)
-            and any done in 0..place { version.copies[done].backup == at })
+      invariant mentions.size == before.size + place and mentions[..before.size] == before
+      invariant every done in 0..place {
+        mentions[before.size + done]
+          == Mention { backup: version.copies[done].backup, version: number }
       }
 
       stored.backup = order.backups[stored.backup]
       stored.pieces = stored.pieces.map(volume => order.volumes[Int(volume)])
-      reports[stored.backup] = :stored(number)
+      mentions.push(Mention { backup: stored.backup, version: number })
     }
 
     version.copies.sort_by_int(stored => stored.backup)
   }
 
-  spec stored_reports = reports
-  for place, listed in deleted_in {
-    invariant every at, report in reports { report == stored_reports[at] or report is :gone }
-    invariant every done in deleted_in[..place] { reports[order.backups[done]] is :gone }
+  mentions.sort_by_int(mention => mention.backup)
 
-    backup = order.backups[listed]
-
-    // This is a folder or a misspelling. Passing over it would show what was meant to be deleted.
-    if not reports[..backup].any(report => report is :stored(_)) {
-      fail Mismatch.unknown_deletion(backups[backup].name, path)
-    }
-
-    reports[backup] = :gone
+  // This is a folder or a misspelling. Passing over it would show what was meant to be deleted.
+  if mentions[0].version is none {
+    fail Mismatch.unknown_deletion(backups[mentions[0].backup].name, path)
   }
 
-  File { path, versions, timeline: Timeline.new(reports) }
-}
-
-// What a backup says about a file that its listing doesn't mention.
-fn silent_report(backup: Backup) -> Report {
-  if backup.base is some(base) { :unchanged_since(base) } else { :gone }
+  resolved = Timeline.new(links, mentions)
+  prove every deletion in deletions { resolved.version_at(deletion.backup) is none }
+  prove every listed in deleted_in { resolved.version_at(order.backups[listed]) is none }
+  File { path, versions, timeline: resolved }
 }

@@ -1,9 +1,10 @@
 // Works out which version of one file each backup holds, from what the listings say about it.
 //
 // Backups are numbered in the order that they were taken, and a file's versions are numbered too.
+import ./chain { Chain }
 
-// What one listing says about the file. A complete listing says `gone` by leaving it out.
-pub type Report = stored(version: Size) | gone | unchanged_since(backup: Size)
+// A listing's line about the file: the version that it stored, or none for a deletion.
+pub data Mention { backup: Size, version: Size? }
 
 // From the backup `start` until the next span, the file is at this version, or is absent.
 pub data Span { start: Size, version: Size? }
@@ -13,52 +14,130 @@ pub type Timeline { pub readonly spans: List<Span> }
     every j in 0..i { @spans[j].start < @spans[i].start }
   }
 
-// `reports` has an item for each backup.
-pub fn Timeline.new(reports: [Report]) -> Timeline {
-  require looks_back(reports)
+pub fn Timeline.new(backups: Chain, mentions: [Mention]) -> Timeline {
+  require is_in_order(mentions, backups.bases.size)
 
-  // Each backup holds what its listing says. It has its base's version only if the file has had
-  // that version since it was last gone.
-  claim every backup, report in reports {
-    match report {
-      :stored(version) => result.version_at(backup) == version
-      :gone => result.version_at(backup) is none
-      :unchanged_since(base) => if any since in base..backup {
-        result.version_at(since) == result.version_at(base)
-          and every between in since..backup { result.version_at(between) is not none }
-      } {
-        result.version_at(backup) == result.version_at(base)
-      } else {
-        result.version_at(backup) is none
-      }
-    }
+  // Each backup holds what its listing says.
+  claim every mention in mentions { result.version_at(mention.backup) == mention.version }
+  claim every backup, base in backups.bases {
+    is_mentioned(mentions, backup) or inherits(result, backup, base)
   }
 
   // Once a file is gone, a backup shows only what has been stored since, and not what comes later.
-  claim every backup in 0..reports.size {
-    if result.version_at(backup) is some(version) {
-      any source in 0..=backup {
-        reports[source] == :stored(version)
-          and every later in source..=backup { reports[later] != :gone }
-      }
-    }
-  }
+  claim every backup in 0..backups.bases.size { is_current(result, mentions, backup) }
 
   // No file drops out in silence while its base and the backup before agree that it's there.
-  claim every backup, report in reports {
-    if report is :unchanged_since(base)
-        and result.version_at(base) is some(version)
+  claim every backup, base in backups.bases {
+    if not is_mentioned(mentions, backup)
+        and base is some(earlier)
+        and result.version_at(earlier) is some(version)
         and result.version_at(backup - 1) == version {
       result.version_at(backup) == version
     }
   }
 
-  Timeline.of_versions(replay(reports))
+  // This visits only the backups that could change the file, since most change few of the files.
+  var timeline = Timeline { spans: [] }
+  var backup: Size = 0, next: Size = 0
+  prove every i in 0..mentions.size {
+    every j in 0..i { mentions[j].backup < mentions[i].backup }
+  }
+
+  while backup < backups.bases.size {
+    invariant backup <= backups.bases.size and next <= mentions.size
+    invariant every span in timeline.spans { span.start < backup }
+    invariant every at, mention in mentions { (at < next) == (mention.backup < backup) }
+    invariant every mention in mentions[..next] {
+      timeline.version_at(mention.backup) == mention.version
+    }
+
+    invariant every done in 0..backup {
+      is_mentioned(mentions, done) or inherits(timeline, done, backups.bases[done])
+    }
+
+    invariant every done in 0..backup { is_current(timeline, mentions, done) }
+
+    spec before = timeline
+    spec visited = backup
+    var version: Size? = none
+    if next < mentions.size and mentions[next].backup == backup {
+      version = mentions[next].version
+      next += 1
+    } else if backups.bases[backup] is some(base) {
+      version = timeline.carried_from(base)
+    }
+
+    timeline.hold(backup, version)
+    proof keeps_the_past(before, timeline, backups.bases, mentions, backup)
+    prove is_mentioned(mentions, backup) or inherits(timeline, backup, backups.bases[backup])
+    prove is_current(timeline, mentions, backup)
+    upcoming = mentions.get(next)?.backup else backups.bases.size
+    backup = if timeline.spans.last() is some(span) and span.version is not none {
+      min(upcoming, backups.next_break(backup + 1, span.start))
+    } else {
+      upcoming
+    }
+
+    prove every skipped in visited + 1..backup {
+      inherits(timeline, skipped, backups.bases[skipped])
+    }
+
+    prove every skipped in visited + 1..backup { is_current(timeline, mentions, skipped) }
+  }
+
+  timeline
 }
 
-fn looks_back(reports: [Report]) -> Bool {
-  every backup, report in reports {
-    if report is :unchanged_since(base) { base < backup } else { true }
+fn is_in_order(mentions: [Mention], backup_count: Size) -> Bool {
+  every at, mention in mentions {
+    mention.backup < backup_count and (at == 0 or mentions[at - 1].backup < mention.backup)
+  }
+}
+
+pub spec fn is_mentioned(mentions: [Mention], backup: Int) -> Bool {
+  any mention in mentions { mention.backup == backup }
+}
+
+// Whether a backup that doesn't mention the file has what it should. That's its base's version if
+// the file has had that version since it was last gone, and otherwise nothing.
+spec fn inherits(timeline: Timeline, backup: Size, base: Size?) -> Bool {
+  if base is some(earlier) and has_had(timeline, earlier, backup) {
+    timeline.version_at(backup) == timeline.version_at(earlier)
+  } else {
+    timeline.version_at(backup) is none
+  }
+}
+
+spec fn has_had(timeline: Timeline, base: Size, backup: Size) -> Bool {
+  any since in base..backup {
+    timeline.version_at(since) == timeline.version_at(base)
+      and every between in since..backup { timeline.version_at(between) is not none }
+  }
+}
+
+spec fn is_current(timeline: Timeline, mentions: [Mention], backup: Size) -> Bool {
+  timeline.version_at(backup) is none or any source in mentions {
+    source.backup <= backup
+      and source.version == timeline.version_at(backup)
+      and every later in source.backup..=backup { timeline.version_at(later) is not none }
+  }
+}
+
+proof fn keeps_the_past(
+  before: Timeline,
+  after: Timeline,
+  bases: [Size?],
+  mentions: [Mention],
+  end: Size,
+) {
+  require end <= bases.size
+  require every done in 0..end { after.version_at(done) == before.version_at(done) }
+  claim every done in 0..end {
+    inherits(after, done, bases[done]) == inherits(before, done, bases[done])
+  }
+
+  claim every done in 0..end {
+    is_current(after, mentions, done) == is_current(before, mentions, done)
   }
 }
 
@@ -69,70 +148,27 @@ pub fn Timeline.span_at(self, backup: Size) -> Size? {
 
 pub fn Timeline.version_at(self, backup: Size) -> Size? { @spans[try @span_at(backup)].version }
 
-// This and `is_current` are the claims of `Timeline.new`, for a list with an item for each backup.
-spec fn follows(reports: [Report], versions: [Size?], backup: Int) -> Bool {
-  match reports[backup] {
-    :stored(version) => versions[backup] == version
-    :gone => versions[backup] is none
-    :unchanged_since(base) => if any since in base..backup {
-      versions[since] == versions[base]
-        and every between in since..backup { versions[between] is not none }
-    } {
-      versions[backup] == versions[base]
-    } else {
-      versions[backup] is none
+// Returns the version at `base`, unless the file has been gone and hasn't had that version since.
+fn Timeline.carried_from(self, base: Size) -> Size? {
+  claim every backup: Size {
+    if base < backup and every span in @spans { span.start < backup } {
+      result == if has_had(self, base, backup) { @version_at(base) } else { none }
     }
   }
-}
 
-spec fn is_current(reports: [Report], versions: [Size?], backup: Int) -> Bool {
-  if versions[backup] is some(version) {
-    any source in 0..=backup {
-      reports[source] == :stored(version)
-        and every later in source..=backup { reports[later] != :gone }
-    }
-  } else {
-    true
-  }
-}
-
-fn replay(reports: [Report]) -> List<Size?> {
-  require looks_back(reports)
-  claim result.size == reports.size
-  claim every backup in 0..reports.size { follows(reports, result, backup) }
-  claim every backup in 0..reports.size { is_current(reports, result, backup) }
-
-  var versions = List<Size?>()
-  var present_since = 0
-  for backup, report in reports {
-    invariant present_since == 0 or versions[present_since - 1] is none
-    invariant every done in present_since..backup { versions[done] is not none }
-
-    version: Size? = match report {
-      :stored(stored) => stored
-      :gone => none
-      // The base may be from before a deletion that another backup recorded.
-      :unchanged_since(base) => {
-        is_kept = versions[max(base, present_since)..].has(versions[base])
-        if is_kept { versions[base] } else { none }
-      }
-    }
-
-    if version is none { present_since = backup + 1 }
-    versions.push(version)
-  }
-
-  versions
+  version = try @version_at(base)
+  @spans.last_where(span => span.version is none or span.version == version)?.version
 }
 
 // Most files seldom change, so only the changes are kept.
-fn Timeline.of_versions(versions: [Size?]) -> Timeline {
-  claim every backup, version in versions { result.version_at(backup) == version }
-
-  var spans = List<Span>()
-  for start, version in versions {
-    if version != spans.last()?.version { spans.push(Span { start, version }) }
+fn Timeline.hold(edit self, start: Size, version: Size?) {
+  proved require every span in @spans { span.start < start }
+  claim every backup: Size {
+    @version_at(backup) == if backup < start { (old self).version_at(backup) } else { version }
   }
 
-  Timeline { spans }
+  claim every span in @spans { span.start <= start }
+  claim @spans.last()?.version == version
+
+  if version != @spans.last()?.version { @spans.push(Span { start, version }) }
 }

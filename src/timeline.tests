@@ -1,5 +1,18 @@
+// What one listing says about the file. A complete listing says `gone` by leaving it out.
+type Report = stored(version: Size) | gone | unchanged_since(backup: Size)
+
+fn timeline_of(reports: [Report]) -> Timeline {
+  var bases = List<Size?>(), mentions = List<Mention>()
+  for backup, report in reports {
+    bases.push(if report is :unchanged_since(base) { base } else { none })
+    if report is :stored(version) { mentions.push(Mention { backup, version }) }
+  }
+
+  Timeline.new(Chain.new(bases), mentions)
+}
+
 fn held(reports: [Report]) -> List<Size?> {
-  timeline = Timeline.new(reports)
+  timeline = timeline_of(reports)
   List.filled_by(reports.size, backup => timeline.version_at(backup))
 }
 
@@ -29,6 +42,6 @@ test "once a deleted version is stored again, a backup from before the deletion 
 }
 
 test "a version that's stored again doesn't begin a new span" {
-  timeline = Timeline.new([:gone, :stored(0), :stored(0), :gone, :gone])
+  timeline = timeline_of([:gone, :stored(0), :stored(0), :gone, :gone])
   expect timeline.spans == [Span { start: 1, version: 0 }, Span { start: 3, version: none }]
 }

@@ -42,6 +42,11 @@ def cumulative_listings(day):
     return base, [line for made in range(max(base + 1, 0), day + 1) for line in stored(made, made)], day + 1
 
 
+def two_chains(day):
+    made = day // 2
+    return day - 2, stored(made, made), made + 1
+
+
 def complete_listings(day):
     return -1, stored(day, day), 1
 
@@ -64,8 +69,9 @@ def seconds_to_restore(shape, days):
     return seconds
 
 
+SHAPES = new_files, changed_files, deleted_files, cumulative_listings, two_chains, complete_listings
 too_slow = []
-for shape in (new_files, changed_files, deleted_files, cumulative_listings, complete_listings):
+for shape in SHAPES:
     few, many = seconds_to_restore(shape, FEW), seconds_to_restore(shape, MANY)
     if many > MAX_GROWTH * max(few, LEAST_SECONDS):
         too_slow.append(f"{shape.__name__}: {few:.2f} s, and then {many:.2f} s")

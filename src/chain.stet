@@ -1,0 +1,56 @@
+// Which backup each one builds on. Backups are numbered in the order that they were taken.
+
+// A complete backup has no base.
+pub type Chain { pub readonly bases: List<Size?>, skips: List<Size> }
+  claim looks_back(@bases) and @skips.size == @bases.size
+  claim every backup in 0..@bases.size { can_skip(@bases, @skips, backup) }
+
+fn looks_back(bases: [Size?]) -> Bool {
+  every backup, base in bases { base is none or (base is some(earlier) and earlier < backup) }
+}
+
+pub spec fn all_build_on(bases: [Size?], from: Int, to: Int, earliest: Int) -> Bool {
+  from <= to <= bases.size
+    and every backup in from..to { bases[backup] is some(base) and base >= earliest }
+}
+
+// A backup's skip passes over only those whose bases are no earlier than its own.
+spec fn can_skip(bases: [Size?], skips: [Size], backup: Int) -> Bool {
+  if bases[backup] is some(base) { all_build_on(bases, backup, skips[backup], base) } else { true }
+}
+
+pub fn Chain.new(take bases: List<Size?>) -> Chain {
+  require looks_back(bases)
+  claim result.bases == old bases
+
+  var skips = List.filled(bases.size, Size(0))
+  for backup in reverse 0..bases.size {
+    if bases[backup] is some(base) { skips[backup] = skip(bases, skips, backup + 1, base) }
+  }
+
+  Chain { bases, skips }
+}
+
+// Returns the first backup, at or after `from`, that's complete or builds on one before `earliest`.
+// If there's none, returns the number of backups.
+pub fn Chain.next_break(self, from: Size, earliest: Size) -> Size {
+  require from <= @bases.size
+  claim all_build_on(@bases, from, result, earliest)
+
+  skip(@bases, @skips, from, earliest)
+}
+
+fn skip(bases: [Size?], skips: [Size], from: Size, earliest: Size) -> Size {
+  proved require from <= bases.size and skips.size == bases.size
+  proved require every backup in from..bases.size { can_skip(bases, skips, backup) }
+  claim all_build_on(bases, from, result, earliest)
+
+  var backup = from
+  while backup < bases.size and bases[backup] is some(base) and base >= earliest {
+    invariant all_build_on(bases, from, backup, earliest)
+
+    backup = skips[backup]
+  }
+
+  backup
+}
