@@ -28,8 +28,8 @@ pub type Catalog {
   pub readonly volumes: List<Text>,
   pub readonly files: List<File>,
 }
-  where every i in 0..backups.size {
-    every j in 0..i { backups[j].taken <= backups[i].taken }
+  claim every i in 0..@backups.size {
+    every j in 0..i { @backups[j].taken <= @backups[i].taken }
   }
 
 // Returns the last backup that had been taken by the end of `date`.

@@ -57,6 +57,18 @@ test "a file with another time or size is a new version, even with the same chec
   expect catalog.files[0].versions.size == 2
 }
 
+test "a version is known again, however many the file has" {
+  count = each(1..31)
+  catalog = catalog_of(List.filled_by(count * 2, backup => {
+    text = listing_on(1, none, [file_line("a", backup % count + 1, "A")])
+    text.replace("backup d1", "backup {backup.zero_pad(2)}")
+  }))
+
+  copies =
+    catalog.files[0].versions.map(version => version.copies.map(stored => Int(stored.backup)))
+  expect copies == List.filled_by(count, first => copy [first, first + count][..])
+}
+
 test "every piece of a file is kept, in order, however many it has" {
   names = List.filled_by(300, piece => "V{piece * 7 % 290}")
   catalog = catalog_of([listing_on(1, none, [file_line("a", 1, names.join(","))])])

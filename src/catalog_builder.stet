@@ -42,7 +42,25 @@ pub type Builder {
 }
 
 type Heading { name: Text, taken: Moment, base: Text? }
-type Draft { versions: List<Version> = [], deleted_in: List<Size> = [] }
+
+// `index` has the versions' contents in the same order, and is brought up to date when it's used.
+type Draft {
+  versions: List<Version> = [],
+  index: Set<Content> = Set(),
+  deleted_in: List<Size> = [],
+}
+
+// Most files have fewer versions than this, and an index for each would take a quarter more memory.
+const min_indexed_versions = 16
+
+fn Draft.find_version(edit self, content: Content) -> Int? {
+  if @versions.size < min_indexed_versions {
+    return @versions.find_last_where(version => version.content == content)
+  }
+
+  for version in @versions[@index.size..] { @index.add(version.content) }
+  @index.position(content)
+}
 
 pub fn Builder.new() -> Builder { Builder {} }
 
@@ -57,7 +75,7 @@ pub fn Builder.add(edit self, added: Listing) {
     }
 
     stored = StoredCopy { backup, pieces: names.map(name => number_volume(edit @volumes, name)) }
-    if draft.versions.find_last_where(version => version.content == content) is some(known) {
+    if draft.find_version(content) is some(known) {
       draft.versions[known].copies.push(stored)
     } else {
       @total_size = @total_size.checked_add(content.size) else fail Mismatch.too_large(added.name)
@@ -74,7 +92,7 @@ fn number_volume(edit volumes: Set<Text>, name: Str) -> Volume {
 
 pub fn Builder.finish(take self) -> Catalog {
   if @headings.is_empty() { fail Mismatch.no_listings }
-  headings = @headings.sorted_by(heading => (heading.taken, heading.name[..]))
+  headings = in_order(@headings)
   var positions = Map<Text, Size>()
   for position, heading in headings {
     if positions.has(heading.name) { fail Mismatch.repeated_name(heading.name) }
@@ -106,6 +124,14 @@ pub fn Builder.finish(take self) -> Catalog {
   Catalog { backups, volumes, files }
 }
 
+fn in_order(headings: [Heading]) -> List<Heading> {
+  claim every i in 0..result.size {
+    every j in 0..i { result[j].taken <= result[i].taken }
+  }
+
+  headings.sorted_by(heading => (heading.taken, heading.name[..]))
+}
+
 // Whether `base` has a folder at this file's path, and the file is absent from then until `backup`.
 // Deleting just the file would leave the folder's files in view.
 fn is_only_a_folder(files: [File], path: Str, base: Size, backup: Size) -> Bool {
@@ -122,6 +148,8 @@ fn is_only_a_folder(files: [File], path: Str, base: Size, backup: Size) -> Bool 
 type Order { backups: List<Size>, volumes: List<Volume> }
 
 fn link(heading: Heading, headings: [Heading], positions: Map<Text, Size>) -> Backup {
+  claim if succeeds { result.taken == heading.taken }
+
   name = heading.name
   base_name = heading.base else return Backup { name, taken: heading.taken, base: none }
   base = positions.get(base_name) else fail Mismatch.missing_base(name, base_name)
@@ -163,7 +191,7 @@ fn finish_file(
     }
   }
 
-  Draft { versions: drafted, deleted_in } = take draft
+  Draft { versions: drafted, deleted_in, .. } = take draft
   var versions = drafted
   var mentions = deleted_in.map(listed => Mention { backup: order.backups[listed], version: none })
   spec deletions = mentions
