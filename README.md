@@ -58,7 +58,8 @@ The folder has one UTF-8 text file for each backup, under any name. Hidden files
 ## What's proved
 Each of these is proved of the function that decides it, for any history. The proofs cover the calls
 that return, so they don't rule out a panic.
-- A date gets the last backup taken by the end of that day (src/catalog.stet).
+- The backups are in the order that they were taken, and a date gets the last one taken by the end
+  of that day (src/catalog.stet).
 - A backup holds what its listing stores, or else what its base held, unless the file has been gone
   and hasn't had that version since. A deleted file is never held again until a backup stores it
   again. A listing that doesn't mention a file never drops a version that both its base and the
@@ -78,22 +79,23 @@ that return, so they don't rule out a panic.
 - A file's row says "recoverable" just when it was found so, and its list of versions says it of
   just those that have a whole copy. No other version than the offered one is marked as offered.
 - A folder's volumes are all available, and have a whole copy of each of its files that isn't named
-  as lost. Each has a piece of a copy that's used. Only its lost files are named so, and the volumes
-  for older versions have a whole copy of each that's offered. The restore list has a line for each
-  of those volumes and lost files (src/plan.stet).
+  as lost. Only its lost files are named so, and the volumes for older versions have a whole copy of
+  each that's offered. Each volume has a piece of a copy that's used. The restore list has a line
+  for each of those volumes, lost files and offers (src/plan.stet).
 
 The compiler checks that the program does nothing to a file but read it, so no listing is changed.
 That's also enforced at run time, by the limits in package.stet.
 
 ## What's only tested
-- Reading the listings, refusing bad ones, putting the backups and the copies in order, and
-  gathering each file's lines into versions. So it's only tested that no stored file is left out.
+- Reading the listings, refusing bad ones, ordering the copies and any backups that were taken
+  together, finding each backup's base, and gathering each file's lines into versions. So it's only
+  tested that no stored file is left out.
 - That every file which is held and passes the filter has a row, and a folder's totals.
 - What each key does, and that the screen passes the right file, backup and marks to the proved
-  functions. That includes how their answers reach a file's details and a restore list: the offer,
+  functions. That includes how their answers reach the screen: the offer in a file's details,
   and the volumes after "lost without" and "recoverable from".
 - How times and names are written, and the rest of the wording, including the headings and the order
-  of a restore list.
+  of a restore list. So it's only tested that an offer is printed under its own file.
 - The layout, including that no screen up to 90 columns cuts an offer's date and leaves the offer.
 
 src/screens.tests types generated keys into generated histories, and compares every row, its

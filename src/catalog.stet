@@ -36,8 +36,10 @@ pub type Catalog {
 pub fn Catalog.backup_on(self, date: Date) -> Size? {
   claim (result is none) == every backup in @backups { time.date(backup.taken) > date }
   claim if result is some(chosen) {
-    time.date(@backups[chosen].taken) <= date and every backup in @backups {
-      if time.date(backup.taken) <= date { backup.taken <= @backups[chosen].taken }
+    time.date(@backups[chosen].taken) <= date and every other, backup in @backups {
+      if time.date(backup.taken) <= date {
+        backup.taken <= @backups[chosen].taken and other <= chosen
+      }
     }
   }
 

@@ -57,6 +57,13 @@ pub fn plan_for(files: [File], folder: Str, backup: Size, unavailable: Set<Volum
     }
   }
 
+  claim every volume in result.older_volumes {
+    any number in result.lost {
+      fate_of(files[number], backup, unavailable) is :lost(_, some(older))
+        and pieces_of(files[number], older).has(volume)
+    }
+  }
+
   // Each of the folder's files is counted once, as recoverable or as lost.
   claim result.recoverable + result.lost.size == files.count(file => is_held(file, folder, backup))
   claim every i in 1..result.lost.size { result.lost[i - 1] < result.lost[i] }
@@ -105,6 +112,14 @@ pub fn restore_list(records: Catalog, request: Request) -> List<Text> {
     result.has(printf.replace_control_chars(path_line(records.files[number])))
   }
 
+  // So does each offer, and so no older version's volumes are listed without its date.
+  claim every number in planned.lost {
+    file = records.files[number]
+    if fate_of(file, request.backup, request.unavailable) is :lost(_, some(older)) {
+      result.has(printf.replace_control_chars(offer_line(file, older, records)))
+    }
+  }
+
   plan = plan_for(records.files, request.folder, request.backup, request.unavailable)
   backup = records.backups[request.backup]
   marked = records.volume_names(request.unavailable.keys().sorted())
@@ -130,6 +145,12 @@ pub fn restore_list(records: Catalog, request: Request) -> List<Text> {
     invariant every volume in plan.volumes { lines.has(volume_line(volume, records)) }
     invariant every volume in plan.older_volumes { lines.has(volume_line(volume, records)) }
     invariant every named in plan.lost[..done] { lines.has(path_line(records.files[named])) }
+    invariant every named in plan.lost[..done] {
+      file = records.files[named]
+      if fate_of(file, request.backup, request.unavailable) is :lost(_, some(older)) {
+        lines.has(offer_line(file, older, records))
+      }
+    }
 
     add_lost_file(edit lines, records.files[number], request, records)
   }
@@ -149,9 +170,18 @@ fn volume_line(volume: Volume, records: Catalog) -> Text { "  {records.volume_na
 
 fn path_line(file: File) -> Text { "  /{file.path}" }
 
+fn offer_line(file: File, older: Source, records: Catalog) -> Text {
+  claim result.ends_with(offer_text(file, older, records))
+
+  "    {offer_text(file, older, records)}"
+}
+
 fn add_lost_file(edit lines: List<Text>, file: File, request: Request, records: Catalog) {
   claim every line in old lines { lines.has(line) }
   claim lines.has(path_line(file))
+  claim if fate_of(file, request.backup, request.unavailable) is :lost(_, some(offered)) {
+    lines.has(offer_line(file, offered, records))
+  }
 
   :lost(version, older) = fate_of(file, request.backup, request.unavailable) else {
     panic("a plan names only files that are lost")
@@ -161,7 +191,7 @@ fn add_lost_file(edit lines: List<Text>, file: File, request: Request, records: 
   lines.push(
     "    {loss_text(file.versions[version], request.backup, request.unavailable, records)}"
   )
-  if older is some(source) { lines.push("    {offer_text(file, source, records)}") }
+  if older is some(source) { lines.push(offer_line(file, source, records)) }
 }
 
 pub fn loss_text(
