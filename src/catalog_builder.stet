@@ -194,9 +194,7 @@ fn finish_file(
   Draft { versions: drafted, deleted_in, .. } = take draft
   var versions = drafted
   var mentions = deleted_in.map(listed => Mention { backup: order.backups[listed], version: none })
-  spec deletions = mentions
   for number, edit version in versions {
-    invariant every deletion in deletions { mentions.has(deletion) }
     invariant every mention in mentions {
       if mention.version is some(done) {
         done < number and has_copy(versions, done, mention.backup)
@@ -227,7 +225,6 @@ fn finish_file(
   }
 
   resolved = Timeline.new(links, mentions)
-  prove every deletion in deletions { resolved.version_at(deletion.backup) is none }
   prove every listed in deleted_in { resolved.version_at(order.backups[listed]) is none }
   File { path, versions, timeline: resolved }
 }

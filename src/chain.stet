@@ -47,8 +47,6 @@ fn skip(bases: [Size?], skips: [Size], from: Size, earliest: Size) -> Size {
 
   var backup = from
   while backup < bases.size and bases[backup] is some(base) and base >= earliest {
-    invariant all_build_on(bases, from, backup, earliest)
-
     backup = skips[backup]
   }
 
