@@ -71,6 +71,9 @@ pub fn Timeline.new(backups: Chain, mentions: [Mention]) -> Timeline {
     proof keeps_the_past(before, timeline, backups.bases, mentions, backup)
     prove is_mentioned(mentions, backup) or inherits(timeline, backup, backups.bases[backup])
     prove is_current(timeline, mentions, backup)
+
+    // An absent file comes back only by a mention. One that's there also stays as it is while each
+    // backup builds on one from its present span.
     upcoming = mentions.get(next)?.backup else backups.bases.size
     backup = if timeline.spans.last() is some(span) and span.version is not none {
       min(upcoming, backups.next_break(backup + 1, span.start))
@@ -94,12 +97,13 @@ fn is_in_order(mentions: [Mention], backup_count: Size) -> Bool {
   }
 }
 
-pub spec fn is_mentioned(mentions: [Mention], backup: Int) -> Bool {
+spec fn is_mentioned(mentions: [Mention], backup: Int) -> Bool {
   any mention in mentions { mention.backup == backup }
 }
 
 // Whether a backup that doesn't mention the file has what it should. That's its base's version if
-// the file has had that version since it was last gone, and otherwise nothing.
+// the file has had that version since it was last gone. Otherwise, or if it's complete, it has
+// none.
 spec fn inherits(timeline: Timeline, backup: Size, base: Size?) -> Bool {
   if base is some(earlier) and has_had(timeline, earlier, backup) {
     timeline.version_at(backup) == timeline.version_at(earlier)
@@ -123,6 +127,7 @@ spec fn is_current(timeline: Timeline, mentions: [Mention], backup: Size) -> Boo
   }
 }
 
+// Whether a backup has the right version doesn't depend on any later backup.
 proof fn keeps_the_past(
   before: Timeline,
   after: Timeline,

@@ -39,7 +39,8 @@ def deleted_files(day):
 
 def cumulative_listings(day):
     base = (day - 1) // 3 * 3
-    return base, [line for made in range(max(base + 1, 0), day + 1) for line in stored(made, made)], day + 1
+    since = range(max(base + 1, 0), day + 1)
+    return base, [line for made in since for line in stored(made, made)], day + 1
 
 
 def two_chains(day):
@@ -56,8 +57,9 @@ def seconds_to_restore(shape, days):
     for day in range(days):
         base, lines, folders = shape(day)
         kind = "complete" if base < 0 else f"changes-since day{base}"
+        heading = [f"backup day{day}", f"taken {time_of(day)}", kind]
         with open(f"listings/{day}", "w") as listing:
-            listing.write("\n".join([f"backup day{day}", f"taken {time_of(day)}", kind, *lines, "end"]))
+            listing.write("\n".join([*heading, *lines, "end"]))
 
     # This is processor time, which a busy machine changes little.
     before = resource.getrusage(resource.RUSAGE_CHILDREN).ru_utime
