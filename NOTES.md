@@ -14,6 +14,18 @@
   that name, Friday has neither. It could instead keep Wednesday's, which no listing deleted.
 - **Is a file that's made under a deleted file's name the same file?** We say no. Nothing from
   before the deletion is offered in its place.
+- **May a listing delete a file that no listing stored?** A backup tool might list one that was made
+  and deleted between two backups, or old listings may have been thrown away. The browser refuses to
+  start, since the path may be a misspelling. It could instead warn, and go on.
+- **Should a day's earlier backup be headed "as of" that day?** `[`, `]` and the list of backups can
+  choose one, and only the next line gives its time. So two restore lists with one first line can
+  differ. That line could have the time too.
+- **Should a restore list follow later marks?** It's printed as it was when `p` was pressed, with
+  the marks that it had then, so it can name a volume that was marked afterward. It could instead be
+  worked out again on quitting.
+- **How should a path that's wider than the screen be shown?** Its end is cut, in the details and in
+  the title of its versions, so two files may look alike. A restore list has whole paths. The middle
+  could be cut instead.
 
 ## Rules that must always hold
 1. A date shows the records as the last backup taken by then had them, and nothing from later.
@@ -38,14 +50,15 @@
 - A file's list of versions has its whole history, and marks those that are later than the chosen
   backup or from before a deletion. On a narrow screen it leaves out Size and Held since, so that
   each version's own date is the last thing to be cut.
+- If the file had the offered version twice, as after a rollback, both rows are marked as offered.
 - Backups taken at the same time are in the order of their names, and a date gets the last of them.
-- `[`, `]` and the list of backups can also choose a day's earlier backup. The heading names it.
 - A date before the first backup shows no files.
 - A filter ignores case. It hides rows, but a folder's totals and its restore list still cover all
   of its files.
 - With a file selected, `p` chooses the folder that it's in. The same list is printed only once, and
   nothing is printed after Ctrl-C, which exits with 130.
-- Marks on volumes aren't saved between runs.
+- Marks on volumes aren't saved between runs. Volumes whose names differ in case are different ones.
+- Blanks before a listing's path are padding, and blanks after it are part of it.
 - These are refused too, with exit code 1: a folder with no listings, a subfolder or a link that
   leads outside, two backups with one name, a path listed twice in one listing, sizes that add up to
   2^63 bytes, and a `deleted` path that no earlier backup has as a file, or that's a folder in the

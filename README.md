@@ -9,7 +9,7 @@ bring them back.
 | Key | What it does |
 |-|-|
 | ↑ ↓ ← → | Move, and close or open a folder |
-| Enter | Open a folder, or a file's versions |
+| Enter | Open a folder, or a file's versions. There, Tab moves to the copies, and Esc goes back |
 | `d`, `[`, `]` | Choose a date, or step to the backup before or after |
 | `/`, `l`, Esc | Filter by part of a path, show only what's lost, or clear both |
 | `v` | Show or hide the volumes. Space marks one as unavailable, and `a` clears all marks |
@@ -36,7 +36,8 @@ To try it, press `v`, go down to LUX-04, and press Space and `v`. Then go down t
         2026-03-27 10:10  older version, offered from TALLINN-04
 
 A year of daily listings for 100,000 files opens in under a second. For a million files it takes
-about 8 seconds and 1 GB, and a key then takes up to half a second.
+about 7 seconds and 1 GB, and a key then takes up to half a second. Twenty years of daily listings
+with 100 lines each open in about a second.
 
 ## Listings
 The folder has one UTF-8 text file for each backup, under any name. Hidden files are passed over.
@@ -57,7 +58,7 @@ The folder has one UTF-8 text file for each backup, under any name. Hidden files
 
 ## What's proved
 Each of these is proved of the function that decides it, for any history. The proofs cover the calls
-that return, so they don't rule out a panic.
+that return, so they don't rule out a panic or an endless loop.
 - The backups are in the order that they were taken, and a date gets the last one taken by the end
   of that day (src/catalog.stet).
 - A backup holds what its listing stores, or else what its base held, unless the file has been gone
@@ -96,6 +97,7 @@ That's also enforced at run time, by the limits in package.stet.
   and the volumes after "lost without" and "recoverable from".
 - How times and names are written, and the rest of the wording, including the headings and the order
   of a restore list. So it's only tested that an offer is printed under its own file.
+- That a long history opens in time that grows only with its length.
 - The layout, including that no screen up to 90 columns cuts an offer's date and leaves the offer.
 
 src/screens.tests types generated keys into generated histories, and compares every row, its
