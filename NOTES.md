@@ -1,28 +1,6 @@
 # Notes
 
 ## Open questions
-- **What does a real listing look like?** The spec gives no format, so README.md defines one. A
-  backup tool's own listings have to be converted to it.
-- **Does every backup cover all of the registries?** We assume so. A file that a complete backup
-  leaves out counts as deleted, so registries that are backed up apart each need their own folder
-  of listings.
-- **What if a listing is damaged, or the one that it builds on is missing?** The browser refuses to
-  start, and names the listing. Skipping it could bring a deleted file back.
-- **What if listings disagree about a deletion?** Say that Tuesday's backup deletes a file, and
-  Friday's holds the changes since Monday and doesn't mention it. Friday has the file only if a
-  backup in between stored Monday's version again. If Wednesday's stored just a different file under
-  that name, Friday has neither. It could instead keep Wednesday's, which no listing deleted.
-- **Is a file that's made under a deleted file's name the same file?** We say no. Nothing from
-  before the deletion is offered in its place.
-- **May a listing delete a file that no listing stored?** A backup tool might list one that was made
-  and deleted between two backups, or old listings may have been thrown away. The browser refuses to
-  start, since the path may be a misspelling. It could instead warn, and go on.
-- **Should a day's earlier backup be headed "as of" that day?** `[`, `]` and the list of backups can
-  choose one, and only the next line gives its time. So two restore lists with one first line can
-  differ. That line could have the time too.
-- **Should a restore list follow later marks?** It's printed as it was when `p` was pressed, with
-  the marks that it had then, so it can name a volume that was marked afterward. It could instead be
-  worked out again on quitting.
 - **How should a path that's wider than the screen be shown?** Its end is cut, in the details and in
   the title of its versions, so two files may look alike. A restore list has whole paths. The middle
   could be cut instead.
@@ -40,6 +18,13 @@
 6. The browser never changes a listing.
 
 ## Other rules
+- Listings have the format in README.md, so a backup tool's own have to be converted to it.
+- Every backup covers all of the registries. A file that a complete backup leaves out counts as
+  deleted, so registries that are backed up apart each need their own folder of listings.
+- A file that's made under a deleted file's name is another file. Nothing from before the deletion
+  is offered in its place.
+- Where listings disagree about a deletion, the file stays deleted, and a different file that was
+  stored under its name in between isn't kept either. README.md has an example.
 - Two stored files are the same version if their path, modified time, size and checksum all match.
   Any backup's copy of it will do, even a later backup's, but pieces of two copies are never mixed.
 - The copy that's used is the last readable one made by the chosen backup, or else the first made
@@ -52,13 +37,19 @@
   each version's own date is the last thing to be cut.
 - If the file had the offered version twice, as after a rollback, both rows are marked as offered.
 - Backups taken at the same time are in the order of their names, and a date gets the last of them.
+- A day's earlier backup is headed "as of" that day, on the screen and in a restore list, with its
+  time on the next line.
 - A date before the first backup shows no files.
 - A filter ignores case. It hides rows, but a folder's totals and its restore list still cover all
   of its files.
 - With a file selected, `p` chooses the folder that it's in. The same list is printed only once, and
   nothing is printed after Ctrl-C, which exits with 130.
+- A restore list is printed as it was when `p` was pressed, so it can name a volume that was marked
+  afterward.
 - Marks on volumes aren't saved between runs. Volumes whose names differ in case are different ones.
 - Blanks before a listing's path are padding, and blanks after it are part of it.
+- A damaged listing, a missing base and the deletion of a file that no listing stored all stop the
+  browser from starting, and it names the listing.
 - These are refused too, with exit code 1: a folder with no listings, a subfolder or a link that
   leads outside, two backups with one name, a path listed twice in one listing, sizes that add up to
   2^63 bytes, and a `deleted` path that no earlier backup has as a file, or that's a folder in the

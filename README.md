@@ -56,6 +56,12 @@ The folder has one UTF-8 text file for each backup, under any name. Hidden files
   CHECKSUM is any word that changes when the contents do, and PATH is the rest of the line.
 - Times have no zone, and may have seconds. Blank lines and lines that begin with `#` are skipped.
 
+## Limits
+- Listings can disagree about a deletion. Say that Monday's backup stores a file, Tuesday's deletes
+  it, Wednesday's stores a different file under that name, and Friday's holds the changes since
+  Monday and doesn't mention it. Friday then has neither file. It has Monday's only if a backup
+  after the deletion stored that version again.
+
 ## What's proved
 Each of these is proved of the function that decides it, for any history. The proofs cover the calls
 that return, so they don't rule out a panic or an endless loop.

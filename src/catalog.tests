@@ -31,6 +31,16 @@ test "a file that was deleted and put back is kept by a backup that builds on an
   expect paths_at(catalog, 1).is_empty() and paths_at(catalog, 3) == ["deed"]
 }
 
+test "where listings disagree about a deletion, the later backup has neither file" {
+  catalog = catalog_of([
+    listing_on(2, none, [file_line("deed", 1, "A")]),
+    listing_on(3, 2, ["deleted deed"]),
+    listing_on(4, 3, [file_line("deed", 4, "B")]),
+    listing_on(6, 2, []),
+  ])
+  expect paths_at(catalog, 2) == ["deed"] and paths_at(catalog, 3).is_empty()
+}
+
 test "listings may come in any order, and a version that's stored twice has two copies" {
   catalog = catalog_of([
     listing_on(3, none, [file_line("a", 1, "Z,B")]),

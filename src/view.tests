@@ -305,6 +305,14 @@ test "each list is printed once, in the order chosen" {
   expect headings == "To restore / as of 2026-03-09;To restore / as of 2026-03-05"
 }
 
+test "a list is printed as it was when it was chosen" {
+  var browser = Browser(island())
+  _ = browser.press("p\r")
+  chosen = browser.screen.printout()
+  expect browser.press(marking("A")).contains("1 volume unavailable: A")
+  expect browser.screen.printout() == chosen and chosen.lines().has("  A")
+}
+
 test "there's nothing to print before the first backup" {
   expect not screen_after("d2020-01-01\rp").contains("To restore")
 }
