@@ -1,6 +1,6 @@
 // How the screen shows a name that's wider than its room.
-import ./fixtures { catalog_of }
-import ./keyboard { Browser, down, right }
+import ./fixtures { catalog_of, file_line, listing_on }
+import ./keyboard { Browser, down, escape, right }
 
 const judgment =
   "courts/high court/judgments/2026/civil division/appeals from the lands court/judgment 0413.pdf"
@@ -73,4 +73,87 @@ test "a filter finds the part of a name that's cut" {
     "civil/births/birth-certificate-2026-000412.pdf",
     "civil/births/birth-certificate-2026-000413.pdf",
   ]
+}
+
+// A character as a reader sees it: how it's listed, how it's drawn, and the columns that it takes.
+table Glyph | listed: Str       | drawn: Str        | columns: Int {
+  letter    | "x"               | "x"               | 1
+  digit     | "4"               | "4"               | 1
+  composed  | "õ"               | "õ"               | 1
+  accented  | "e\u{323}\u{302}" | "e\u{323}\u{302}" | 1
+  wide      | "島"              | "島"              | 2
+  flag      | "🇹🇻"              | "🇹🇻"              | 2
+  joined    | "👩\u{200d}💻"    | "👩\u{200d}💻"    | 2
+  control   | "\x01"            | "?"               | 1
+  slash     | "/"               | "/"               | 1
+}
+
+fn listed(glyphs: [Glyph]) -> Text { glyphs.map(glyph => glyph.listed).join("") }
+fn drawn(glyphs: [Glyph]) -> Text { glyphs.map(glyph => glyph.drawn).join("") }
+fn columns(glyphs: [Glyph]) -> Int { glyphs.sum(glyph => glyph.columns) }
+
+// What the rule in NOTES.md puts in this much room, with blanks to fill it.
+fn filling(name: [Glyph], room: Int) -> Text {
+  if columns(name) <= room { return drawn(name) + " ".repeat(room - columns(name)) }
+  end_room = (room - 1).ceil_div(2)
+  var beginning = name, end = name
+  while columns(beginning) > room - 1 - end_room { beginning = beginning[..beginning.size - 1] }
+  while columns(end) > end_room { end = end[1..] }
+  "{drawn(beginning)}…{drawn(end)}" + " ".repeat(room - 1 - columns(beginning) - columns(end))
+}
+
+// Returns all that's between the list of versions and the copies, as one line.
+fn above_copies(screen: Str) -> Text {
+  inside = screen.lines().map(line => {
+    widest = line.split_text("│").max_by(part => part.size) else panic("a line has a part")
+    Text(widest.trim())
+  })
+
+  copies = inside.find_where(line => line.starts_with("100 bytes")) else panic("no copies")
+  rule = inside[..copies].find_last_where(line => line.starts_with("──")) else panic("no rule")
+  inside[rule + 1..copies].join("")
+}
+
+type NameLetter = Glyph where it is not :slash
+type NameSize = Int where 1 <= it <= 50
+type Depth = Int where 0 <= it <= 3
+
+// These are the widths at which the deepest name has a column.
+type ScreenWidth = Int where 41 <= it <= 130
+
+test "each place shows a name whole if it fits, and else as much of both ends as it has room for" (
+  letters: [NameLetter; 50],
+  size: NameSize,
+  depth: Depth,
+  width: ScreenWidth,
+) {
+  name: List<Glyph> = letters[..size].map(letter => letter)
+  folder = name + [:slash]
+  var path: List<Glyph> = [:slash]
+  for _ in 0..depth { path += [:letter, :slash] }
+  path += folder + name
+
+  // The file, its folder and its volume all have the same name.
+  records = catalog_of([listing_on(1, none, [file_line(listed(path[1..]), 1, listed(name))])])
+  var browser = Browser(records, (width, 60))
+  _ = browser.press("//\r{down.repeat(depth + 2)}")
+  rows = browser.draw().text().lines().map(line => copy line)
+  (other_columns, next_cell) = if width >= 68 { (48, "    100 B") } else { (28, " ") }
+  room = width - other_columns - 2 * (depth + 2)
+  indent = "  ".repeat(depth + 1)
+  expect rows[depth + 6].starts_with("│{indent}▾ {filling(folder, room)}{next_cell}")
+  expect rows[depth + 7].starts_with("│{indent}    {filling(name, room - 2)}{next_cell}")
+  expect rows[55] == " {filling(path, width - 2).trim_end()}"
+
+  _ = browser.press("\r")
+  versions = browser.draw().text()
+  title_room = width * 96 / 100 - "╭ Versions of  ╮".char_count()
+  expect versions.contains("╭ Versions of {filling(path, title_room).trim_end()} ")
+  expect above_copies(versions) == if columns(path) > title_room { drawn(path) } else { "" }
+
+  _ = browser.press("{escape}v")
+  volume = filling(name, width * 30 / 100 - "│[ ]  │".char_count())
+  expect browser.draw().text().contains("│[ ] {volume} │")
+  _ = browser.press(" ")
+  expect browser.draw().text().contains("│[✗] {volume} │")
 }
