@@ -1,9 +1,7 @@
 # Notes
 
 ## Open questions
-- **How should a path that's wider than the screen be shown?** Its end is cut, in the details and in
-  the title of its versions, so two files may look alike. A restore list has whole paths. The middle
-  could be cut instead.
+There are none.
 
 ## Rules that must always hold
 1. A date shows the records as the last backup taken by then had them, and nothing from later.
@@ -12,10 +10,12 @@
    have the same version.
 3. A version is called recoverable only when every piece is on an available volume, and it's
    called lost only when no backup has such a copy.
-4. An older version offered in place of a lost one is always labeled with its own date.
+4. An older version offered in place of a lost one is always labeled with its own date, at any width.
 5. The volumes printed for a folder are enough to restore all of it that can be recovered, and
    what can't be is named.
 6. The browser never changes a listing.
+7. A name that fits is never cut. One that's cut shows its true beginning and its true end, with `…`
+   between them, inside its own room.
 
 ## Other rules
 - Listings have the format in README.md, so a backup tool's own have to be converted to it.
@@ -40,6 +40,14 @@
 - A day's earlier backup is headed "as of" that day, on the screen and in a restore list, with its
   time on the next line.
 - A date before the first backup shows no files.
+- The middle is cut from a name in its row, the path in the details, the path in the title of a
+  file's versions, and a volume's name in the panel. Other lines that are too long lose their end.
+  `…` takes one column. The name's end gets half of the remaining room, rounded up, and its
+  beginning gets the rest. A character is never split or parted from its accents, so either side may
+  leave some of its share unused. A folder's slash is part of its name, and a tab counts as the
+  blanks that it would be in the whole name.
+- When the title of a file's versions has to cut the path, the whole path is wrapped above the
+  selected version's copies, and scrolls with them.
 - A filter ignores case. It hides rows, but a folder's totals and its restore list still cover all
   of its files.
 - With a file selected, `p` chooses the folder that it's in. The same list is printed only once, and

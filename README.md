@@ -57,6 +57,9 @@ The folder has one UTF-8 text file for each backup, under any name. Hidden files
 - Times have no zone, and may have seconds. Blank lines and lines that begin with `#` are skipped.
 
 ## Limits
+- A name that's too long for its room has its middle cut, so names that differ only in the middle
+  may look alike in their rows. Opening a file shows its whole path. Filters and restore lists use
+  whole names.
 - Listings can disagree about a deletion. Say that Monday's backup stores a file, Tuesday's deletes
   it, Wednesday's stores a different file under that name, and Friday's holds the changes since
   Monday and doesn't mention it. Friday then has neither file. It has Monday's only if a backup
@@ -105,7 +108,9 @@ That's also enforced at run time, by the limits in package.stet.
   of a restore list. So it's only tested that an offer is printed under its own file.
 - That a long history opens in time that grows only with its length.
 - The layout, including that no screen up to 90 columns cuts an offer's date and leaves the offer.
+- That a name which fits is shown whole, and that one which doesn't keeps both of its ends.
 
 src/screens.tests types generated keys into generated histories, and compares every row, its
 details, its list of versions and its restore list with the model in src/model.tests. src/app.tests
-compares histories with whole snapshots, and the scripts in test/ run the built program.
+compares histories with whole snapshots, and src/long_names.tests checks generated names on screens
+of many widths. The scripts in test/ run the built program.

@@ -1,6 +1,6 @@
 // How the screen shows a name that's wider than its room.
 import ./fixtures { catalog_of, file_line, listing_on }
-import ./keyboard { Browser, down, escape, right }
+import ./keyboard { Browser, down, escape, right, up }
 
 const judgment =
   "courts/high court/judgments/2026/civil division/appeals from the lands court/judgment 0413.pdf"
@@ -156,4 +156,75 @@ test "each place shows a name whole if it fits, and else as much of both ends as
   expect browser.draw().text().contains("│[ ] {volume} │")
   _ = browser.press(" ")
   expect browser.draw().text().contains("│[✗] {volume} │")
+}
+
+fn browser_of(path: Str, size: (Int, Int) = (80, 24)) -> Browser {
+  Browser(
+    catalog_of([
+      listing_on(2, none, [file_line(path, 1, "TALLINN-DATA-EMBASSY-0412")]),
+      listing_on(4, 2, [file_line(path, 3, "TALLINN-DATA-EMBASSY-0413")]),
+      listing_on(6, 4, ["deleted {path}"]),
+    ]),
+    size,
+  )
+}
+
+test "a tab in a name takes the room that it would in the whole name" {
+  (name, shown) = each(
+    ("map\tof\tthe\t00000413", "map of      the     00000413"),
+    ("map\tof\tthe\t000000413", "map of      t…     000000413"),
+  )
+  var browser = browser_of(name)
+  _ = browser.press("[")
+  expect browser.draw().text().contains("│    {shown}    300 B")
+}
+
+test "a list that scrolls leaves its names the same room" {
+  var browser = Browser(catalog_of([
+    listing_on(1, none, List.filled_by(40, number => {
+      file_line(
+        "birth-certificate-2026-{number.zero_pad(6)}.pdf",
+        1,
+        "TALLINN-DATA-EMBASSY-04{number + 10}",
+      )
+    })),
+  ]))
+
+  expect browser.press("\x1b[F").contains("birth-certifi…026-000039.pdf 100 B")
+  expect browser.press("v\x1b[F").contains("[ ] TALLINN-…SSY-0449┃")
+}
+
+test "the states stay under their heading, however little room the names have" {
+  var browser = browser_of(judgment, (each(12..68), 24))
+  _ = browser.press("[//\r")
+  lines = browser.draw().text().lines().map(line => copy line)
+  heading = lines[4].cut_text("State").0.char_count()
+  expect lines[5].cut_text("1 file").0.char_count() == heading
+  expect lines[12].cut_text("recov").0.char_count() == heading
+}
+
+test "the whole path is shown with each version, and with a deletion" {
+  var browser = browser_of(judgment)
+  (keys, below) = each((down, "100 bytes"), (up, "Gone as of d6."))
+  _ = browser.press("[//\r{down.repeat(7)}\r{keys}")
+  lines = browser.lines_in("Versions")
+  expect "{lines[4]} {lines[5]}" == "/{judgment}" and lines[6].starts_with(below)
+}
+
+test "a path too long for the dialog scrolls with the copies, and leaves the versions in view" {
+  var browser = browser_of("deed-".repeat(400) + "0413")
+  expect browser.press("[{down}\r").contains("2026-03-01 09:30 100 B 2026-03-02 recoverable older")
+  shown = browser.press("\t\x1b[F")
+  expect shown.contains("deed-0413 │") and shown.contains("d4: TALLINN-DATA-EMBASSY-0413")
+}
+
+test "a long name doesn't part an offer from its date, at any width" {
+  var browser = browser_of(judgment, (each(1..100), 24))
+  shown = browser.press("[v{down} v//\r{down.repeat(7)}" + each("", "v", "\r"))
+  expect browser.screen.app.fates[0] is :lost(_, some(_))
+  for line in shown.lines() {
+    if ["offer", "older v", "older,"].any(part => line.contains(part)) {
+      expect line.contains("2026-03-01")
+    }
+  }
 }

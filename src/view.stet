@@ -8,6 +8,7 @@ import extra/term_ui as ui
 import extra/tui { Run, Style }
 import ./app { App }
 import ./catalog { Catalog, Volume }
+import ./names
 import ./plan
 import ./recovery { Fate }
 import ./stamp
@@ -133,6 +134,11 @@ fn heading(app: App, records: Catalog) {
     " Backup {chosen + 1} of {records.backups.size}, taken {stamp.format(backup.taken)}: "
       + "{backup.name}, {kind_of(backup, records)}"
   )
+}
+
+// Draws `lead`, and then a name whose middle is cut if the row has no room for it.
+fn name_label(lead: Str, name: Str, style: Style = Style {}) {
+  ui.with_size(height: :fixed(1), (width, _) => ui.label(names.fitted(lead, name, width), style))
 }
 
 fn kind_of(backup: catalog.Backup, records: Catalog) -> Text {

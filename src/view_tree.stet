@@ -27,8 +27,9 @@ fn tree_panel(edit screen: Screen, records: Catalog) {
       ui.TableColumn { title: column.title, width: column.width, align: column.align }
     })
 
+    name_width = name_column_width(columns, width)
     selected = ui.table_list("records", headings, app.rows.size, app.selected, (row, column) => {
-      cell = tree_cell(app.rows[row], columns[column], app, records)
+      cell = tree_cell(app.rows[row], columns[column], name_width, app, records)
       ui.label(cell.text, style: cell.style, align: columns[column].align)
     })
 
@@ -45,11 +46,21 @@ fn tree_panel(edit screen: Screen, records: Catalog) {
   }))
 }
 
-fn tree_cell(row: Row, column: Column, app: App, records: Catalog) -> Run {
+// The names get what the other columns leave. A blank follows each column, and the last is for the
+// scroll bar. A cell can't measure itself instead, since a narrow table would then give it no room.
+fn name_column_width(columns: [Column], table_width: Size) -> Size {
+  taken = columns.sum(column => if column.width is :fixed(width) { width + 1 } else { 1 })
+  max(table_width - taken, 0)
+}
+
+fn tree_cell(row: Row, column: Column, name_width: Size, app: App, records: Catalog) -> Run {
   indent = "  ".repeat(row.depth)
   match row.kind {
     :folder(tally, is_open) => match column {
-      :path => Run { text: "{indent}{if is_open { "▾" } else { "▸" }} {row.name()}", style: strong }
+      :path => {
+        lead = "{indent}{if is_open { "▾" } else { "▸" }} "
+        Run { text: names.fitted(lead, row.name(), name_width), style: strong }
+      }
       :size => Run { text: size_text(tally.bytes) }
       :modified => Run { text: "" }
       :state => folder_state(tally)
@@ -58,7 +69,7 @@ fn tree_cell(row: Row, column: Column, app: App, records: Catalog) -> Run {
       file = records.files[number]
       content = file.versions[version_in(app.fates[number])].content
       match column {
-        :path => Run { text: "{indent}  {row.name()}" }
+        :path => Run { text: names.fitted("{indent}  ", row.name(), name_width) }
         :size => Run { text: size_text(content.size) }
         :modified => Run { text: "{time.date(content.modified)}" }
         :state => file_state(file, app.fates[number])
@@ -100,10 +111,12 @@ fn details(app: App, records: Catalog) {
   ui.column(height: :fixed(3), padding: (1, 0), () => {
     is_fruitless =
       app.outline.filter.is_on() and app.rows.size == 1 and row.kind is :folder(_, true)
-    ui.label(
-      if is_fruitless { "Nothing matches the filter." } else { "/{row.path}" },
-      style: strong,
-    )
+    if is_fruitless {
+      ui.label("Nothing matches the filter.", style: strong)
+    } else {
+      name_label("", "/{row.path}", style: strong)
+    }
+
     match row.kind {
       :folder(tally, _) => folder_details(tally)
       :file(number) => file_details(records.files[number], app.fates[number], app, records)

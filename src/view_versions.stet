@@ -1,7 +1,7 @@
 // The dialog that shows a file's history, and each copy of the selected version.
 part of view
 
-import ./catalog { File, StoredCopy, Version }
+import ./catalog { File, StoredCopy }
 
 // `span` is the selected span of the file's timeline.
 type History { file: Size, backup: Size, span: Size }
@@ -24,29 +24,32 @@ table HistoryColumn | title: Str   | width: ui.Length? | align: ui.Align {
 // What a table needs beside the Modified column, to have every column and a whole "older, offered".
 const other_columns_width = 49
 
+const title_lead = "Versions of "
+
+// The corners of a dialog, and the blank on each side of its title.
+const title_margins = 4
+
 // Returns true when it should close.
 fn history_dialog(edit history: History, app: App, records: Catalog) -> Bool {
-  file = records.files[history.file]
-  spans = file.timeline.spans
+  path = "/{records.files[history.file].path}"
   var is_done = false
-  ui.dialog(
-    "history",
-    "Versions of /{file.path}",
-    width: :percent(96),
-    height: :percent(80),
-    () => {
-      ui.with_size((width, _) => history_table(edit history, width, app, records))
+
+  // A dialog floats, so this takes no room. It only finds out how wide the dialog is to be.
+  ui.with_size(width: :percent(96), height: :fixed(0), (width, _) => {
+    title_width = max(width - title_margins, 0)
+    title = names.fitted(title_lead, path, title_width)
+    ui.dialog("history", title, width: :fixed(width), height: :percent(80), () => {
+      ui.with_size((table_width, _) => history_table(edit history, table_width, app, records))
       ui.separator()
       ui.component("span {history.span}", () => ui.scroll("copies", () => {
-        span = spans[history.span]
-        number = span.version else return ui.text("Gone as of {records.backups[span.start].name}.")
-        version_details(file.versions[number], app, records)
+        if not names.fits(title_lead, path, title_width) { ui.text(path, style: strong) }
+        span_details(history, app, records)
       }))
 
       if ui.is_pressed(:escape, help: "back") or ui.is_pressed(:enter) { is_done = true }
       ui.key_help()
-    },
-  )
+    })
+  })
 
   is_done
 }
@@ -145,7 +148,11 @@ fn remark_on(file: File, position: Size, backup: Size, fate: Fate) -> Run {
   }
 }
 
-fn version_details(version: Version, app: App, records: Catalog) {
+fn span_details(history: History, app: App, records: Catalog) {
+  file = records.files[history.file]
+  span = file.timeline.spans[history.span]
+  number = span.version else return ui.text("Gone as of {records.backups[span.start].name}.")
+  version = file.versions[number]
   size = version.content.size.with_noun("byte")
   copies = version.copies.size.with_noun("copy", "copies")
   ui.text("{size}, checksum {version.content.checksum}, {copies}:")

@@ -7,9 +7,9 @@ fn volume_panel(edit screen: Screen, records: Catalog) {
     ui.autofocus("volumes")
     screen.volume_row = ui.list("volumes", records.volumes.size, screen.volume_row, row => {
       if screen.app.unavailable.has(Volume(row)) {
-        ui.label("[✗] {records.volumes[row]}", style: bad)
+        name_label("[✗] ", records.volumes[row], style: bad)
       } else {
-        ui.label("[ ] {records.volumes[row]}")
+        name_label("[ ] ", records.volumes[row])
       }
     })
 
