@@ -1,4 +1,4 @@
-// Listings for the tests to share. All of their dates are in March 2026.
+// Listings for the tests to share. All of their backups are from March 2026.
 import time { Date }
 import ./catalog { Builder, Catalog, Volume }
 import ./listing
@@ -52,4 +52,21 @@ pub fn deed_history() -> Catalog {
     listing_on(8, none, [file_line("deed", 7, "E")]),
     listing_on(10, none, [file_line("deed", 7, "F,G")]),
   ])
+}
+
+pub const judgment =
+  "courts/high court/judgments/2026/civil division/appeals from the lands court/judgment 0413.pdf"
+
+// Its records and volumes have long names, which differ only at the end.
+pub fn numbered_listing() -> Text {
+  files: List<Text> = [
+    "TALLINN-DATA-EMBASSY-0412 civil/births/birth-certificate-2026-000412.pdf",
+    "TALLINN-DATA-EMBASSY-0413 civil/births/birth-certificate-2026-000413.pdf",
+    "T-1 civil/births/birth-register-2026a.csv",
+    "T-1 civil/births/birth-register-2026ab.csv",
+    "T-1 {judgment}",
+  ]
+
+  lines = files.map(file => "file 2026-02-01T09:00 100 sum {file}\n").join("")
+  "backup full\ntaken 2026-03-01T02:00\ncomplete\n{lines}end\n"
 }

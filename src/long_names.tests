@@ -1,22 +1,8 @@
 // How the screen shows a name that's wider than its room.
-import ./fixtures { catalog_of, file_line, listing_on }
+import ./fixtures { catalog_of, file_line, judgment, listing_on }
 import ./keyboard { Browser, down, escape, right, up }
 
-const judgment =
-  "courts/high court/judgments/2026/civil division/appeals from the lands court/judgment 0413.pdf"
-
-fn registries() -> Browser {
-  files: List<Text> = [
-    "TALLINN-DATA-EMBASSY-0412 civil/births/birth-certificate-2026-000412.pdf",
-    "TALLINN-DATA-EMBASSY-0413 civil/births/birth-certificate-2026-000413.pdf",
-    "T-1 civil/births/birth-register-2026a.csv",
-    "T-1 civil/births/birth-register-2026ab.csv",
-    "T-1 {judgment}",
-  ]
-
-  lines = files.map(file => "file 2026-02-01T09:00 100 sum {file}\n").join("")
-  Browser(catalog_of(["backup full\ntaken 2026-03-01T02:00\ncomplete\n{lines}end\n"]))
-}
+fn registries() -> Browser { Browser(catalog_of([fixtures.numbered_listing()])) }
 
 const open_births = "{down}{right}{down}{right}"
 

@@ -2,6 +2,8 @@
 import sockets { FakeSignals }
 import system { FakeDisk, FakeEnv, FakeLog, FakeStdin, FakeStdout }
 import unix { FakeTerminal }
+import ./fixtures
+import ./keyboard { down, escape, right }
 
 const monday = """
   backup monday
@@ -40,6 +42,28 @@ test "a chosen folder's volumes are printed once the screen has closed" {
   Terminal.has_piped_output = each(false, true)
   Stdin.after(1s, "\x1b[Bpq")
   expect main() == 0 and Stdout.out.ends_with("Volumes needed (2):\n  TLL-1\n  TLL-2\n")
+}
+
+test "q in a file's versions quits, and prints the lists that were chosen with whole names" {
+  run_as_written()
+  Fs.files["listings/mon.txt"] = copy fixtures.numbered_listing().bytes
+  Stdin.after(1s, "{down}{right}{down}{right}{down}p{escape}")
+  Stdin.after(2s, "\r")
+  Stdin.after(3s, "q")
+  Stdin.after(4s, "\x03")  // If the q did nothing, the test would otherwise never end.
+  expect main() == 0 and Terminal.mode is :normal
+  expect Stdout.out.ends_with("""
+    To restore /civil/births/ as of 2026-03-01
+    Backup: full, taken 2026-03-01 02:00
+    Unavailable: none
+    Recoverable: 4 of 4 files
+
+    Volumes needed (3):
+      T-1
+      TALLINN-DATA-EMBASSY-0412
+      TALLINN-DATA-EMBASSY-0413
+
+    """)
 }
 
 test "Ctrl-C isn't a success, and prints nothing" {

@@ -233,6 +233,14 @@ test "a filter narrows the records as it's typed, and takes the letters that are
   expect browser.press(escape).contains("births.db")
 }
 
+test "q is a letter while a date or a filter is being typed" {
+  var browser = Browser(fixtures.catalog_of([fixtures.numbered_listing()]))
+  _ = browser.press("dq")
+  expect browser.lines_in("Choose a date")[0] == "q"
+  _ = browser.press("{escape}/q")
+  expect browser.screen.app.outline.filter.text == "q" and not browser.session.has_quit()
+}
+
 test "a filter lasts after Enter, and what it found stays selected once it's cleared" {
   var browser = Browser(island())
   expect browser.press("/2.pdf\r{down}{down}{down}").contains(`Records matching "2.pdf"`)
