@@ -340,6 +340,26 @@ test "no keys or clicks cause a panic, on a screen of any size" (
   }
 }
 
+test "wherever any keys lead, q quits unless it's being typed, and a dialog's help says so" (
+  choices: [u8; 12],
+) {
+  var browser = Browser(island())
+  _ = browser.press(each("", down, down + "\r"))
+  for choice in choices {
+    events = browser.session.active_events().filter(event => event is not :key(:char('q'), _))
+    browser.session.send_event(events[choice % events.size])
+    shown = browser.press("")
+    is_typing = browser.session.focused_name() is some("date" | "filter")
+    if browser.screen.dialog is not none and not is_typing {
+      expect shown.contains("q quit") or shown.contains("q print and quit")
+    }
+
+    var quitter = copy browser
+    _ = quitter.press("q")
+    expect quitter.session.has_quit() == not is_typing
+  }
+}
+
 test "the help fits in 80 columns, and follows the focus" {
   expect screen_after("").ends_with("l lost only v volumes q quit")
   expect screen_after("v").contains("space mark") and screen_after("v\t").contains("enter open")
