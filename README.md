@@ -14,7 +14,7 @@ bring them back.
 | `/`, `l`, Esc | Filter by part of a path, show only what's lost, or clear both |
 | `v` | Show or hide the volumes. Space marks one as unavailable, and `a` clears all marks |
 | `p` | Show the volumes that restore the selected folder, and print them on quitting |
-| `q` | Quit |
+| `q` | Quit, unless a date or a filter is being typed |
 
 To try it, press `v`, go down to LUX-04, and press Space and `v`. Then go down to land/, and press
 `p` and `q`. It prints:

@@ -111,7 +111,7 @@ fn versions(model: Model, file: Held, chosen: Int) -> List<Text> {
     lines.push("n{stored.backup}: {tapes.join(", ")}")
   }
 
-  lines + ["escape back"]
+  lines + ["escape back q quit"]
 }
 
 fn remark_on(held: [Edition?], backup: Int, chosen: Int, file: Held) -> Str {

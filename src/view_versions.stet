@@ -47,6 +47,7 @@ fn history_dialog(edit history: History, app: App, records: Catalog) -> Bool {
       }))
 
       if ui.is_pressed(:escape, help: "back") or ui.is_pressed(:enter) { is_done = true }
+      if ui.is_pressed(:char('q'), help: "quit") { ui.quit() }
       ui.key_help()
     })
   })
