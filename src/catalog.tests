@@ -138,6 +138,25 @@ test "a file can give way to a folder of its name, and the folder to a file" {
   expect paths_at(catalog, 1) == ["land/deed"] and paths_at(catalog, 2) == ["land"]
 }
 
+test "a file can be deleted again, though another's name begins with its own" {
+  catalog = catalog_of([
+    listing_on(1, none, [file_line("land", 1, "A"), file_line("land.db", 1, "A")]),
+    listing_on(2, 1, ["deleted land"]),
+    listing_on(3, 2, ["deleted land"]),
+  ])
+  expect paths_at(catalog, 2) == ["land.db"]
+}
+
+test "a file can be deleted again, though its name was once a folder's" {
+  catalog = catalog_of([
+    listing_on(1, none, [file_line("land/deed", 1, "A"), file_line("tax.db", 1, "A")]),
+    listing_on(2, none, [file_line("land", 2, "B"), file_line("tax.db", 1, "B")]),
+    listing_on(3, 2, ["deleted land"]),
+    listing_on(4, 3, ["deleted land"]),
+  ])
+  expect paths_at(catalog, 3) == ["tax.db"]
+}
+
 // What a complete backup has under the name land.
 table Shape | paths: Str {
   unused    | ""
@@ -146,7 +165,7 @@ table Shape | paths: Str {
   deep      | "land/deeds/1.pdf land/map"
 }
 
-test "a deletion is carried out or refused, whatever its name has been" {
+test "a deletion is carried out or refused for a true reason, whatever its name has been" {
   shapes = [each(Shape.all), each(Shape.all), each(Shape.all)]
   base = each(0..3)
   neighbors: List<Text> = ["land.db", "landings/log"]
@@ -156,8 +175,14 @@ test "a deletion is carried out or refused, whatever its name has been" {
   })
 
   has_file_to_delete = shapes[base..].has(:file)
-  catalog = catalog_of(listings + [listing_on(4, base + 1, ["deleted land"])]) catch _ {
+  catalog = catalog_of(listings + [listing_on(4, base + 1, ["deleted land"])]) catch e {
     expect not has_file_to_delete
+    if shapes.has(:file) {
+      expect e is Mismatch(:folder_deletion("d4", "land")) and shapes[base] is :folder | :deep
+    } else {
+      expect e is Mismatch(:unknown_deletion("d4", "land"))
+    }
+
     return
   }
 
