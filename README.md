@@ -76,6 +76,9 @@ that return, so they don't rule out a panic or an endless loop.
   backup before it have (src/timeline.stet).
 - A backup holds only a version that had been stored by then, with no listed deletion since, and a
   complete one holds only what it stored itself (src/catalog_builder.stet).
+- A deleted path is taken for a folder only if the base holds a file under it. That the right
+  base is looked at, and that a folder's deletion is refused, are only tested
+  (src/catalog_builder.stet).
 - A file that the chosen backup doesn't hold has no row in the tree, and each file's state is kept
   in step with that backup and the marks (src/app.stet).
 - A file is found recoverable only if every piece of one copy of its version is on an available

@@ -135,6 +135,17 @@ fn in_order(headings: [Heading]) -> List<Heading> {
 // Whether `base` has a folder at this file's path, and the file is absent from then until `backup`.
 // Deleting just the file would leave the folder's files in view.
 fn is_only_a_folder(files: [File], path: Str, base: Size, backup: Size) -> Bool {
+  proved require every i in 0..files.size {
+    every j in 0..i { files[j].path <= files[i].path }
+  }
+
+  // A path is taken for a folder only if the base holds a file under it.
+  claim if result {
+    any file in files {
+      file.path.starts_with("{path}/") and file.timeline.version_at(base) is not none
+    }
+  }
+
   folder = "{path}/"
   rest = files[files.partition_point(file => file.path < folder)..]
   inside = rest[..rest.partition_point(file => file.path.starts_with(folder))]
