@@ -10,7 +10,8 @@ There are none.
    have the same version.
 3. A version is called recoverable only when every piece is on an available volume, and it's
    called lost only when no backup has such a copy.
-4. An older version offered in place of a lost one is always labeled with its own date, at any width.
+4. An older version offered in place of a lost one is always labeled with its own date, at any
+   width.
 5. The volumes printed for a folder are enough to restore all of it that can be recovered, and
    what can't be is named.
 6. The browser never changes a listing.
@@ -23,8 +24,8 @@ There are none.
   deleted, so registries that are backed up apart each need their own folder of listings.
 - A file that's made under a deleted file's name is another file. Nothing from before the deletion
   is offered in its place.
-- Where listings disagree about a deletion, the file stays deleted, and a different file that was
-  stored under its name in between isn't kept either. README.md has an example.
+- Where listings disagree about a deletion, the file stays deleted unless that version was stored
+  again, and a different file that was stored under its name isn't kept. README.md has an example.
 - Two stored files are the same version if their path, modified time, size and checksum all match.
   Any backup's copy of it will do, even a later backup's, but pieces of two copies are never mixed.
 - The copy that's used is the last readable one made by the chosen backup, or else the first made
@@ -41,7 +42,7 @@ There are none.
   time on the next line.
 - A date before the first backup shows no files.
 - The middle is cut from a name in its row, the path in the details, the path in the title of a
-  file's versions, and a volume's name in the panel. Other lines that are too long lose their end.
+  file's versions, and a volume's name in the panel. Other lines wrap, or lose their end.
   `…` takes one column. The name's end gets half of the remaining room, rounded up, and its
   beginning gets the rest. A character is never split or parted from its accents, so either side may
   leave some of its share unused. A folder's slash is part of its name, and a tab counts as the
