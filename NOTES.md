@@ -1,7 +1,9 @@
 # Notes
 
 ## Open questions
-There are none.
+- Should a register be refused if two sites' names differ only in case or in inner blanks, as in
+  `Suva` and `SUVA`? For now they're two sites, so after such a slip a file with a copy at each is
+  called safe. The panel shows both.
 
 ## Rules that must always hold
 1. A date shows the records as the last backup taken by then had them, and nothing from later.
@@ -14,9 +16,11 @@ There are none.
    width.
 5. The volumes printed for a folder are enough to restore all of it that can be recovered, and
    what can't be is named.
-6. The browser never changes a listing.
+6. The browser never changes a listing or the register.
 7. A name that fits is never cut. One that's cut shows its true beginning and its true end, with `…`
    between them, inside its own room.
+8. A file is called safe only if it would still be recoverable after any one more site was marked.
+9. The files said to depend on a site are exactly those that marking it would newly lose.
 
 ## Other rules
 - Listings have the format in README.md, so a backup tool's own have to be converted to it.
@@ -42,20 +46,21 @@ There are none.
   time on the next line.
 - A date before the first backup shows no files.
 - The middle is cut from a name in its row, the path in the details, the path in the title of a
-  file's versions, and a volume's name in the panel. Other lines wrap, or lose their end.
+  file's versions, and a volume's or a site's name in the panel. Other lines wrap, or lose their end.
   `…` takes one column. The name's end gets half of the remaining room, rounded up, and its
   beginning gets the rest. A character is never split or parted from its accents, so either side may
   leave some of its share unused. A folder's slash is part of its name, and a tab counts as the
   blanks that it would be in the whole name.
 - When the title of a file's versions has to cut the path, the whole path is wrapped above the
   selected version's copies, and scrolls with them.
-- A filter ignores case. It hides rows, but a folder's totals and its restore list still cover all
-  of its files.
-- With a file selected, `p` chooses the folder that it's in. The same list is printed only once, and
-  nothing is printed after Ctrl-C, which exits with 130.
-- A restore list is printed as it was when `p` was pressed, so it can name a volume that was marked
-  afterward.
-- Marks on volumes aren't saved between runs. Volumes whose names differ in case are different ones.
+- A filter ignores case. It hides rows, but a folder's totals, its restore list and its site report
+  still cover all of its files. With both `l` and `r` on, files of either kind are shown.
+- With a file selected, `p` and `s` choose the folder that it's in. Lists and reports are printed in
+  the order chosen, the same one only once, and none after Ctrl-C, which exits with 130.
+- A restore list or a site report is printed as it was when it was chosen, so it can name a volume
+  that was marked afterward.
+- Marks on volumes aren't saved between runs. Each run starts with the register's, and `a` clears
+  those too. Volumes whose names differ in case are different ones.
 - Blanks before a listing's path are padding, and blanks after it are part of it.
 - A damaged listing, a missing base and the deletion of a file that no listing stored all stop the
   browser from starting, and it names the listing.
@@ -63,3 +68,18 @@ There are none.
   leads outside, two backups with one name, a path listed twice in one listing, sizes that add up to
   2^63 bytes, and a `deleted` path that no earlier backup has as a file, or that's a folder in the
   listing's base and hasn't been a file since. So a deleted folder has to be listed file by file.
+- In the register, only a `*` at the end of an entry is special. An entry may be given twice to the
+  same site. An `unavailable` entry goes by a volume's name, whichever site that volume is at.
+- A second register, a bad line in it, no `end`, one entry given to two sites, a volume with no site
+  and an `unavailable` entry that matches nothing stop the browser from starting, with exit code 1.
+  It names the register and the cause. Of several volumes with no site, it names the first.
+- Sites are shown in the order that the register first names them, and a site's volumes in the order
+  of their names. A site with no volumes is left out.
+- Space on a site marks all of its volumes, or clears them if all were marked. ← on one of its
+  volumes closes the site and selects it. A site stays open while the panel is hidden.
+- The line of unavailable volumes gives wholly marked sites first, as `all of NAME`, even a site
+  that has one volume, and then the other marked volumes.
+- With a register, a restore list names the same volumes as without one, grouped by site.
+- A site report counts lost files in its totals, and lists them under no site.
+- Without a register, `r` and `s` say that there's none until the next key, and the help leaves
+  them out.
