@@ -1,5 +1,6 @@
 // Reads the text of one backup's listing. README.md describes the format.
 import system
+import ./line_reader { Lines, first_word }
 import ./stamp
 
 // `base` names the backup that this one holds the changes since. A complete backup has none.
@@ -35,22 +36,8 @@ pub BadLine is Shown {
 }
 
 pub fn parse(text: Str) -> Listing {
-  var lines = Lines { all: text.trim_prefix("\u{feff}").lines() }
+  var lines = Lines.new(text)
   parse_lines(edit lines) catch problem { fail BadLine { number: max(lines.number, 1), problem } }
-}
-
-// `number` counts the lines that have been read.
-type Lines { all: List<Str>, number: Size = 0 }
-
-// Returns the first word and the rest of the next line that isn't blank or a comment.
-fn Lines.next(edit self) -> (Str, Str)? {
-  while @number < @all.size {
-    line = @all[@number].trim_start()
-    @number += 1
-    if not line.is_empty() and not line.starts_with("#") { return first_word(line) }
-  }
-
-  none
 }
 
 fn parse_lines(edit lines: Lines) -> Listing {
@@ -95,12 +82,5 @@ fn parse_file(fields: Str) -> Entry {
   if volumes.has("") { fail Problem.bad_volumes }
   Entry { path, change: :stored(Content { modified, size, checksum }, volumes) }
 }
-
-fn first_word(text: Str) -> (Str, Str) {
-  end = text.find_in(blanks) else text.size
-  (text[..end], text[end..].trim_start())
-}
-
-const blanks = ascii_set(" \t")
 
 fn is_path(path: Str) -> Bool { path.split('/').all(part => part is not ("" | "." | "..")) }
