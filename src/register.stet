@@ -1,0 +1,102 @@
+// Reads the text of the register of sites. README.md describes the format.
+import unicode
+import ./line_reader { Lines, first_word }
+
+// A volume's name, or the beginning of one.
+pub data Entry { text: Text, is_beginning: Bool }
+
+pub fn Entry.matches(self, volume: Str) -> Bool {
+  if @is_beginning { volume.starts_with(@text) } else { volume == @text }
+}
+
+pub fn Entry.written(self) -> Text {
+  if @is_beginning { "{@text}*" } else { @text }
+}
+
+// `sites` has the names in the order that they were first given, and `entries` has positions in it.
+pub data Register {
+  sites: Set<Text> = Set(),
+  entries: Map<Entry, Size> = Map(),
+  unavailable: List<Entry> = [],
+}
+
+pub type Problem =
+  | no_heading
+  | unknown_line
+  | bad_entries
+  | no_site_name
+  | shared_entry(entry: Text, first: Text, second: Text)
+  | after_end
+  | no_end
+
+pub Problem is Shown {
+  fn text(self) -> LogLine {
+    match self {
+      :no_heading => "expected `sites`, alone on its line"
+      :unknown_line => "expected `site`, `unavailable` or `end`"
+      :bad_entries => "expected volumes with commas and no spaces between them"
+      :no_site_name => "expected the site's name after its volumes"
+      :shared_entry(entry, first, second) => "{entry} is given to both {first} and {second}"
+      :after_end => "nothing may follow `end`"
+      :no_end => "there's no `end` line, so the register may have been cut short"
+    }
+  }
+}
+
+pub data BadLine { number: Int, problem: Problem }
+
+pub BadLine is Shown {
+  fn text(self) -> LogLine { "line {@number}: {@problem}" }
+}
+
+pub fn is_register(text: Str) -> Bool {
+  var lines = Lines.new(text)
+  lines.next() is some(("sites", _))
+}
+
+pub fn parse(text: Str) -> Register {
+  var lines = Lines.new(text)
+  parse_lines(edit lines) catch problem { fail BadLine { number: lines.number, problem } }
+}
+
+fn parse_lines(edit lines: Lines) -> Register {
+  some(("sites", "")) = lines.next() else fail Problem.no_heading
+  var register = Register {}
+  loop {
+    match lines.next() else fail Problem.no_end {
+      ("site", fields) => register.add_site(fields)
+      ("unavailable", fields) => {
+        (entries, "") = first_word(fields) else fail Problem.bad_entries
+        register.unavailable.append(parse_entries(entries))
+      }
+      ("end", "") => break
+      else => fail Problem.unknown_line
+    }
+  }
+
+  if lines.next() is not none { fail Problem.after_end }
+  register
+}
+
+fn Register.add_site(edit self, fields: Str) {
+  (written, rest) = first_word(fields)
+  entries = parse_entries(written)
+
+  // A no-break space at the end would otherwise make two sites that look like one.
+  name = unicode.trim(rest)
+  if name.is_empty() { fail Problem.no_site_name }
+  @sites.add(name)
+  site = @sites.position(name) else panic("it was just added")
+  for entry in entries {
+    first = @entries.get_or_insert(entry, site)
+    if first != site {
+      fail Problem.shared_entry(entry.written(), @sites.key_at(first), name)
+    }
+  }
+}
+
+fn parse_entries(written: Str) -> List<Entry> {
+  entries = written.split(',').list()
+  if entries.has("") { fail Problem.bad_entries }
+  entries.map(entry => Entry { text: entry.trim_suffix("*"), is_beginning: entry.ends_with("*") })
+}
