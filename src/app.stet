@@ -31,11 +31,11 @@ pub type App {
     }
   }
 
-// Starts at the last backup.
+// Starts at the last backup, with the marks that the register gives.
 pub fn App.new(records: Catalog) -> App {
   last = records.backups.size - 1
   var app = App { date: time.date(records.backups[last].taken) }
-  app.choose_backup(records, last)
+  app.reassess(records, last, records.sites?.marked_at_start else Set())
   app
 }
 

@@ -1,6 +1,8 @@
-// All that the listings say: the backups, the volumes, and each file's versions.
+// All that the folder says: the backups, the volumes and their sites, and each file's versions.
 import time { Date }
 import ./listing { Content }
+import ./register { Register }
+import ./sites { Sites }
 import ./timeline { Timeline }
 
 part catalog_builder
@@ -27,10 +29,14 @@ pub type Catalog {
   pub readonly backups: List<Backup>,
   pub readonly volumes: List<Text>,
   pub readonly files: List<File>,
+  // This is none if the folder has no register.
+  pub readonly sites: Sites? = none,
 }
   claim every i in 0..@backups.size {
     every j in 0..i { @backups[j].taken <= @backups[i].taken }
   }
+
+pub fn Catalog.place_volumes(edit self, listed: Register) { @sites = Sites.new(listed, @volumes) }
 
 // Returns the last backup that had been taken by the end of `date`.
 pub fn Catalog.backup_on(self, date: Date) -> Size? {

@@ -1,7 +1,8 @@
-// Listings for the tests to share. All of their backups are from March 2026.
+// Listings for the tests to share. Apart from the sample's, their backups are from March 2026.
 import time { Date }
 import ./catalog { Builder, Catalog, Volume }
 import ./listing
+import ./register
 
 pub fn march(day: Int) -> Date { Date.of(2026, 3, day) else panic("March has that day") }
 
@@ -20,6 +21,15 @@ pub fn catalog_of(listings: [Text]) -> Catalog {
   for text in listings { builder.add(listing.parse(text)) }
   builder.finish()
 }
+
+pub fn with_register(take records: Catalog, lines: Str) -> Catalog {
+  records.place_volumes(register.parse("sites\n{lines}\nend\n"))
+  records
+}
+
+pub const sample_files: [(Str, Str)] = embed "../sample/"
+
+pub const three_sites = "site TALLINN-* Tallinn\nsite LUX-* Luxembourg\nsite SUVA-* Suva"
 
 pub fn find_volume(within: Catalog, name: Str) -> Volume? {
   Volume(try within.volumes.find_where(known => known == name))

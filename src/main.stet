@@ -10,6 +10,7 @@ import extra/term_ui as ui
 import ./app { App }
 import ./catalog { Builder, Catalog }
 import ./listing
+import ./register { Register }
 import ./view { Screen }
 
 // Shows records as they stood on any date, and the backup volumes needed to restore them.
@@ -24,18 +25,30 @@ const time_to_stop = 5s
 
 type Failure { message: LogLine }
 
-// Every file but a hidden one has to be a listing. If one were passed over for its name, a date
-// would silently show an earlier backup.
+// Every file but a hidden one has to be a listing or the register. If one were passed over for its
+// name, a date would silently show an earlier backup.
 fn load(folder: Path) -> Catalog {
   var builder = Builder.new()
+  var found: (Text, Register)? = none
   for name in io.list_names(folder) {
     if name.starts_with(".") { continue }
     text = io.read_text("{folder}/{name}")
-    parsed = listing.parse(text) catch e { fail Failure { message: "{name}: {e}" } }
-    builder.add(parsed)
+    if not register.is_register(text) {
+      parsed = listing.parse(text) catch e { fail Failure { message: "{name}: {e}" } }
+      builder.add(parsed)
+    } else if found is some((first, _)) {
+      fail Failure { message: "{name}: there's already a register of sites, {first}" }
+    } else {
+      found = (name, register.parse(text) catch e { fail Failure { message: "{name}: {e}" } })
+    }
   }
 
-  builder.finish()
+  var records = builder.finish()
+  if found is some((name, listed)) {
+    records.place_volumes(listed) catch e { fail Failure { message: "{name}: {e}" } }
+  }
+
+  records
 }
 
 // Takes over the terminal, even if the output is going to a file, and puts it back at the end.
@@ -67,7 +80,7 @@ fn run(options: Options) -> u8 {
 }
 
 fn main() -> u8 {
-  // No listing is ever changed, even if the limits in package.stet are widened.
+  // No listing or register is ever changed, even if the limits in package.stet are widened.
   claim never uses files except [files.read]
 
   options = cli.read<Options>("restore-points") catch e { return cli.report(e) }

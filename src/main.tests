@@ -128,3 +128,50 @@ test "a folder with no listings is refused" {
   _ = Fs.files.swap_remove("listings/mon.txt")
   expect main() == 1 and has_logged("the folder has no listings")
 }
+
+// Puts the sample in the folder, with this register.
+fn use_sample(text: Str) {
+  _ = Fs.files.swap_remove("listings/mon.txt")
+  for (name, listing) in fixtures.sample_files { Fs.files["listings/{name}"] = copy listing.bytes }
+  Fs.files["listings/places"] = copy text.bytes
+}
+
+fn register_with(more: Str) -> Text { "sites\n{fixtures.three_sites}\n{more}\nend\n" }
+
+test "the register's volumes start marked, and unmarking them doesn't change it" {
+  run_as_written()
+  text = register_with("site APIA-* Apia\nunavailable LUX-04")
+  use_sample(text)
+  Stdin.after(1s, "p\rvapq")
+  expect main() == 0 and Fs.files["listings/places"] == text.bytes
+  expect Stdout.out.lines().filter(line => line.starts_with("Unavailable: "))
+    == ["Unavailable: LUX-04", "Unavailable: none"]
+}
+
+test "a register that's damaged or doesn't fit the listings is named, with the cause" {
+  run_as_written()
+  (text, cause) = each(
+    (register_with("").replace("site SUVA-* Suva\n", ""), "the volume SUVA-01 has no site"),
+    (register_with("site LUX-* Suva"), `line 5: "LUX-*" is given to both Luxembourg and Suva`),
+    (register_with("unavailable LUX-4"), "the unavailable entry LUX-4 matches no volume"),
+    (register_with("site APIA-*"), "line 5: expected the site's name"),
+    (register_with("").trim_suffix("\nend\n"), "line 4: there's no `end` line"),
+  )
+  use_sample(text)
+  Stdin.after(1s, "q")  // If it were accepted, the test would otherwise never end.
+  expect main() == 1 and Stdout.out.is_empty() and has_logged("\"places\": {cause}")
+}
+
+test "a second register is refused, and both are named" {
+  run_as_written()
+  use_sample(register_with(""))
+  Fs.files["listings/spare"] = copy register_with("").bytes
+  Stdin.after(1s, "q")  // If it were accepted, the test would otherwise never end.
+  expect main() == 1 and has_logged(`"spare": there's already a register of sites, places`)
+}
+
+test "a register alone isn't a listing" {
+  run_as_written()
+  Fs.files["listings/mon.txt"] = copy register_with("").bytes
+  expect main() == 1 and has_logged("the folder has no listings")
+}

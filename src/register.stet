@@ -20,6 +20,17 @@ pub data Register {
   unavailable: List<Entry> = [],
 }
 
+// Returns the site that names the volume exactly, or else the one with the longest beginning of it.
+pub fn Register.site_of(self, volume: Str) -> Size? {
+  if @entries.get(Entry { text: volume, is_beginning: false }) is some(site) { return site }
+  for size in reverse 0..volume.size + 1 {
+    text = volume.slice(0, size) else continue
+    if @entries.get(Entry { text, is_beginning: true }) is some(site) { return site }
+  }
+
+  none
+}
+
 pub type Problem =
   | no_heading
   | unknown_line

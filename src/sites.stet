@@ -1,0 +1,48 @@
+// Where each volume is kept, by the register.
+import ./catalog { Volume }
+import ./register { Entry, Register }
+
+// The volumes are in the order of their names.
+pub data Site { name: Text, volumes: List<Volume> }
+
+// `all` has the sites that have a volume, in the order first named. `places` has each volume's
+// position in it.
+pub type Sites {
+  pub readonly all: List<Site>,
+  pub readonly places: List<Size>,
+  pub readonly marked_at_start: Set<Volume>,
+}
+
+pub type Misfit = no_site(volume: Text) | no_match(entry: Text)
+
+pub Misfit is Shown {
+  fn text(self) -> LogLine {
+    match self {
+      :no_site(volume) => "the volume {volume} has no site"
+      :no_match(entry) => "the unavailable entry {entry} matches no volume"
+    }
+  }
+}
+
+// `volumes` has the catalog's names, which are in order.
+pub fn Sites.new(listed: Register, volumes: [Text]) -> Sites {
+  named = volumes.map(name => listed.site_of(name) else fail Misfit.no_site(name))
+  used = Set.of(named).into_list().sorted()
+  places: List<Size> = named.map(site => used.partition_point(other => other < site))
+  var all = used.map(site => Site { name: listed.sites.key_at(site), volumes: [] })
+  for number, place in places { all[place].volumes.push(Volume(number)) }
+
+  Sites { all, places, marked_at_start: matching(listed.unavailable, volumes) }
+}
+
+fn matching(entries: [Entry], volumes: [Text]) -> Set<Volume> {
+  var found = Set<Volume>()
+  for entry in entries {
+    first = volumes.partition_point(name => name < entry.text)
+    count = volumes[first..].partition_point(name => entry.matches(name))
+    if count == 0 { fail Misfit.no_match(entry.written()) }
+    for number in first..first + count { found.add(Volume(number)) }
+  }
+
+  found
+}
