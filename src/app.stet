@@ -2,6 +2,7 @@
 import time { Date }
 import ./catalog { Catalog, File, Volume }
 import ./recovery { Fate }
+import ./sites { Site }
 import ./tree { Filter, Outline, Row }
 
 pub type App {
@@ -67,6 +68,17 @@ pub fn App.set_unavailable(edit self, records: Catalog, take volumes: Set<Volume
 pub fn App.toggle_volume(edit self, records: Catalog, volume: Volume) {
   var volumes = @unavailable
   if not volumes.swap_remove(volume) { volumes.add(volume) }
+  @set_unavailable(records, volumes)
+}
+
+// Marks all of the site's volumes, or clears them if all were marked.
+pub fn App.toggle_site(edit self, records: Catalog, site: Site) {
+  volumes = if site.is_all_marked(@unavailable) {
+    @unavailable.difference(Set.of(site.volumes))
+  } else {
+    site.added_to(@unavailable)
+  }
+
   @set_unavailable(records, volumes)
 }
 

@@ -29,6 +29,8 @@ pub fn with_register(take records: Catalog, lines: Str) -> Catalog {
 
 pub const sample_files: [(Str, Str)] = embed "../sample/"
 
+pub fn sample() -> Catalog { catalog_of(sample_files.map(((_, text)) => Text(text))) }
+
 pub const three_sites = "site TALLINN-* Tallinn\nsite LUX-* Luxembourg\nsite SUVA-* Suva"
 
 pub fn find_volume(within: Catalog, name: Str) -> Volume? {

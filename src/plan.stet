@@ -122,7 +122,7 @@ pub fn restore_list(records: Catalog, request: Request) -> List<Text> {
 
   plan = plan_for(records.files, request.folder, request.backup, request.unavailable)
   backup = records.backups[request.backup]
-  marked = records.volume_names(request.unavailable.keys().sorted())
+  marked = marks_text(request.unavailable, records)
   total = (plan.recoverable + plan.lost.size).with_noun("file")
   var lines: List<Text> = [
     "To restore /{request.folder} as of {request.date}",
@@ -192,6 +192,22 @@ fn add_lost_file(edit lines: List<Text>, file: File, request: Request, records: 
     "    {loss_text(file.versions[version], request.backup, request.unavailable, records)}"
   )
   if older is some(source) { lines.push(offer_line(file, source, records)) }
+}
+
+// Names the sites that are wholly marked, and then the other marked volumes.
+pub fn marks_text(unavailable: Set<Volume>, records: Catalog) -> Text {
+  var names = List<Text>(), others = unavailable.keys()
+  if records.sites is some(known) {
+    is_gone = known.all.map(site => site.is_all_marked(unavailable))
+    for position, site in known.all {
+      if is_gone[position] { names.push("all of {site.name}") }
+    }
+
+    others.retain(volume => not is_gone[known.place_of(volume)])
+  }
+
+  if not others.is_empty() { names.push(records.volume_names(others.sorted())) }
+  names.join(", ")
 }
 
 pub fn loss_text(

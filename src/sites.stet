@@ -5,6 +5,16 @@ import ./register { Entry, Register }
 // The volumes are in the order of their names.
 pub data Site { name: Text, volumes: List<Volume> }
 
+pub fn Site.is_all_marked(self, unavailable: Set<Volume>) -> Bool {
+  @volumes.all(volume => unavailable.has(volume))
+}
+
+// Returns the marks with all of this site's added.
+pub fn Site.added_to(self, take unavailable: Set<Volume>) -> Set<Volume> {
+  unavailable.extend(@volumes)
+  unavailable
+}
+
 // `all` has the sites that have a volume, in the order first named. `places` has each volume's
 // position in it.
 pub type Sites {
@@ -34,6 +44,8 @@ pub fn Sites.new(listed: Register, volumes: [Text]) -> Sites {
 
   Sites { all, places, marked_at_start: matching(listed.unavailable, volumes) }
 }
+
+pub fn Sites.place_of(self, volume: Volume) -> Size { @places[Int(volume)] }
 
 fn matching(entries: [Entry], volumes: [Text]) -> Set<Volume> {
   var found = Set<Volume>()

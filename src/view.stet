@@ -23,6 +23,7 @@ pub type Screen {
   is_typing_filter: Bool = false,
   shows_volumes: Bool = false,
   volume_row: Size = 0,
+  open_sites: Set<Size> = Set(),
 }
 
 type Dialog = dates(DatePicker) | history(History) | restore_list(RestoreList)
@@ -63,7 +64,7 @@ pub fn show(edit screen: Screen, records: Catalog) {
     if screen.is_typing_filter {
       filter_input(edit screen, records)
     } else if screen.dialog is none {
-      help_lines()
+      help_lines(records.sites is not none)
     }
   })
 
@@ -71,14 +72,11 @@ pub fn show(edit screen: Screen, records: Catalog) {
 }
 
 // These are written out because `ui.key_help` would wrap between a key and its meaning.
-fn help_lines() {
+fn help_lines(has_sites: Bool) {
   if ui.has_focus("volumes") {
-    help_line([
-      ("↑↓", "move"),
-      ("space", "mark or unmark"),
-      ("a", "all available"),
-      ("tab", "records"),
-    ])
+    var keys: List<(Str, Str)> = [("↑↓", "move")]
+    if has_sites { keys.push(("←→", "close, open")) }
+    help_line(keys + [("space", "mark or unmark"), ("a", "all available"), ("tab", "records")])
   } else {
     help_line([
       ("↑↓", "move"),

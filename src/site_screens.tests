@@ -1,0 +1,80 @@
+// What the browser shows and prints when the folder has a register. Most of these use the sample.
+import ./fixtures { catalog_of, listing_on, sample, three_sites, with_register }
+import ./keyboard { Browser, down, home, left, right, up }
+
+// `more` has further lines for the register.
+fn browser_with(more: Str = "") -> Browser {
+  Browser(with_register(sample(), "{three_sites}\n{more}"), (80, 40))
+}
+
+const mixed_lines = "site LUX-03 Suva\nsite * Elsewhere\nunavailable SUVA-*,TALLINN-04"
+
+fn panel_after(edit browser: Browser, keys: Str) -> Text {
+  _ = browser.press(keys)
+  browser.lines_in("Volumes").join(", ")
+}
+
+fn marks_after(edit browser: Browser, keys: Str) -> Text { browser.press(keys).lines()[2] }
+
+test "the panel lists the sites that have volumes, closed at first" {
+  var browser = browser_with(each("", "site APIA-* Apia"))
+  expect panel_after(edit browser, "v") == "▸ [ ] Tallinn, ▸ [ ] Luxembourg, ▸ [ ] Suva"
+}
+
+test "Space marks all of a site, or clears it if all was marked" {
+  var browser = browser_with()
+  expect marks_after(edit browser, "v{down} ") == "4 volumes unavailable: all of Luxembourg"
+  expect browser.lines_in("Records")[1] == "▾ / 3 lost of 14"
+  expect browser.lines_in("Volumes")[1] == "▸ [✗] Luxembourg"
+
+  expect marks_after(edit browser, "{right}{down} ")
+    == "3 volumes unavailable: LUX-02, LUX-03, LUX-04"
+  expect browser.lines_in("Volumes")[1..6].join(", ")
+    == "▾ [-] Luxembourg, [ ] LUX-01, [✗] LUX-02, [✗] LUX-03, [✗] LUX-04"
+
+  expect marks_after(edit browser, "{up} ") == "4 volumes unavailable: all of Luxembourg"
+  expect marks_after(edit browser, " ") == "All volumes are available."
+}
+
+test "the left arrow closes a site, from its own row or a volume's, and selects it" {
+  var browser = browser_with()
+  expect panel_after(edit browser, "v{down}{down}{right}{right}vv")
+    .ends_with("▾ [ ] Suva, [ ] SUVA-01, [ ] SUVA-02")
+  expect panel_after(edit browser, "{home}{right}{down.repeat(each(0..5))}{left} ")
+    .starts_with("▸ [✗] Tallinn, ▸ [ ] Luxembourg, ▾ [ ] Suva")
+}
+
+test "the register's marks go by name and not by site, and can be cleared" {
+  var browser = browser_with(mixed_lines)
+  expect panel_after(edit browser, "v") == "▸ [-] Tallinn, ▸ [ ] Luxembourg, ▸ [-] Suva"
+  expect marks_after(edit browser, "") == "3 volumes unavailable: SUVA-01, SUVA-02, TALLINN-04"
+  expect marks_after(edit browser, "a") == "All volumes are available."
+}
+
+test "wholly marked sites come first, in the register's order, and clearing one leaves the rest" {
+  var browser = browser_with("unavailable SUVA-*,LUX-02,TALLINN-*")
+  expect marks_after(edit browser, "")
+    == "7 volumes unavailable: all of Tallinn, all of Suva, LUX-02"
+  expect marks_after(edit browser, "v ") == "3 volumes unavailable: all of Suva, LUX-02"
+  expect browser.press("p").contains("Unavailable: all of Suva, LUX-02 ")
+}
+
+test "a site's name has its middle cut, as a volume's does" {
+  records = catalog_of([fixtures.numbered_listing()])
+  lines = "site T-1 Tallinn embassy\nsite * Tallinn data embassy, room 12"
+  var browser = Browser(with_register(records, lines))
+  expect panel_after(edit browser, "v{down}{right}")
+    == "▸ [ ] Tallinn embassy, ▾ [ ] Tallinn…room 12, [ ] TALLIN…Y-0412, [ ] TALLIN…Y-0413"
+}
+
+test "there may be a register and no site to mark" {
+  var browser = Browser(with_register(catalog_of([listing_on(1, none, [])]), three_sites))
+  expect panel_after(edit browser, "v {right}{left}") == ""
+}
+
+test "without a register, the panel lists the volumes, and the arrows do nothing there" {
+  var browser = Browser(sample())
+  _ = browser.press("v{down}{right}{left} ")
+  expect browser.lines_in("Volumes").size == 10
+  expect browser.draw().text().contains("│[✗] LUX-02 ")
+}
