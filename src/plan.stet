@@ -163,10 +163,23 @@ fn add_volumes(edit lines: List<Text>, title: Str, volumes: Set<Volume>, records
   claim every volume in volumes { lines.has(volume_line(volume, records)) }
 
   lines.append(["", "{title} ({volumes.size.with_commas()}):"])
-  for volume in volumes.keys().sorted() { lines.push(volume_line(volume, records)) }
+  sorted = volumes.keys().sorted()
+  known = records.sites else {
+    for volume in sorted { lines.push(volume_line(volume, records)) }
+    return
+  }
+
+  for position, site in known.all {
+    here = sorted.filter(volume => known.place_of(volume) == position)
+    if not here.is_empty() { lines.push("  {site.name} ({here.size.with_commas()}):") }
+    for volume in here { lines.push(volume_line(volume, records)) }
+  }
 }
 
-fn volume_line(volume: Volume, records: Catalog) -> Text { "  {records.volume_name(volume)}" }
+fn volume_line(volume: Volume, records: Catalog) -> Text {
+  indent = if records.sites is none { "  " } else { "    " }
+  "{indent}{records.volume_name(volume)}"
+}
 
 fn path_line(file: File) -> Text { "  /{file.path}" }
 

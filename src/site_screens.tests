@@ -78,3 +78,31 @@ test "without a register, the panel lists the volumes, and the arrows do nothing
   expect browser.lines_in("Volumes").size == 10
   expect browser.draw().text().contains("│[✗] LUX-02 ")
 }
+
+const to_land = "{home}{down.repeat(4)}"
+
+test "a restore list gives each site its part" {
+  var browser = browser_with()
+  _ = browser.press("v{down} {up}{right}{down.repeat(4)} v{to_land}pq")
+  expect browser.screen.printout() == """
+    To restore /land/ as of 2026-04-05
+    Backup: weekly-0405, taken 2026-04-05 02:00
+    Unavailable: all of Luxembourg, TALLINN-04
+    Recoverable: 4 of 6 files
+
+    Volumes needed (3):
+      Tallinn (1):
+        TALLINN-02
+      Suva (2):
+        SUVA-01
+        SUVA-02
+
+    Lost files (2):
+      /land/deeds/south-0098.pdf
+        2026-04-02 09:55  lost without LUX-04
+      /land/parcels.db
+        2026-04-02 10:05  lost without LUX-04
+        2026-03-05 11:45  older version, offered from SUVA-02
+
+    """
+}
