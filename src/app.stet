@@ -1,8 +1,9 @@
 // The state of the browser, and what the user can do to it. This knows nothing about the screen.
 import time { Date }
 import ./catalog { Catalog, File, Volume }
+import ./dependence
 import ./recovery { Fate }
-import ./sites { Site }
+import ./sites { Site, Sites }
 import ./tree { Filter, Outline, Row }
 
 pub type App {
@@ -11,8 +12,9 @@ pub type App {
   pub readonly backup: Size? = none,
   pub readonly unavailable: Set<Volume> = Set(),
   pub readonly outline: Outline = Outline {},
-  // These two follow from the fields above. They're frozen because each key copies the App.
+  // These three follow from the fields above. They're frozen because each key copies the App.
   pub readonly fates: Frozen<List<Fate>> = Frozen.of([]),
+  pub readonly is_dependent: Frozen<List<Bool>> = Frozen.of([]),
   pub readonly rows: Frozen<List<Row>> = Frozen.of([]),
   pub readonly selected: Size = 0,
   // What the user last selected. It's kept while it has no row, and is selected when it's back.
@@ -121,6 +123,10 @@ fn fate_at(file: File, backup: Size?, unavailable: Set<Volume>) -> Fate {
   recovery.fate_of(file, backup else return :absent, unavailable)
 }
 
+fn depends_on_a_site(file: File, fate: Fate, unavailable: Set<Volume>, known: Sites?) -> Bool {
+  not dependence.needed_sites(file, fate, unavailable, known else return false).is_empty()
+}
+
 // The backup and the marks change only here, together with all that follows from them.
 fn App.reassess(edit self, records: Catalog, backup: Size?, take unavailable: Set<Volume>) {
   claim @backup == backup and identical(@unavailable, old unavailable)
@@ -128,12 +134,16 @@ fn App.reassess(edit self, records: Catalog, backup: Size?, take unavailable: Se
 
   @files = proof_only(records.files)
   @fates = Frozen.of(records.files.map(file => fate_at(file, backup, unavailable)))
+  @is_dependent = Frozen.of(List.filled_by(records.files.size, number => {
+    depends_on_a_site(records.files[number], @fates[number], unavailable, records.sites)
+  }))
+
   (@backup, @unavailable) = (backup, unavailable)
   @rows = Frozen.of([])  // These were for the old fates.
   @lay_out(records)
 }
 
 fn App.lay_out(edit self, records: Catalog) {
-  @rows = Frozen.of(tree.rows_of(records.files, @fates, @outline))
+  @rows = Frozen.of(tree.rows_of(records.files, @fates, @is_dependent, @outline))
   @selected = tree.nearest_row(@rows, @wanted_path)
 }

@@ -47,6 +47,10 @@ pub fn Sites.new(listed: Register, volumes: [Text]) -> Sites {
 
 pub fn Sites.place_of(self, volume: Volume) -> Size { @places[Int(volume)] }
 
+pub fn Sites.names(self, positions: [Size]) -> Text {
+  positions.map(position => @all[position].name).join(", ")
+}
+
 fn matching(entries: [Entry], volumes: [Text]) -> Set<Volume> {
   var found = Set<Volume>()
   for entry in entries {

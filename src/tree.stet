@@ -4,8 +4,14 @@ import ./catalog { File }
 import ./recovery { Fate }
 
 // All that's in a folder, at any depth. `with_older` counts the lost files that have an older
-// version to offer.
-pub data Tally { files: Int = 0, bytes: Int = 0, lost: Int = 0, with_older: Int = 0 }
+// version to offer, and `dependent` counts the files that depend on a site.
+pub data Tally {
+  files: Int = 0,
+  bytes: Int = 0,
+  lost: Int = 0,
+  with_older: Int = 0,
+  dependent: Int = 0,
+}
 
 // A folder's path ends in a slash, apart from the top one's, which is empty.
 pub data Row { path: Text, depth: Size, kind: Kind }
@@ -37,16 +43,17 @@ pub spec fn shows_only_held(rows: [Row], files: [File], fates: [Fate]) -> Bool {
   }
 }
 
-// `fates` has an item for each file. The first row is always the top folder. A filter hides rows,
-// but a folder's tally still has all of its files, so that it never looks safer than it is.
-pub fn rows_of(files: [File], fates: [Fate], outline: Outline) -> List<Row> {
+// `fates` and `is_dependent` have an item for each file. The first row is always the top folder. A
+// filter hides rows, but a folder's tally still has all of its files, so that it never looks safer
+// than it is.
+pub fn rows_of(files: [File], fates: [Fate], is_dependent: [Bool], outline: Outline) -> List<Row> {
   claim shows_only_held(result, files, fates)
 
   sought = unicode.name_key(outline.filter.text)
   var layout = Layout {}
   layout.enter("", outline)
   for number, file in files {
-    tally = tally_of(file, fates[number]) else continue
+    tally = tally_of(file, fates[number], is_dependent[number]) else continue
     is_match = (tally.lost > 0 or not outline.filter.only_lost) and has_text(file.path, sought)
     while not file.path.starts_with(layout.innermost().path) { layout.leave() }
     while layout.innermost().is_open {
@@ -107,10 +114,14 @@ fn Layout.leave(edit self) {
   if not folder.has_match { @rows.truncate(folder.row) }
 }
 
-fn tally_of(file: File, fate: Fate) -> Tally? {
+fn tally_of(file: File, fate: Fate, is_dependent: Bool) -> Tally? {
   match fate {
     :absent => none
-    :recoverable(source) => Tally { files: 1, bytes: file.versions[source.version].content.size }
+    :recoverable(source) => Tally {
+      files: 1,
+      bytes: file.versions[source.version].content.size,
+      dependent: if is_dependent { 1 } else { 0 },
+    }
     :lost(version, older) => Tally {
       files: 1,
       bytes: file.versions[version].content.size,
@@ -125,6 +136,7 @@ fn Tally.add(edit self, other: Tally) {
   @bytes += other.bytes
   @lost += other.lost
   @with_older += other.with_older
+  @dependent += other.dependent
 }
 
 // Returns the folder that a file or a folder is in. The top folder is in itself.

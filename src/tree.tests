@@ -3,7 +3,8 @@ import ./fixtures { catalog_of, file_line, island, listing_on, volumes_named }
 
 fn rows_at(catalog: Catalog, backup: Size, unavailable: [Str], outline: Outline) -> List<Row> {
   marked = volumes_named(catalog, unavailable)
-  rows_of(catalog.files, catalog.files.map(file => recovery.fate_of(file, backup, marked)), outline)
+  fates = catalog.files.map(file => recovery.fate_of(file, backup, marked))
+  rows_of(catalog.files, fates, List.filled(fates.size, false), outline)
 }
 
 fn opened(folders: [Str]) -> Outline {
@@ -23,8 +24,8 @@ test "an open folder shows what the backup had in it" {
 
 test "a folder counts all that's below it, whether it's open or not" {
   rows = rows_at(island(), 2, ["D", "E"], opened([each("land/", "none/")]))
-  expect rows[0].kind is :folder(Tally { files: 4, bytes: 2200, lost: 2, with_older: 1 }, _)
-  expect rows[2].kind is :folder(Tally { files: 3, bytes: 1300, lost: 2, with_older: 1 }, _)
+  expect rows[0].kind is :folder(Tally { files: 4, bytes: 2200, lost: 2, with_older: 1, .. }, _)
+  expect rows[2].kind is :folder(Tally { files: 3, bytes: 1300, lost: 2, with_older: 1, .. }, _)
 }
 
 test "names that begin alike are kept apart" {

@@ -2,6 +2,8 @@
 part of view
 
 import ./catalog { File }
+import ./dependence
+import ./sites { Sites }
 import ./tree { Row, Tally }
 
 table Column | title: Str | width: ui.Length | align: ui.Align {
@@ -108,7 +110,7 @@ fn file_state(file: File, fate: Fate) -> Run {
 
 fn details(app: App, records: Catalog) {
   row = app.selected_row()
-  ui.column(height: :fixed(3), padding: (1, 0), () => {
+  ui.column(height: :fixed(if records.sites is none { 3 } else { 4 }), padding: (1, 0), () => {
     is_fruitless =
       app.outline.filter.is_on() and app.rows.size == 1 and row.kind is :folder(_, true)
     if is_fruitless {
@@ -118,18 +120,23 @@ fn details(app: App, records: Catalog) {
     }
 
     match row.kind {
-      :folder(tally, _) => folder_details(tally)
+      :folder(tally, _) => folder_details(tally, records.sites is not none)
       :file(number) => file_details(records.files[number], app.fates[number], app, records)
     }
   })
 }
 
-fn folder_details(tally: Tally) {
+fn folder_details(tally: Tally, has_sites: Bool) {
   recoverable = tally.files - tally.lost
   ui.label("{recoverable.with_commas()} of {tally.files.with_noun("file")} can be recovered.")
   if tally.lost > 0 {
     older = tally.with_older.with_commas()
     ui.label("{tally.lost.with_commas()} lost, {older} with an older version.", style: bad)
+  }
+
+  if has_sites {
+    count = tally.dependent.with_noun("file depends", "files depend")
+    ui.label("{count} on a site.", style: if tally.dependent > 0 { warning } else { muted })
   }
 }
 
@@ -138,13 +145,28 @@ fn file_details(file: File, fate: Fate, app: App, records: Catalog) {
   if fate is :recoverable(source) {
     modified = stamp.format(version.content.modified)
     volumes = records.volume_names(recovery.pieces_of(file, source))
-    return ui.label("{modified}  recoverable from {volumes}", style: good)
+    ui.label("{modified}  recoverable from {volumes}", style: good)
+    if records.sites is some(known) {
+      verdict = site_verdict(file, fate, app.unavailable, known)
+      ui.text(verdict.text, style: verdict.style)
+    }
+
+    return
   }
 
   backup = app.backup else panic("a file is shown only at a backup")
   ui.label(plan.loss_text(version, backup, app.unavailable, records), style: bad)
   :lost(_, some(older)) = fate else return ui.label("No older version can be recovered.")
   ui.label(plan.offer_text(file, older, records), style: warning)
+}
+
+fn site_verdict(file: File, fate: Fate, unavailable: Set<Volume>, known: Sites) -> Run {
+  needed = dependence.needed_sites(file, fate, unavailable, known)
+  if needed.is_empty() {
+    return Run { text: "Safe from the loss of any one site", style: good }
+  }
+
+  Run { text: "Depends on {known.names(needed)}", style: warning }
 }
 
 fn version_in(fate: Fate) -> Size {
