@@ -166,3 +166,48 @@ test "without a register, nothing is called safe or dependent" {
   shown = details_of(edit browser, each("", "land/parcels.db"))
   expect not shown.contains("site") and not shown.contains("Depends")
 }
+
+fn files_after(edit browser: Browser, keys: Str) -> List<Text> {
+  _ = browser.press(keys)
+  browser.screen.app.rows.filter(row => row.kind is :file(_)).map(row => row.path)
+}
+
+test "r shows the files that depend on a site, works with a text, and is cleared by r or Esc" {
+  var browser = browser_with()
+  dependent = files_after(edit browser, "r")
+  expect dependent == [
+    "civil/births/2025.csv",
+    "civil/births/2026.csv",
+    "civil/marriages/2026.csv",
+    "courts/judgments/2026-004.pdf",
+    "electoral/roll.db",
+    "land/deeds/north-0412.pdf",
+    "land/deeds/south-0097.pdf",
+    "land/deeds/south-0098.pdf",
+    "land/parcels.db",
+  ]
+  expect browser.lines_in("Records that depend on a site")[1].ends_with("14 files")
+  expect files_after(edit browser, "/land/\r") == dependent[5..]
+  expect browser.press("").contains(`Records matching "land/" that depend on a site`)
+  expect files_after(edit browser, each("r", "{escape}/land/\r")).size == 6
+  expect not browser.press("r{escape}").contains("that depend")
+}
+
+test "l and r together show both kinds" {
+  var browser = browser_with()
+  expect files_after(edit browser, "v vl").size == 6
+  expect files_after(edit browser, "lr").size == 5
+  expect files_after(edit browser, "l").size == 11
+  expect browser.press("").contains("Records that are lost or depend on a site")
+}
+
+test "without a register, r says so until the next key, and does nothing else" {
+  var browser = Browser(sample())
+  before = browser.press(each("", "v", "/land\t"))
+  var untold = copy browser
+  said = browser.press(each("r", "rr"))
+  expect said.contains("There's no register of sites")
+  expect said.lines()[..22] == before.lines()[..22]
+  expect browser.press(down) == untold.press(down)
+  expect browser.screen.printout() == ""
+}

@@ -22,10 +22,17 @@ pub type Kind = folder(tally: Tally, is_open: Bool) | file(Size)
 // Which rows to show. `folds` says whether each folder that the user has opened or closed is open.
 pub data Outline { filter: Filter = Filter {}, folds: Map<Text, Bool> = Map() }
 
-// Keeps the files whose paths have `text` in them, in any case.
-pub data Filter { text: Text = "", only_lost: Bool = false }
+// Keeps the files whose paths have `text` in them, in any case. With both of the others on, it
+// keeps files of either kind.
+pub data Filter { text: Text = "", only_lost: Bool = false, only_dependent: Bool = false }
 
-pub fn Filter.is_on(self) -> Bool { @only_lost or not @text.is_blank() }
+pub fn Filter.is_on(self) -> Bool { @only_lost or @only_dependent or not @text.is_blank() }
+
+// `tally` is one file's.
+fn Filter.keeps_kind(self, tally: Tally) -> Bool {
+  if not @only_lost and not @only_dependent { return true }
+  (@only_lost and tally.lost > 0) or (@only_dependent and tally.dependent > 0)
+}
 
 fn Outline.is_open(self, folder: Str) -> Bool {
   @folds.get(folder) else (folder.is_empty() or @filter.is_on())
@@ -54,7 +61,7 @@ pub fn rows_of(files: [File], fates: [Fate], is_dependent: [Bool], outline: Outl
   layout.enter("", outline)
   for number, file in files {
     tally = tally_of(file, fates[number], is_dependent[number]) else continue
-    is_match = (tally.lost > 0 or not outline.filter.only_lost) and has_text(file.path, sought)
+    is_match = outline.filter.keeps_kind(tally) and has_text(file.path, sought)
     while not file.path.starts_with(layout.innermost().path) { layout.leave() }
     while layout.innermost().is_open {
       start = layout.innermost().path.size

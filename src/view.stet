@@ -21,6 +21,7 @@ pub type Screen {
   dialog: Dialog? = none,
   chosen: List<RestoreList> = [],
   is_typing_filter: Bool = false,
+  says_no_register: Bool = false,
   shows_volumes: Bool = false,
   volume_row: Size = 0,
   open_sites: Set<Size> = Set(),
@@ -60,15 +61,27 @@ pub fn show(edit screen: Screen, records: Catalog) {
 
   if ui.is_pressed(:char('q')) { ui.quit() }
 
-  ui.column(height: :fixed(2), padding: (1, 0), () => {
+  has_sites = records.sites is not none
+  ui.column(height: :fixed(if has_sites { 3 } else { 2 }), padding: (1, 0), () => {
     if screen.is_typing_filter {
       filter_input(edit screen, records)
-    } else if screen.dialog is none {
-      help_lines(records.sites is not none)
+    } else if screen.dialog is none and not screen.says_no_register {
+      help_lines(has_sites)
     }
+
+    if screen.says_no_register { no_register_line(edit screen) }
   })
 
   show_dialog(edit screen, records)
+}
+
+// The next key takes the line away, and then does what it always does.
+fn no_register_line(edit screen: Screen) {
+  ui.label("There's no register of sites in this folder.", style: warning)
+  ui.intercept_keys(_ => {
+    screen.says_no_register = false
+    false
+  })
 }
 
 // These are written out because `ui.key_help` would wrap between a key and its meaning.
@@ -85,6 +98,8 @@ fn help_lines(has_sites: Bool) {
       ("p", "print the folder's volumes"),
     ])
   }
+
+  if has_sites { help_line([("r", "only what depends on a site")]) }
 
   help_line([
     ("d", "date"),

@@ -14,6 +14,14 @@ fn filter_keys(edit screen: Screen, records: Catalog) {
     screen.app.set_filter(records, Filter { ..filter, only_lost: not filter.only_lost })
   }
 
+  if ui.is_pressed(:char('r')) {
+    if records.sites is none {
+      screen.says_no_register = true
+    } else {
+      screen.app.set_filter(records, Filter { ..filter, only_dependent: not filter.only_dependent })
+    }
+  }
+
   if filter.is_on() and ui.is_pressed(:escape) { screen.app.set_filter(records, Filter {}) }
 }
 
@@ -34,6 +42,11 @@ fn filter_input(edit screen: Screen, records: Catalog) {
 }
 
 fn filter_title(filter: Filter) -> Text {
-  subject = if filter.only_lost { "Lost records" } else { "Records" }
-  if filter.text.is_blank() { subject } else { "{subject} matching \"{filter.text}\"" }
+  matching: Text = if filter.text.is_blank() { "" } else { " matching \"{filter.text}\"" }
+  match (filter.only_lost, filter.only_dependent) {
+    (false, false) => "Records{matching}"
+    (true, false) => "Lost records{matching}"
+    (false, true) => "Records{matching} that depend on a site"
+    (true, true) => "Records{matching} that are lost or depend on a site"
+  }
 }
