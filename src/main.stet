@@ -1,7 +1,7 @@
 // restore-points FOLDER
 //
 // Reads a folder of backup listings, browses them on the terminal, and then prints the restore
-// list of each folder that was chosen.
+// lists and site reports that were chosen.
 import cli
 import io
 import screen_io { ScreenIo }

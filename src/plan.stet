@@ -121,16 +121,8 @@ pub fn restore_list(records: Catalog, request: Request) -> List<Text> {
   }
 
   plan = plan_for(records.files, request.folder, request.backup, request.unavailable)
-  backup = records.backups[request.backup]
-  marked = marks_text(request.unavailable, records)
-  total = (plan.recoverable + plan.lost.size).with_noun("file")
-  var lines: List<Text> = [
-    "To restore /{request.folder} as of {request.date}",
-    "Backup: {backup.name}, taken {stamp.format(backup.taken)}",
-    "Unavailable: {if marked.is_empty() { "none" } else { marked }}",
-    "Recoverable: {plan.recoverable.with_commas()} of {total}",
-  ]
-
+  held = plan.recoverable + plan.lost.size
+  var lines = heading("To restore", request, plan.recoverable, held, records)
   add_volumes(edit lines, "Volumes needed", plan.volumes, records)
   more = plan.older_volumes.difference(plan.volumes)
   if not more.is_empty() {
@@ -158,6 +150,24 @@ pub fn restore_list(records: Catalog, request: Request) -> List<Text> {
   lines.map(line => printf.replace_control_chars(line))
 }
 
+// Returns the lines that begin a restore list or a site report.
+pub fn heading(
+  title: Str,
+  request: Request,
+  recoverable: Int,
+  held: Int,
+  records: Catalog,
+) -> List<Text> {
+  backup = records.backups[request.backup]
+  marked = marks_text(request.unavailable, records)
+  [
+    "{title} /{request.folder} as of {request.date}",
+    "Backup: {backup.name}, taken {stamp.format(backup.taken)}",
+    "Unavailable: {if marked.is_empty() { "none" } else { marked }}",
+    "Recoverable: {recoverable.with_commas()} of {held.with_noun("file")}",
+  ]
+}
+
 fn add_volumes(edit lines: List<Text>, title: Str, volumes: Set<Volume>, records: Catalog) {
   claim every line in old lines { lines.has(line) }
   claim every volume in volumes { lines.has(volume_line(volume, records)) }
@@ -181,7 +191,7 @@ fn volume_line(volume: Volume, records: Catalog) -> Text {
   "{indent}{records.volume_name(volume)}"
 }
 
-fn path_line(file: File) -> Text { "  /{file.path}" }
+pub fn path_line(file: File) -> Text { "  /{file.path}" }
 
 fn offer_line(file: File, older: Source, records: Catalog) -> Text {
   claim result.ends_with(offer_text(file, older, records))

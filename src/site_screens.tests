@@ -201,13 +201,121 @@ test "l and r together show both kinds" {
   expect browser.press("").contains("Records that are lost or depend on a site")
 }
 
-test "without a register, r says so until the next key, and does nothing else" {
+test "without a register, r and s say so until the next key, and do nothing else" {
   var browser = Browser(sample())
   before = browser.press(each("", "v", "/land\t"))
   var untold = copy browser
-  said = browser.press(each("r", "rr"))
+  said = browser.press(each("r", "s", "rs", "sr"))
   expect said.contains("There's no register of sites")
   expect said.lines()[..22] == before.lines()[..22]
   expect browser.press(down) == untold.press(down)
   expect browser.screen.printout() == ""
+}
+
+test "a site report has the files that depend on each site, and what would be offered" {
+  var browser = browser_with()
+  expect browser.press("{to_land}s").contains("Site report, which is printed when you quit")
+  _ = browser.press("q")
+  expect browser.session.has_quit() and browser.screen.printout() == """
+    Sites for /land/ as of 2026-04-05
+    Backup: weekly-0405, taken 2026-04-05 02:00
+    Unavailable: none
+    Recoverable: 6 of 6 files
+    Safe from the loss of any one site: 2 of 6 files
+
+    Depending on Tallinn (2):
+      /land/deeds/north-0412.pdf
+      /land/deeds/south-0097.pdf
+
+    Depending on Luxembourg (2):
+      /land/deeds/south-0098.pdf
+      /land/parcels.db
+        2026-03-27 10:10  older version, would be offered from TALLINN-04
+
+    """
+}
+
+test "a report leaves out a site that nothing depends on, and a filter doesn't shorten it" {
+  var browser = browser_with()
+  _ = browser.press("v v" + each("", "l", "/land/\r") + "s")
+  expect browser.screen.printout()
+      .lines()[2..]
+      .filter(line => line.contains(":") and line[0] != ' ')
+    == [
+      "Unavailable: all of Tallinn",
+      "Recoverable: 8 of 14 files",
+      "Safe from the loss of any one site: 3 of 14 files",
+      "Depending on Luxembourg (3):",
+      "Depending on Suva (2):",
+    ]
+}
+
+test "a file is reported under each site that it depends on" {
+  var browser = browser_with(mixed_lines)
+  _ = browser.press("d2026-03-15\r{to_land}s")
+  expect browser.screen.printout() == """
+    Sites for /land/ as of 2026-03-15
+    Backup: weekly-0315, taken 2026-03-15 02:00
+    Unavailable: SUVA-01, SUVA-02, TALLINN-04
+    Recoverable: 5 of 5 files
+    Safe from the loss of any one site: 0 of 5 files
+
+    Depending on Tallinn (2):
+      /land/deeds/north-0412.pdf
+      /land/deeds/south-0097.pdf
+
+    Depending on Luxembourg (3):
+      /land/cadastral map.tif
+        2026-01-14 09:30  older version, would be offered from TALLINN-01, TALLINN-02
+      /land/deeds/north-0413.pdf
+      /land/parcels.db
+        2026-02-26 12:00  older version, would be offered from TALLINN-02
+
+    Depending on Suva (1):
+      /land/cadastral map.tif
+        2026-01-14 09:30  older version, would be offered from TALLINN-01, TALLINN-02
+
+    """
+}
+
+test "lists and reports are printed once each, in the order chosen, and a file chooses its folder" {
+  var browser = browser_with()
+  _ = browser.press("s\rp\r{to_land}p\r{right}{down}s\r{home}s\r")
+  expect browser.screen.printout().lines().filter(line => line.contains(" as of ")) == [
+    "Sites for / as of 2026-04-05",
+    "To restore / as of 2026-04-05",
+    "To restore /land/ as of 2026-04-05",
+    "Sites for /land/ as of 2026-04-05",
+  ]
+}
+
+test "there's nothing to report before the first backup" {
+  var browser = browser_with()
+  expect not browser.press("d2020-01-01\rs").contains("Sites for")
+  expect browser.screen.printout() == ""
+}
+
+test "a narrow report wraps an offer, and cuts nothing from it" {
+  records = with_register(fixtures.deed_history(), "site E,G Suva\nsite * Apia")
+  var browser = Browser(records, (each(14..90), 120))
+  _ = browser.press("s")
+  letters = browser.lines_in("Sit").join("").replace(" ", "")
+  expect letters.contains("2026-03-0309:30olderversion,wouldbeofferedfromC,D")
+}
+
+test "a report can't send escape codes to the terminal" {
+  records = catalog_of([listing_on(1, none, [file_line("a\x1b[2J", 1, "A")])])
+  var browser = Browser(with_register(records, "site A Su\x1bva"))
+  _ = browser.press("s")
+  expect browser.screen.printout().contains("Depending on")
+  expect not browser.screen.printout().contains("\x1b")
+}
+
+test "the help names the keys for sites, and fits in 80 columns" {
+  var browser = browser_with()
+  expect browser.press("v").lines()[37..] == [
+    "↑↓ move ←→ close, open space mark or unmark a all available tab records",
+    "r only what depends on a site s print the folder's site report",
+    "d date [ ] earlier, later / filter l lost only v volumes q quit",
+  ]
 }

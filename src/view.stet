@@ -19,7 +19,7 @@ part view_dates, view_filter, view_print, view_tree, view_versions, view_volumes
 pub type Screen {
   pub readonly app: App,
   dialog: Dialog? = none,
-  chosen: List<RestoreList> = [],
+  chosen: List<Printout> = [],
   is_typing_filter: Bool = false,
   says_no_register: Bool = false,
   shows_volumes: Bool = false,
@@ -27,7 +27,7 @@ pub type Screen {
   open_sites: Set<Size> = Set(),
 }
 
-type Dialog = dates(DatePicker) | history(History) | restore_list(RestoreList)
+type Dialog = dates(DatePicker) | history(History) | printout(Printout)
 
 const strong = Style { bold: true }
 const muted = Style { dim: true }
@@ -55,10 +55,7 @@ pub fn show(edit screen: Screen, records: Catalog) {
   if ui.is_pressed(:char(']')) { screen.app.step_forward(records) }
   filter_keys(edit screen, records)
   if ui.is_pressed(:char('v')) { screen.shows_volumes = not screen.shows_volumes }
-  if screen.app.backup is some(backup) and ui.is_pressed(:char('p')) {
-    screen.choose_folder(records, backup)
-  }
-
+  print_keys(edit screen, records)
   if ui.is_pressed(:char('q')) { ui.quit() }
 
   has_sites = records.sites is not none
@@ -99,7 +96,9 @@ fn help_lines(has_sites: Bool) {
     ])
   }
 
-  if has_sites { help_line([("r", "only what depends on a site")]) }
+  if has_sites {
+    help_line([("r", "only what depends on a site"), ("s", "print the folder's site report")])
+  }
 
   help_line([
     ("d", "date"),
@@ -125,7 +124,7 @@ fn show_dialog(edit screen: Screen, records: Catalog) {
   is_done = match edit dialog {
     :dates(picker) => date_dialog(edit picker, edit screen.app, records)
     :history(history) => history_dialog(edit history, screen.app, records)
-    :restore_list(lines) => restore_dialog(lines)
+    :printout(printout) => printout_dialog(printout)
   }
 
   if is_done { screen.dialog = none }

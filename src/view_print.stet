@@ -1,31 +1,54 @@
-// Choosing a folder: its restore list is shown at once, and kept to print when the screen closes.
+// Choosing a folder: its restore list or site report is shown at once, and kept to print when the
+// screen closes.
 part of view
 
 import ./plan { Request }
+import ./site_report
 
-type RestoreList = Frozen<List<Text>>
+type Printout { title: Text, lines: Frozen<List<Text>> }
+
+fn print_keys(edit screen: Screen, records: Catalog) {
+  if screen.app.backup is some(backup) and ui.is_pressed(:char('p')) {
+    screen.choose("Restore list", plan.restore_list(records, request_at(screen.app, backup)))
+  }
+
+  if ui.is_pressed(:char('s')) {
+    known = records.sites else {
+      screen.says_no_register = true
+      return
+    }
+
+    request = request_at(screen.app, screen.app.backup else return)
+    screen.choose("Site report", site_report.report_for(records, known, request))
+  }
+}
 
 // A selected file stands for the folder that it's in. The filter plays no part, since a list that
 // left out hidden files wouldn't restore the folder.
-fn Screen.choose_folder(edit self, records: Catalog, backup: Size) {
-  row = @app.selected_row()
+fn request_at(app: App, backup: Size) -> Request {
+  row = app.selected_row()
   folder = if row.kind is :file(_) { tree.parent_of(row.path) } else { row.path[..] }
-  request = Request { folder, date: @app.date, backup, unavailable: @app.unavailable }
-  lines = Frozen.of(plan.restore_list(records, request))
-  @chosen.push_unique(lines)
-  @dialog = :restore_list(lines)
+  Request { folder, date: app.date, backup, unavailable: app.unavailable }
 }
 
-// Returns the restore list of each folder that was chosen, with a blank line between them.
-pub fn Screen.printout(self) -> Text { @chosen.map(lines => lines.join("\n") + "\n").join("\n") }
+fn Screen.choose(edit self, title: Str, take lines: List<Text>) {
+  printout = Printout { title, lines: Frozen.of(lines) }
+  @chosen.push_unique(printout)
+  @dialog = :printout(printout)
+}
+
+// Returns each list and report that was chosen, with a blank line between them.
+pub fn Screen.printout(self) -> Text {
+  @chosen.map(printout => printout.lines.join("\n") + "\n").join("\n")
+}
 
 // Returns true when it should close.
-fn restore_dialog(lines: RestoreList) -> Bool {
+fn printout_dialog(printout: Printout) -> Bool {
   var is_done = false
-  title = "Restore list, which is printed when you quit"
-  ui.dialog("restore list", title, width: :percent(96), height: :percent(80), () => {
-    ui.scroll_list("lines", lines.size, number => {
-      line = lines[number]
+  title = "{printout.title}, which is printed when you quit"
+  ui.dialog("printout", title, width: :percent(96), height: :percent(80), () => {
+    ui.scroll_list("lines", printout.lines.size, number => {
+      line = printout.lines[number]
       ui.text(line, style: Style { bold: number == 0 or line.ends_with("):") })
     })
 
