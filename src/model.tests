@@ -11,6 +11,9 @@ pub table Record | path: Str {
 
 pub type Tape = a | b | c | d | e
 
+// In the order that the register names them, which isn't that of their names.
+pub type Place = tallinn | luxembourg | suva
+
 // A version is known by the day in March that it was modified. Backups begin on the 10th.
 pub type Edition = Int where 1 <= it <= 3
 
@@ -30,7 +33,13 @@ pub type Line = whole(Edition, Tape) | split(Edition, Tape, Tape) | silent | del
 pub data Backup { name: Text, hour: Int, base: Int?, deleted: List<Record> }
 pub data Stored { backup: Int, record: Record, edition: Edition, tapes: List<Tape> }
 
-pub data Model { backups: List<Backup> = [], copies: List<Stored> = [], marked: Set<Tape> = Set() }
+// `places` has an item for each Tape, or is none if there's no register.
+pub data Model {
+  backups: List<Backup> = [],
+  copies: List<Stored> = [],
+  marked: Set<Tape> = Set(),
+  places: [Place; 5]? = none,
+}
 
 pub fn Backup.day(self) -> Int { @hour / 24 + 1 }
 
@@ -72,6 +81,34 @@ pub fn Model.listing(self, number: Int) -> Text {
   }
 
   text + "end\n"
+}
+
+// Returns the register's `site` lines. Each also names a volume that doesn't exist.
+pub fn Model.register(self) -> Text? {
+  places = try @places
+  lines = Place.all.map(place => {
+    tapes = Tape.all.filter(tape => places[Int(tape)] == place).map(tape => ",{tape}")
+    "site spare-{place}{tapes.join("")} {place}"
+  })
+
+  lines.join("\n")
+}
+
+// Returns the tapes at this place that any listing names.
+pub fn Model.tapes_at(self, place: Place) -> List<Tape> {
+  places = @places else return []
+  Tape.all.filter(tape => {
+    places[Int(tape)] == place and @copies.any(stored => stored.tapes.has(tape))
+  })
+}
+
+pub fn Model.sites(self) -> List<Place> {
+  Place.all.filter(place => not @tapes_at(place).is_empty())
+}
+
+// Returns the model with this whole place marked as well.
+pub fn Model.without(self, place: Place) -> Model {
+  Model { ..self, marked: Set.of(@marked.keys() + @tapes_at(place)) }
 }
 
 // Returns the edition that each backup holds.

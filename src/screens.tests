@@ -1,13 +1,14 @@
 // Types generated keys into the browser, and compares what it draws and prints with model.tests.
-import ./fixtures { catalog_of }
-import ./keyboard { Browser, down, escape, home, squeezed }
-import ./model { Edition, Model, Night, Record, Stored, Tape }
+import ./fixtures { catalog_of, with_register }
+import ./keyboard { Browser, down, escape, home, left, right, squeezed }
+import ./model { Edition, Model, Night, Place, Record, Stored, Tape }
 
 type Step = toggle(Tape) | back | forward | type_date(Day) | clear_marks | only_lost
+type SiteStep = toggle_site(Place) | only_dependent | other(Step)
 type Day = Int where 10 <= it <= 20
 
 // What the user has chosen, apart from the marks.
-type Choice { day: Int, backup: Int?, only_lost: Bool = false }
+type Choice { day: Int, backup: Int?, only_lost: Bool = false, only_dependent: Bool = false }
 
 // Every row that the tree can have, in order, with its name.
 const nodes: List<(Text, Text)> = [
@@ -36,6 +37,40 @@ fn held_under(model: Model, path: Str, chosen: Int?) -> List<Held> {
   })
 }
 
+// Returns the sites that would make the file lost if they were marked as well.
+fn needed_sites(model: Model, file: Held, backup: Int) -> List<Place> {
+  if file.is_lost() { return [] }
+  model.sites().filter(place => {
+    model.without(place).readable(file.record, file.edition, backup) is none
+  })
+}
+
+fn is_dependent(model: Model, file: Held, chosen: Int?) -> Bool {
+  chosen is some(backup) and not needed_sites(model, file, backup).is_empty()
+}
+
+fn is_kept(model: Model, file: Held, choice: Choice) -> Bool {
+  kinds = [
+    (choice.only_lost, file.is_lost()),
+    (choice.only_dependent, is_dependent(model, file, choice.backup)),
+  ]
+
+  kinds.all(((is_on, _)) => not is_on) or kinds.has((true, true))
+}
+
+fn is_gone(model: Model, place: Place) -> Bool {
+  model.tapes_at(place).all(tape => model.marked.has(tape))
+}
+
+fn marks_text(model: Model) -> Text {
+  gone = model.sites().filter(place => is_gone(model, place))
+  others = Tape.all.filter(tape => {
+    model.marked.has(tape) and not gone.any(place => model.tapes_at(place).has(tape))
+  })
+
+  (gone.map(place => "all of {place}") + others.map(tape => "{tape}")).join(", ")
+}
+
 fn names(tapes: [Tape]) -> Text { tapes.map(tape => "{tape}").join(", ") }
 
 fn sorted_tapes(copies: [Stored]) -> List<Tape> {
@@ -58,18 +93,33 @@ fn file_row(name: Str, file: Held) -> Text {
   "{name} {file.edition}00 B 2026-03-0{file.edition} {state}"
 }
 
-fn folder_details(files: [Held]) -> List<Text> {
+fn folder_details(model: Model, files: [Held], chosen: Int?) -> List<Text> {
   lost = files.filter(file => file.is_lost())
   older = lost.count(file => file.restored is not none)
-  [
+  var lines: List<Text> = [
     "{files.size - lost.size} of {files.size.with_noun("file")} can be recovered.",
-    if lost.is_empty() { "" } else { "{lost.size} lost, {older} with an older version." },
   ]
+  if not lost.is_empty() {
+    lines.push("{lost.size} lost, {older} with an older version.")
+  }
+
+  if model.places is not none {
+    lines.push(match files.count(file => is_dependent(model, file, chosen)) {
+      1 => "1 file depends on a site."
+      count => "{count} files depend on a site."
+    })
+  }
+
+  lines
 }
 
 fn file_details(model: Model, file: Held, backup: Int) -> List<Text> {
   if file.restored is some(stored) and not file.is_lost() {
-    return ["2026-03-0{file.edition} 09:30 recoverable from {names(stored.tapes)}", ""]
+    source = "2026-03-0{file.edition} 09:30 recoverable from {names(stored.tapes)}"
+    if model.places is none { return [source] }
+    needed = needed_sites(model, file, backup).map(place => "{place}")
+    if needed.is_empty() { return [source, "Safe from the loss of any one site"] }
+    return [source, "Depends on {needed.join(", ")}"]
   }
 
   usual = model.copies_of(file.record, file.edition, backup)[0]
@@ -122,27 +172,42 @@ fn remark_on(held: [Edition?], backup: Int, chosen: Int, file: Held) -> Str {
   if file.is_lost() and file.restored?.edition == held[backup] { "older, offered" } else { "older" }
 }
 
+fn heading(title: Str, model: Model, folder: Str, day: Int, backup: Int) -> List<Text> {
+  files = held_under(model, folder, backup)
+  [
+    "{title} /{folder} as of 2026-03-{day}",
+    "Backup: n{backup}, taken {model.backups[backup].time()}",
+    "Unavailable: {if model.marked.is_empty() { "none" } else { marks_text(model) }}",
+    "Recoverable: {files.count(file => not file.is_lost())} of {files.size.with_noun("file")}",
+  ]
+}
+
+fn tape_lines(model: Model, tapes: [Tape]) -> List<Text> {
+  if model.places is none { return tapes.map(tape => "{tape}") }
+  var lines = List<Text>()
+  for place in model.sites() {
+    here = model.tapes_at(place).filter(tape => tapes.has(tape))
+    if not here.is_empty() { lines.push("{place} ({here.size}):") }
+    lines += here.map(tape => "{tape}")
+  }
+
+  lines
+}
+
 // Returns the lines of a folder's restore list, with no blanks or indents.
 fn restore_list(model: Model, folder: Str, day: Int, backup: Int) -> List<Text> {
   files = held_under(model, folder, backup)
   lost = files.filter(file => file.is_lost())
   needed = sorted_tapes(files.filter(file => not file.is_lost()).filter_map(file => file.restored))
   more = sorted_tapes(lost.filter_map(file => file.restored)).filter(tape => not needed.has(tape))
-  marked = Tape.all.filter(tape => model.marked.has(tape))
-  var lines: List<Text> = [
-    "To restore /{folder} as of 2026-03-{day}",
-    "Backup: n{backup}, taken {model.backups[backup].time()}",
-    "Unavailable: {if marked.is_empty() { "none" } else { names(marked) }}",
-    "Recoverable: {files.size - lost.size} of {files.size.with_noun("file")}",
-    "Volumes needed ({needed.size}):",
-  ]
-
-  lines += needed.map(tape => "{tape}")
+  var lines = heading("To restore", model, folder, day, backup)
+  lines.push("Volumes needed ({needed.size}):")
+  lines += tape_lines(model, needed)
   if not more.is_empty() {
     lines.push("More volumes, for older versions ({more.size}):")
   }
 
-  lines += more.map(tape => "{tape}")
+  lines += tape_lines(model, more)
   if not lost.is_empty() { lines.push("Lost files ({lost.size}):") }
   for file in lost {
     lines.push("/{file.record.path}")
@@ -154,10 +219,46 @@ fn restore_list(model: Model, folder: Str, day: Int, backup: Int) -> List<Text> 
   lines
 }
 
+// Returns the lines of a folder's site report, with no blanks or indents.
+fn site_report(model: Model, folder: Str, day: Int, backup: Int) -> List<Text> {
+  files = held_under(model, folder, backup)
+  safe = files.count(file => not file.is_lost() and not is_dependent(model, file, backup))
+  var lines = heading("Sites for", model, folder, day, backup)
+  lines.push("Safe from the loss of any one site: {safe} of {files.size.with_noun("file")}")
+  for place in model.sites() {
+    dependents = files.filter(file => needed_sites(model, file, backup).has(place))
+    if not dependents.is_empty() { lines.push("Depending on {place} ({dependents.size}):") }
+    for file in dependents {
+      lines.push("/{file.record.path}")
+      older = model.without(place).restored(file.record, backup) else continue
+      lines.push(
+        "2026-03-0{older.edition} 09:30 older version, would be offered from {names(older.tapes)}"
+      )
+    }
+  }
+
+  lines
+}
+
 // Marks or unmarks a tape, if any listing names it, and returns the keys that do the same.
 fn toggle(edit model: Model, tape: Tape) -> Text {
   row = sorted_tapes(model.copies).find(tape) else return ""
   if not model.marked.swap_remove(tape) { model.marked.add(tape) }
+  for site_row, place in model.sites() {
+    below = model.tapes_at(place).find(tape) else continue
+    return "v{home}{down.repeat(site_row)}{right}{down.repeat(below + 1)} {left}v"
+  }
+
+  "v{home}{down.repeat(row)} v"
+}
+
+fn toggle_site(edit model: Model, place: Place) -> Text {
+  row = model.sites().find(place) else return ""
+  was_gone = is_gone(model, place)
+  for tape in model.tapes_at(place) {
+    if was_gone { model.marked.swap_remove(tape) } else { model.marked.add(tape) }
+  }
+
   "v{home}{down.repeat(row)} v"
 }
 
@@ -205,18 +306,27 @@ fn check_heading(lines: [Str], model: Model, choice: Choice) {
     == if marked.is_empty() {
       "All volumes are available."
     } else {
-      "{marked.size.with_noun("volume")} unavailable: {names(marked)}"
+      "{marked.size.with_noun("volume")} unavailable: {marks_text(model)}"
     }
 }
 
-// Chooses the selected folder, whose list has to be both shown and kept for printing.
-fn check_printing(edit browser: Browser, expected: [Text]) {
-  _ = browser.press("p")
-  expect browser.lines_in("Restore list") == expected + ["escape back q print and quit"]
+// Chooses the selected folder, whose list or report has to be both shown and kept for printing.
+fn check_printing(edit browser: Browser, key: Str, title: Str, expected: [Text]) {
+  _ = browser.press(key)
+  expect browser.lines_in(title) == expected + ["escape back q print and quit"]
   _ = browser.press(escape)
 
   printed = browser.screen.printout().lines().filter(line => not line.is_empty()).map(squeezed)
-  expect "{printed.join("\n")}\nTo restore".contains("{expected.join("\n")}\nTo restore")
+  text = "{printed.join("\n")}\nTo restore"
+  expect ["To restore", "Sites for"].any(next => text.contains("{expected.join("\n")}\n{next}"))
+}
+
+fn tree_title(choice: Choice) -> Text {
+  if not choice.only_dependent {
+    return if choice.only_lost { "Lost records" } else { "Records" }
+  }
+
+  `Records matching "/" that ` + if choice.only_lost { "are lost or depend" } else { "depend" }
 }
 
 // Selects each row in turn, and checks all that's shown of it.
@@ -225,17 +335,34 @@ fn check_screen(edit browser: Browser, model: Model, choice: Choice) {
   var rows: List<Text> = ["Name Size Modified State"]
   for (path, name) in nodes {
     files = held_under(model, path, choice.backup)
-    if not path.is_empty() and not files.any(file => file.is_lost() or not choice.only_lost) {
-      continue
-    }
+    if not path.is_empty() and not files.any(file => is_kept(model, file, choice)) { continue }
 
     shown = browser.press(if path.is_empty() { "" } else { down })
-    details = shown.lines()[height - 4..height - 2].map(line => copy line)
+    (first, end) = if model.places is none {
+      (height - 4, height - 2)
+    } else {
+      (height - 6, height - 3)
+    }
+
+    details = shown.lines()[first..end].join("\n").trim_end().lines().map(line => copy line)
     if name.ends_with("/") {
       rows.push(folder_row(name, files))
-      expect details == folder_details(files)
+      expect details == folder_details(model, files, choice.backup)
       if choice.backup is some(backup) {
-        check_printing(edit browser, restore_list(model, path, choice.day, backup))
+        check_printing(
+          edit browser,
+          "p",
+          "Restore list",
+          restore_list(model, path, choice.day, backup),
+        )
+        if model.places is not none {
+          check_printing(
+            edit browser,
+            "s",
+            "Site report",
+            site_report(model, path, choice.day, backup),
+          )
+        }
       }
     } else {
       backup = choice.backup else panic("only a backup holds a file")
@@ -247,7 +374,20 @@ fn check_screen(edit browser: Browser, model: Model, choice: Choice) {
     }
   }
 
-  expect browser.lines_in(if choice.only_lost { "Lost records" } else { "Records" }) == rows
+  expect browser.lines_in(tree_title(choice)) == rows
+}
+
+// Gives the model its backups and marks, and returns a browser that has the same.
+fn start(edit model: Model, nights: [Night], marks: [Tape]) -> Browser {
+  for night in nights { model.add(night) }
+
+  // The program gets them out of order.
+  var records = catalog_of([3, 6, 0, 5, 1, 4, 2].map(number => model.listing(number)))
+  if model.register() is some(lines) { records = with_register(records, lines) }
+  var browser = Browser(records, (80, height))
+  _ = browser.press("//\r")  // This filter opens every folder.
+  for tape in marks { _ = browser.press(toggle(edit model, tape)) }
+  browser
 }
 
 test "the screen follows the listings, the date and the marks" (
@@ -257,18 +397,36 @@ test "the screen follows the listings, the date and the marks" (
 ) {
   set_time_limit(120s)
   var model = Model {}
-  for night in nights { model.add(night) }
-
-  // The program gets them out of order.
-  listings = [3, 6, 0, 5, 1, 4, 2].map(number => model.listing(number))
-  var browser = Browser(catalog_of(listings), (80, height))
+  var browser = start(edit model, nights, marks)
   var choice = Choice { day: model.backups[6].day(), backup: 6 }
-  _ = browser.press("//\r")  // This filter opens every folder.
-  for tape in marks { _ = browser.press(toggle(edit model, tape)) }
-
   check_screen(edit browser, model, choice)
   for step in steps {
     _ = browser.press(take_step(edit model, edit choice, step))
+    check_screen(edit browser, model, choice)
+  }
+}
+
+test "with a register, it follows the sites too" (
+  nights: [Night; 7],
+  places: [Place; 5],
+  mark: Tape,
+  steps: [SiteStep; 5],
+) {
+  set_time_limit(120s)
+  var model = Model { places }
+  var browser = start(edit model, nights, [mark])
+  var choice = Choice { day: model.backups[6].day(), backup: 6 }
+  check_screen(edit browser, model, choice)
+  for step in steps {
+    _ = browser.press(match step {
+      :toggle_site(place) => toggle_site(edit model, place)
+      :only_dependent => {
+        choice.only_dependent = not choice.only_dependent
+        "r"
+      }
+      :other(usual) => take_step(edit model, edit choice, usual)
+    })
+
     check_screen(edit browser, model, choice)
   }
 }

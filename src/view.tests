@@ -166,8 +166,9 @@ test "each version in a list is judged by all of its copies, and only one is off
 }
 
 test "no screen is so narrow that an offer loses its date" {
-  var browser = Browser(island(), (each(1..90), 24))
-  for line in browser.press(marking("D") + to_map + each("", "v")).lines() {
+  (records, marks) = each((island(), marking("D")), (island_with_sites(), ""))
+  var browser = Browser(records, (each(1..90), 24))
+  for line in browser.press(marks + to_map + each("", "v")).lines() {
     expect line.contains("2026-03-02") or not (line.contains("offer") or line.contains("older v"))
   }
 }
@@ -325,12 +326,16 @@ test "there's nothing to print before the first backup" {
   expect not screen_after("d2020-01-01\rp").contains("To restore")
 }
 
+fn island_with_sites() -> Catalog {
+  fixtures.with_register(island(), "site A,C Suva\nsite * Apia\nunavailable D")
+}
+
 test "no keys or clicks cause a panic, on a screen of any size" (
   choices: List<u8>,
   width: u8,
   height: u8,
 ) {
-  var browser = Browser(island(), (width % 100, height % 30))
+  var browser = Browser(each(island(), island_with_sites()), (width % 100, height % 30))
   _ = browser.draw()
   for choice in choices.first_items(60) {
     events = browser.session.active_events()
@@ -343,7 +348,7 @@ test "no keys or clicks cause a panic, on a screen of any size" (
 test "wherever any keys lead, q quits unless it's being typed, and a dialog's help says so" (
   choices: [u8; 12],
 ) {
-  var browser = Browser(island())
+  var browser = Browser(each(island(), island_with_sites()))
   _ = browser.press(each("", down, down + "\r"))
   for choice in choices {
     events = browser.session.active_events().filter(event => event is not :key(:char('q'), _))
