@@ -3,7 +3,7 @@ import time { Date }
 import ./catalog { Catalog, File, Volume }
 import ./dependence
 import ./recovery { Fate }
-import ./sites { Site, Sites }
+import ./sites { Site }
 import ./tree { Filter, Outline, Row }
 
 pub type App {
@@ -123,10 +123,6 @@ fn fate_at(file: File, backup: Size?, unavailable: Set<Volume>) -> Fate {
   recovery.fate_of(file, backup else return :absent, unavailable)
 }
 
-fn depends_on_a_site(file: File, fate: Fate, unavailable: Set<Volume>, known: Sites?) -> Bool {
-  not dependence.needed_sites(file, fate, unavailable, known else return false).is_empty()
-}
-
 // The backup and the marks change only here, together with all that follows from them.
 fn App.reassess(edit self, records: Catalog, backup: Size?, take unavailable: Set<Volume>) {
   claim @backup == backup and identical(@unavailable, old unavailable)
@@ -135,7 +131,7 @@ fn App.reassess(edit self, records: Catalog, backup: Size?, take unavailable: Se
   @files = proof_only(records.files)
   @fates = Frozen.of(records.files.map(file => fate_at(file, backup, unavailable)))
   @is_dependent = Frozen.of(List.filled_by(records.files.size, number => {
-    depends_on_a_site(records.files[number], @fates[number], unavailable, records.sites)
+    not dependence.needed_sites(records, number, @fates[number], unavailable).is_empty()
   }))
 
   (@backup, @unavailable) = (backup, unavailable)

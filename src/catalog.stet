@@ -2,7 +2,7 @@
 import time { Date }
 import ./listing { Content }
 import ./register { Register }
-import ./sites { Sites }
+import ./sites { Site, Sites }
 import ./timeline { Timeline }
 
 part catalog_builder
@@ -36,7 +36,9 @@ pub type Catalog {
     every j in 0..i { @backups[j].taken <= @backups[i].taken }
   }
 
-pub fn Catalog.place_volumes(edit self, listed: Register) { @sites = Sites.new(listed, @volumes) }
+pub fn Catalog.place_volumes(edit self, listed: Register) {
+  @sites = Sites.new(listed, @volumes, @files)
+}
 
 // Returns the last backup that had been taken by the end of `date`.
 pub fn Catalog.backup_on(self, date: Date) -> Size? {
@@ -56,4 +58,15 @@ pub fn Catalog.volume_name(self, volume: Volume) -> Str { @volumes[Int(volume)] 
 
 pub fn Catalog.volume_names(self, volumes: [Volume]) -> Text {
   volumes.map(volume => @volume_name(volume)).join(", ")
+}
+
+pub fn Catalog.site_count(self) -> Size { @sites?.all.size else 0 }
+
+pub fn Catalog.site(self, position: Size) -> read Site {
+  known = @sites else panic("there are sites only if there's a register")
+  known.all[position]
+}
+
+pub fn Catalog.site_names(self, positions: [Size]) -> Text {
+  positions.map(position => @site(position).name).join(", ")
 }

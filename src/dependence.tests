@@ -11,7 +11,7 @@ fn needed_in(days: [(Int, Str)], backup: Size, marked: [Str]) -> List<Text>? {
   unavailable = volumes_named(records, marked)
   fate = recovery.fate_of(records.files[0], backup, unavailable)
   known = try records.sites
-  needed_sites(records.files[0], fate, unavailable, known).map(site => known.all[site].name)
+  needed_sites(records, 0, fate, unavailable).map(site => known.all[site].name)
 }
 
 test "a file depends on each site that has a piece of its only copy, in the register's order" {

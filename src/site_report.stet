@@ -1,32 +1,25 @@
 // Works out which of a folder's files depend on each site, and words that as a report to print.
 import printf
-import ./catalog { Catalog, File, Volume }
+import ./catalog { Catalog, File }
 import ./dependence { needed_sites }
 import ./plan { Request, path_line }
 import ./recovery { Source, fate_of, pieces_of }
-import ./sites { Site, Sites }
+import ./sites { Site }
 import ./stamp
 
 // `dependents` has a list for each site, with the positions of the files that depend on it.
 data Survey { held: Int = 0, recoverable: Int = 0, safe: Int = 0, dependents: List<List<Size>> }
 
-// `folder` is empty or ends in a slash.
-fn survey_of(
-  files: [File],
-  folder: Str,
-  backup: Size,
-  unavailable: Set<Volume>,
-  known: Sites,
-) -> Survey {
-  var survey = Survey { dependents: List.filled(known.all.size, List<Size>()) }
-  for number, file in files {
-    if not file.path.starts_with(folder) { continue }
-    fate = fate_of(file, backup, unavailable)
+fn survey_of(records: Catalog, request: Request) -> Survey {
+  var survey = Survey { dependents: List.filled(records.site_count(), List<Size>()) }
+  for number, file in records.files {
+    if not file.path.starts_with(request.folder) { continue }
+    fate = fate_of(file, request.backup, request.unavailable)
     if fate is not :absent { survey.held += 1 }
     if fate is not :recoverable(_) { continue }
 
     survey.recoverable += 1
-    needed = needed_sites(file, fate, unavailable, known)
+    needed = needed_sites(records, number, fate, request.unavailable)
     if needed.is_empty() { survey.safe += 1 }
     for site in needed { survey.dependents[site].push(number) }
   }
@@ -35,13 +28,13 @@ fn survey_of(
 }
 
 // Returns the lines to print. Names come from the folder, so their control characters are replaced.
-pub fn report_for(records: Catalog, known: Sites, request: Request) -> List<Text> {
-  survey = survey_of(records.files, request.folder, request.backup, request.unavailable, known)
+pub fn report_for(records: Catalog, request: Request) -> List<Text> {
+  survey = survey_of(records, request)
   var lines = plan.heading("Sites for", request, survey.recoverable, survey.held, records)
   total = survey.held.with_noun("file")
   lines.push("Safe from the loss of any one site: {survey.safe.with_commas()} of {total}")
-  for position, site in known.all {
-    add_site(edit lines, site, survey.dependents[position], request, records)
+  for position, dependents in survey.dependents {
+    add_site(edit lines, records.site(position), dependents, request, records)
   }
 
   lines.map(line => printf.replace_control_chars(line))

@@ -1,5 +1,6 @@
 // Where each volume is kept, by the register.
-import ./catalog { Volume }
+import ./catalog { File, Volume }
+import ./piece_index { PieceIndex }
 import ./register { Entry, Register }
 
 // The volumes are in the order of their names.
@@ -21,6 +22,7 @@ pub type Sites {
   pub readonly all: List<Site>,
   pub readonly places: List<Size>,
   pub readonly marked_at_start: Set<Volume>,
+  pub readonly index: PieceIndex,
 }
 
 pub type Misfit = no_site(volume: Text) | no_match(entry: Text)
@@ -35,21 +37,18 @@ pub Misfit is Shown {
 }
 
 // `volumes` has the catalog's names, which are in order.
-pub fn Sites.new(listed: Register, volumes: [Text]) -> Sites {
+pub fn Sites.new(listed: Register, volumes: [Text], files: [File]) -> Sites {
   named = volumes.map(name => listed.site_of(name) else fail Misfit.no_site(name))
   used = Set.of(named).into_list().sorted()
   places: List<Size> = named.map(site => used.partition_point(other => other < site))
   var all = used.map(site => Site { name: listed.sites.key_at(site), volumes: [] })
   for number, place in places { all[place].volumes.push(Volume(number)) }
 
-  Sites { all, places, marked_at_start: matching(listed.unavailable, volumes) }
+  marked_at_start = matching(listed.unavailable, volumes)
+  Sites { all, places, marked_at_start, index: PieceIndex.new(files) }
 }
 
 pub fn Sites.place_of(self, volume: Volume) -> Size { @places[Int(volume)] }
-
-pub fn Sites.names(self, positions: [Size]) -> Text {
-  positions.map(position => @all[position].name).join(", ")
-}
 
 fn matching(entries: [Entry], volumes: [Text]) -> Set<Volume> {
   var found = Set<Volume>()

@@ -13,13 +13,11 @@ fn print_keys(edit screen: Screen, records: Catalog) {
   }
 
   if ui.is_pressed(:char('s')) {
-    known = records.sites else {
+    if records.sites is none {
       screen.says_no_register = true
-      return
+    } else if screen.app.backup is some(backup) {
+      screen.choose("Site report", site_report.report_for(records, request_at(screen.app, backup)))
     }
-
-    request = request_at(screen.app, screen.app.backup else return)
-    screen.choose("Site report", site_report.report_for(records, known, request))
   }
 }
 

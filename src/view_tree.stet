@@ -3,7 +3,6 @@ part of view
 
 import ./catalog { File }
 import ./dependence
-import ./sites { Sites }
 import ./tree { Row, Tally }
 
 table Column | title: Str | width: ui.Length | align: ui.Align {
@@ -121,7 +120,7 @@ fn details(app: App, records: Catalog) {
 
     match row.kind {
       :folder(tally, _) => folder_details(tally, records.sites is not none)
-      :file(number) => file_details(records.files[number], app.fates[number], app, records)
+      :file(number) => file_details(number, app, records)
     }
   })
 }
@@ -140,14 +139,17 @@ fn folder_details(tally: Tally, has_sites: Bool) {
   }
 }
 
-fn file_details(file: File, fate: Fate, app: App, records: Catalog) {
+fn file_details(number: Size, app: App, records: Catalog) {
+  file = records.files[number]
+  fate = app.fates[number]
   version = file.versions[version_in(fate)]
   if fate is :recoverable(source) {
     modified = stamp.format(version.content.modified)
     volumes = records.volume_names(recovery.pieces_of(file, source))
     ui.label("{modified}  recoverable from {volumes}", style: good)
-    if records.sites is some(known) {
-      verdict = site_verdict(file, fate, app.unavailable, known)
+    if records.sites is not none {
+      verdict =
+        site_verdict(dependence.needed_sites(records, number, fate, app.unavailable), records)
       ui.text(verdict.text, style: verdict.style)
     }
 
@@ -160,13 +162,12 @@ fn file_details(file: File, fate: Fate, app: App, records: Catalog) {
   ui.label(plan.offer_text(file, older, records), style: warning)
 }
 
-fn site_verdict(file: File, fate: Fate, unavailable: Set<Volume>, known: Sites) -> Run {
-  needed = dependence.needed_sites(file, fate, unavailable, known)
+fn site_verdict(needed: [Size], records: Catalog) -> Run {
   if needed.is_empty() {
     return Run { text: "Safe from the loss of any one site", style: good }
   }
 
-  Run { text: "Depends on {known.names(needed)}", style: warning }
+  Run { text: "Depends on {records.site_names(needed)}", style: warning }
 }
 
 fn version_in(fate: Fate) -> Size {

@@ -2,8 +2,6 @@
 // what's lost shows at once.
 part of view
 
-import ./sites { Site }
-
 // Without a register, the volumes have no site above them.
 type PanelRow = site(Size) | volume(Volume, site: Size?)
 
@@ -18,7 +16,7 @@ fn volume_panel(edit screen: Screen, records: Catalog) {
     if rows.get(screen.volume_row) is some(selected) {
       if ui.is_pressed(:char(' ')) {
         match selected {
-          :site(site) => screen.app.toggle_site(records, site_at(records, site))
+          :site(site) => screen.app.toggle_site(records, records.site(site))
           :volume(volume, _) => screen.app.toggle_volume(records, volume)
         }
       }
@@ -54,15 +52,10 @@ fn panel_rows(records: Catalog, open_sites: Set<Size>) -> List<PanelRow> {
   rows
 }
 
-fn site_at(records: Catalog, position: Size) -> read Site {
-  known = records.sites else panic("a site has a row only if there's a register")
-  known.all[position]
-}
-
 fn panel_label(row: PanelRow, screen: Screen, records: Catalog) {
   match row {
     :site(position) => {
-      site = site_at(records, position)
+      site = records.site(position)
       arrow = if screen.open_sites.has(position) { "▾" } else { "▸" }
       marked = site.volumes.count(volume => screen.app.unavailable.has(volume))
       mark_label("{arrow} ", site.name, marked, site.volumes.size)
