@@ -1,6 +1,7 @@
 // All that the folder says: the backups, the volumes and their sites, and each file's versions.
 import time { Date }
 import ./listing { Content }
+import ./piece_index
 import ./register { Register }
 import ./sites { Site, Sites }
 import ./timeline { Timeline }
@@ -34,6 +35,9 @@ pub type Catalog {
 }
   claim every i in 0..@backups.size {
     every j in 0..i { @backups[j].taken <= @backups[i].taken }
+  }
+  claim if @sites is some(known) {
+    known.places.size == @volumes.size and piece_index.describes(known.index, @files)
   }
 
 pub fn Catalog.place_volumes(edit self, listed: Register) {

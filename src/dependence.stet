@@ -1,6 +1,6 @@
 // Decides which sites a recoverable file can't do without.
-import ./catalog { Catalog, Volume }
-import ./recovery { Fate }
+import ./catalog { Catalog, Version, Volume }
+import ./recovery { Fate, Source, fate_of, is_lost, is_whole }
 import ./sites { Sites }
 
 // Returns the positions of the sites that a file depends on, in order. `fate` is the file's with
@@ -8,28 +8,183 @@ import ./sites { Sites }
 // takes doesn't grow with the number of sites.
 pub fn needed_sites(
   records: Catalog,
-  file: Size,
+  number: Size,
   fate: Fate,
   unavailable: Set<Volume>,
 ) -> List<Size> {
+  require number < records.files.size
+
+  claim fate is :recoverable(_) or result.is_empty()
+  claim if records.sites is some(placed)
+      and fate is :recoverable(used)
+      and records.files[number].versions.get(used.version) is some(version)
+      and version.copies.get(used.stored) is some(stored)
+      and is_whole(stored.pieces, unavailable) {
+    every site: Size {
+      result.has(site) == is_lost_without(version, site, unavailable, placed)
+    }
+  }
+
   known = records.sites else return []
   :recoverable(source) = fate else return []
-  (first, end) = known.index.copies_of(file, source.version)
-  var needed = known.index.pieces_of(first + source.stored).map(volume => known.place_of(volume))
-  needed.sort()
-  needed.dedup()
-  needed.retain(site => every stored in first..end {
-    is_unreadable_without(site, known.index.pieces_of(stored), unavailable, known)
-  })
+  spec versions = records.files[number].versions
+  candidates = sites_of_copy(known, number, source)
+  prove if versions.get(source.version) is some(version)
+      and version.copies.get(source.stored) is some(stored) {
+    known.index.pieces_of(known.index.copies_of(number, source.version).0 + source.stored)
+      == stored.pieces
+  }
+
+  prove if versions.get(source.version) is some(version)
+      and version.copies.get(source.stored) is some(stored)
+      and is_whole(stored.pieces, unavailable) {
+    every site: Size {
+      if is_lost_without(version, site, unavailable, known) { candidates.has(site) }
+    }
+  }
+
+  var needed = List<Size>()
+  for at, site in candidates {
+    invariant if versions.get(source.version) is some(version) {
+      every other: Size {
+        needed.has(other)
+          == (candidates[..at].has(other) and is_lost_without(version, other, unavailable, known))
+      }
+    }
+
+    if needs_site(records, number, source.version, site, unavailable) { needed.push(site) }
+  }
 
   needed
 }
 
-fn is_unreadable_without(
+// The files that are said to depend on a site are exactly those that marking it would newly lose.
+pub proof fn marking_loses_its_dependents(
+  records: Catalog,
+  number: Size,
+  backup: Size,
+  unavailable: Set<Volume>,
   site: Size,
-  pieces: [Volume],
+) {
+  require number < records.files.size and site < records.site_count()
+
+  spec file = records.files[number]
+  claim if fate_of(file, backup, unavailable) returns fate
+      and needed_sites(records, number, fate, unavailable) returns needed
+      and records.site(site).added_to(unavailable) returns marks
+      and fate_of(file, backup, marks) returns later {
+    needed.has(site) == (fate is :recoverable(_) and later is :lost(_, _))
+  }
+
+  if records.sites is some(known)
+      and file.timeline.version_at(backup) is some(held)
+      and file.versions.get(held) is some(version) {
+    prove every marks: Set<Volume> {
+      if every volume: Volume {
+        marks.has(volume) == is_cut_off(volume, site, unavailable, known)
+      } {
+        is_lost(version, marks) == is_lost_without(version, site, unavailable, known)
+      }
+    }
+  }
+}
+
+// A file that's called safe is still recoverable after any more volumes at one site are marked.
+pub proof fn safe_file_outlasts_a_site(
+  records: Catalog,
+  number: Size,
+  backup: Size,
+  unavailable: Set<Volume>,
+  site: Size,
+  marks: Set<Volume>,
+) {
+  require number < records.files.size
+  require records.sites is some(known)
+    and every volume in marks { is_cut_off(volume, site, unavailable, known) }
+
+  spec file = records.files[number]
+  claim if fate_of(file, backup, unavailable) returns fate
+      and needed_sites(records, number, fate, unavailable) returns needed
+      and fate_of(file, backup, marks) returns later {
+    if fate is :recoverable(_) and needed.is_empty() { later is :recoverable(_) }
+  }
+
+  if records.sites is some(known)
+      and fate_of(file, backup, unavailable) returns fate
+      and fate is :recoverable(source) {
+    prove source.version < file.versions.size
+    version = file.versions[source.version]
+    prove source.stored < version.copies.size
+    prove is_whole(version.copies[source.stored].pieces, unavailable)
+    prove if is_lost(version, marks) { is_lost_without(version, site, unavailable, known) }
+    prove if needed_sites(records, number, fate, unavailable) returns needed {
+      needed.has(site) == is_lost_without(version, site, unavailable, known)
+    }
+
+    prove if fate_of(file, backup, marks) returns later {
+      later is :recoverable(_) or is_lost(version, marks)
+    }
+  }
+}
+
+spec fn is_cut_off(volume: Volume, site: Size, unavailable: Set<Volume>, known: Sites) -> Bool {
+  unavailable.has(volume) or known.places.get(Int(volume)) == site
+}
+
+spec fn is_lost_without(
+  version: Version,
+  site: Size,
   unavailable: Set<Volume>,
   known: Sites,
 ) -> Bool {
-  pieces.any(volume => known.place_of(volume) == site or unavailable.has(volume))
+  every stored in version.copies {
+    any volume in stored.pieces { is_cut_off(volume, site, unavailable, known) }
+  }
+}
+
+fn sites_of_copy(known: Sites, number: Size, source: Source) -> List<Size> {
+  spec pieces =
+    known.index.pieces_of(known.index.copies_of(number, source.version).0 + source.stored)
+  claim every site: Size {
+    result.has(site) == any volume in pieces { known.places.get(Int(volume)) == site }
+  }
+
+  (first, _) = known.index.copies_of(number, source.version)
+  var found = known.index.pieces_of(first + source.stored).map(volume => known.place_of(volume))
+  found.sort()
+  found.dedup()
+  found
+}
+
+// Whether every copy of the version that can be read has a piece at this site.
+fn needs_site(
+  records: Catalog,
+  number: Size,
+  version: Size,
+  site: Size,
+  unavailable: Set<Volume>,
+) -> Bool {
+  proved require number < records.files.size
+  spec versions = records.files[number].versions
+  claim if records.sites is some(placed) and versions.get(version) is some(listed) {
+    result == is_lost_without(listed, site, unavailable, placed)
+  }
+
+  known = records.sites else return false
+  (first, end) = known.index.copies_of(number, version)
+  for at in 0..end - first {
+    invariant if versions.get(version) is some(listed) {
+      every done in 0..at {
+        any volume in listed.copies[done].pieces { is_cut_off(volume, site, unavailable, known) }
+      }
+    }
+
+    pieces = known.index.pieces_of(first + at)
+    prove if versions.get(version) is some(listed) { pieces == listed.copies[at].pieces }
+    if not pieces.any(volume => known.place_of(volume) == site or unavailable.has(volume)) {
+      return false
+    }
+  }
+
+  true
 }

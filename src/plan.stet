@@ -180,6 +180,12 @@ fn add_volumes(edit lines: List<Text>, title: Str, volumes: Set<Volume>, records
   }
 
   for position, site in known.all {
+    invariant every volume in volumes {
+      if known.places.get(Int(volume)) is some(place) and place < position {
+        lines.has(volume_line(volume, records))
+      }
+    }
+
     here = sorted.filter(volume => known.place_of(volume) == position)
     if not here.is_empty() { lines.push("  {site.name} ({here.size.with_commas()}):") }
     for volume in here { lines.push(volume_line(volume, records)) }

@@ -60,6 +60,13 @@ pub fn fate_of(file: File, backup: Size, unavailable: Set<Volume>) -> Fate {
       file.timeline.version_at(backup) == version and is_lost(file.versions[version], unavailable)
   }
 
+  // The copy that's named is one of the file's own.
+  claim if result is :recoverable(source) {
+    file.versions.get(source.version) is some(version)
+      and version.copies.get(source.stored) is some(stored)
+      and is_whole(stored.pieces, unavailable)
+  }
+
   // What's offered can be read, and is neither from later nor from before a deletion.
   claim if result is :lost(_, some(older)) {
     is_whole(pieces_of(file, older), unavailable) and any earlier in 0..backup {

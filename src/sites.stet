@@ -12,6 +12,10 @@ pub fn Site.is_all_marked(self, unavailable: Set<Volume>) -> Bool {
 
 // Returns the marks with all of this site's added.
 pub fn Site.added_to(self, take unavailable: Set<Volume>) -> Set<Volume> {
+  claim every volume: Volume {
+    result.has(volume) == ((old unavailable).has(volume) or @volumes.has(volume))
+  }
+
   unavailable.extend(@volumes)
   unavailable
 }
@@ -24,6 +28,13 @@ pub type Sites {
   pub readonly marked_at_start: Set<Volume>,
   pub readonly index: PieceIndex,
 }
+  // A site lists just the volumes that are placed at it, so marking it leaves none of them out.
+  claim every place in @places { place < @all.size }
+  claim every position, site in @all {
+    every volume: Volume {
+      site.volumes.has(volume) == (@places.get(Int(volume)) == position)
+    }
+  }
 
 pub type Misfit = no_site(volume: Text) | no_match(entry: Text)
 
@@ -38,6 +49,10 @@ pub Misfit is Shown {
 
 // `volumes` has the catalog's names, which are in order.
 pub fn Sites.new(listed: Register, volumes: [Text], files: [File]) -> Sites {
+  claim if succeeds {
+    result.places.size == volumes.size and piece_index.describes(result.index, files)
+  }
+
   named = volumes.map(name => listed.site_of(name) else fail Misfit.no_site(name))
   used = Set.of(named).into_list().sorted()
   places: List<Size> = named.map(site => used.partition_point(other => other < site))
