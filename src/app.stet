@@ -21,10 +21,19 @@ pub type App {
   wanted_path: Text = "",
   // The files that the fates were worked out for.
   files: ProofOnly<List<File>> = proof_only([]),
+  // The catalog that `is_dependent` was worked out for.
+  assessed: ProofOnly<Catalog?> = proof_only(none),
 }
   // The fates and the rows are never left over from another backup, or from other marks.
   claim @fates.size == @files.size
   claim every number, file in @files { @fates[number] == fate_at(file, @backup, @unavailable) }
+  // Nor is whether each file depends on a site.
+  claim @is_dependent.size == @fates.size
+  claim if @assessed is some(records) {
+    records.files.size == @fates.size and every number, fate in @fates {
+      @is_dependent[number] == depends_on_a_site(records, number, fate, @unavailable)
+    }
+  }
   // A file that the chosen backup doesn't hold has no row.
   claim every row in @rows {
     if row.kind is :file(number) {
@@ -75,6 +84,15 @@ pub fn App.toggle_volume(edit self, records: Catalog, volume: Volume) {
 
 // Marks all of the site's volumes, or clears them if all were marked.
 pub fn App.toggle_site(edit self, records: Catalog, site: Site) {
+  claim every volume: Volume {
+    @unavailable.has(volume)
+      == if site.volumes.has(volume) {
+        any other in site.volumes { not (old @unavailable).has(other) }
+      } else {
+        (old @unavailable).has(volume)
+      }
+  }
+
   volumes = if site.is_all_marked(@unavailable) {
     @unavailable.difference(Set.of(site.volumes))
   } else {
@@ -123,15 +141,20 @@ fn fate_at(file: File, backup: Size?, unavailable: Set<Volume>) -> Fate {
   recovery.fate_of(file, backup else return :absent, unavailable)
 }
 
+fn depends_on_a_site(records: Catalog, number: Size, fate: Fate, unavailable: Set<Volume>) -> Bool {
+  not dependence.needed_sites(records, number, fate, unavailable).is_empty()
+}
+
 // The backup and the marks change only here, together with all that follows from them.
 fn App.reassess(edit self, records: Catalog, backup: Size?, take unavailable: Set<Volume>) {
   claim @backup == backup and identical(@unavailable, old unavailable)
-  claim identical(@files, records.files)
+  claim identical(@files, records.files) and identical(@assessed, some(records))
 
   @files = proof_only(records.files)
+  @assessed = proof_only(records)
   @fates = Frozen.of(records.files.map(file => fate_at(file, backup, unavailable)))
   @is_dependent = Frozen.of(List.filled_by(records.files.size, number => {
-    not dependence.needed_sites(records, number, @fates[number], unavailable).is_empty()
+    depends_on_a_site(records, number, @fates[number], unavailable)
   }))
 
   (@backup, @unavailable) = (backup, unavailable)

@@ -22,9 +22,33 @@ pub data Register {
 
 // Returns the site that names the volume exactly, or else the one with the longest beginning of it.
 pub fn Register.site_of(self, volume: Str) -> Size? {
+  claim if @entries.get(Entry { text: volume, is_beginning: false }) is some(exact) {
+    result == exact
+  }
+
+  claim (result is none) == every entry, _ in @entries { not entry.matches(volume) }
+  claim if result is some(chosen) {
+    any entry, site in @entries {
+      site == chosen and entry.matches(volume) and every other, _ in @entries {
+        if other.matches(volume) { other.text.size <= entry.text.size }
+      }
+    }
+  }
+
   if @entries.get(Entry { text: volume, is_beginning: false }) is some(site) { return site }
   for size in reverse 0..volume.size + 1 {
-    text = volume.slice(0, size) else continue
+    invariant every entry, _ in @entries {
+      if entry.matches(volume) { entry.text.size < size and entry.is_beginning }
+    }
+
+    prove every entry, _ in @entries {
+      if entry.matches(volume) { volume.is_boundary(entry.text.size) }
+    } by {
+      utf8_match(volume, entry.text, 0)
+    }
+
+    if not volume.is_boundary(size) { continue }
+    text = volume[..size]
     if @entries.get(Entry { text, is_beginning: true }) is some(site) { return site }
   }
 

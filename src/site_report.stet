@@ -10,7 +10,43 @@ import ./stamp
 // `dependents` has a list for each site, with the positions of the files that depend on it.
 data Survey { held: Int = 0, recoverable: Int = 0, safe: Int = 0, dependents: List<List<Size>> }
 
+spec fn is_inside(records: Catalog, number: Size, request: Request) -> Bool {
+  records.files.get(number) is some(file) and file.path.starts_with(request.folder)
+}
+
+fn needed_by(records: Catalog, number: Size, request: Request) -> List<Size> {
+  fate = fate_of(records.files[number], request.backup, request.unavailable)
+  needed_sites(records, number, fate, request.unavailable)
+}
+
+fn is_safe(records: Catalog, number: Size, request: Request) -> Bool {
+  fate_of(records.files[number], request.backup, request.unavailable) is :recoverable(_)
+    and needed_by(records, number, request).is_empty()
+}
+
 fn survey_of(records: Catalog, request: Request) -> Survey {
+  // A site has just those of the folder's files that depend on it.
+  claim result.dependents.size == records.site_count()
+  claim every site, dependents in result.dependents {
+    every number in dependents {
+      number < records.files.size
+        and is_inside(records, number, request)
+        and needed_by(records, number, request).has(site)
+    }
+  }
+
+  claim every site, dependents in result.dependents {
+    every number in 0..records.files.size {
+      if is_inside(records, number, request) and needed_by(records, number, request).has(site) {
+        dependents.has(number)
+      }
+    }
+  }
+
+  // A file is counted as safe only if it's recoverable and depends on no site.
+  claim result.safe == range_list(0, records.files.size)
+    .count(number => is_inside(records, number, request) and is_safe(records, number, request))
+
   var survey = Survey { dependents: List.filled(records.site_count(), List<Size>()) }
   for number, file in records.files {
     if not file.path.starts_with(request.folder) { continue }
@@ -47,6 +83,18 @@ fn add_site(
   request: Request,
   records: Catalog,
 ) {
+  // Each file that depends on the site has a line, and so does what would be offered for it.
+  claim every number in dependents {
+    lines[(old lines).size..].has(path_line(records.files[number]))
+  }
+
+  claim every number in dependents {
+    file = records.files[number]
+    if fate_of(file, request.backup, site.added_to(request.unavailable)) is :lost(_, some(older)) {
+      lines[(old lines).size..].has(would_offer_line(file, older, records))
+    }
+  }
+
   if dependents.is_empty() { return }
   lines.append(["", "Depending on {site.name} ({dependents.size.with_commas()}):"])
   without_site = site.added_to(request.unavailable)
@@ -61,6 +109,9 @@ fn add_site(
 
 // The date comes first, so that a narrow screen can't cut it off and leave the offer.
 fn would_offer_line(file: File, older: Source, records: Catalog) -> Text {
+  claim result.starts_with("    {stamp.format(file.versions[older.version].content.modified)}")
+  claim result.ends_with(records.volume_names(pieces_of(file, older)))
+
   modified = stamp.format(file.versions[older.version].content.modified)
   volumes = records.volume_names(pieces_of(file, older))
   "    {modified}  older version, would be offered from {volumes}"

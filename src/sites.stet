@@ -53,6 +53,13 @@ pub fn Sites.new(listed: Register, volumes: [Text], files: [File]) -> Sites {
     result.places.size == volumes.size and piece_index.describes(result.index, files)
   }
 
+  claim if succeeds {
+    every number, name in volumes {
+      listed.site_of(name) is some(site)
+        and result.all[result.places[number]].name == listed.sites.key_at(site)
+    }
+  }
+
   named = volumes.map(name => listed.site_of(name) else fail Misfit.no_site(name))
   used = Set.of(named).into_list().sorted()
   places: List<Size> = named.map(site => used.partition_point(other => other < site))

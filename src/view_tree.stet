@@ -163,6 +163,9 @@ fn file_details(number: Size, app: App, records: Catalog) {
 }
 
 fn site_verdict(needed: [Size], records: Catalog) -> Run {
+  claim needed.is_empty() == result.text.starts_with("Safe")
+  claim needed.is_empty() or result.text == "Depends on {records.site_names(needed)}"
+
   if needed.is_empty() {
     return Run { text: "Safe from the loss of any one site", style: good }
   }
