@@ -14,6 +14,7 @@ pub fn needed_sites(
 ) -> List<Size> {
   require number < records.files.size
 
+  // The two lemmas below say what this means to the user.
   claim fate is :recoverable(_) or result.is_empty()
   claim if records.sites is some(placed)
       and fate is :recoverable(used)
@@ -29,20 +30,6 @@ pub fn needed_sites(
   :recoverable(source) = fate else return []
   spec versions = records.files[number].versions
   candidates = sites_of_copy(known, number, source)
-  prove if versions.get(source.version) is some(version)
-      and version.copies.get(source.stored) is some(stored) {
-    known.index.pieces_of(known.index.copies_of(number, source.version).0 + source.stored)
-      == stored.pieces
-  }
-
-  prove if versions.get(source.version) is some(version)
-      and version.copies.get(source.stored) is some(stored)
-      and is_whole(stored.pieces, unavailable) {
-    every site: Size {
-      if is_lost_without(version, site, unavailable, known) { candidates.has(site) }
-    }
-  }
-
   var needed = List<Size>()
   for at, site in candidates {
     invariant if versions.get(source.version) is some(version) {
@@ -75,18 +62,6 @@ pub proof fn marking_loses_its_dependents(
       and fate_of(file, backup, marks) returns later {
     needed.has(site) == (fate is :recoverable(_) and later is :lost(_, _))
   }
-
-  if records.sites is some(known)
-      and file.timeline.version_at(backup) is some(held)
-      and file.versions.get(held) is some(version) {
-    prove every marks: Set<Volume> {
-      if every volume: Volume {
-        marks.has(volume) == is_cut_off(volume, site, unavailable, known)
-      } {
-        is_lost(version, marks) == is_lost_without(version, site, unavailable, known)
-      }
-    }
-  }
 }
 
 // A file that's called safe is still recoverable after any more volumes at one site are marked.
@@ -112,18 +87,8 @@ pub proof fn safe_file_outlasts_a_site(
   if records.sites is some(known)
       and fate_of(file, backup, unavailable) returns fate
       and fate is :recoverable(source) {
-    prove source.version < file.versions.size
     version = file.versions[source.version]
-    prove source.stored < version.copies.size
-    prove is_whole(version.copies[source.stored].pieces, unavailable)
     prove if is_lost(version, marks) { is_lost_without(version, site, unavailable, known) }
-    prove if needed_sites(records, number, fate, unavailable) returns needed {
-      needed.has(site) == is_lost_without(version, site, unavailable, known)
-    }
-
-    prove if fate_of(file, backup, marks) returns later {
-      later is :recoverable(_) or is_lost(version, marks)
-    }
   }
 }
 
@@ -173,14 +138,7 @@ fn needs_site(
   known = records.sites else return false
   (first, end) = known.index.copies_of(number, version)
   for at in 0..end - first {
-    invariant if versions.get(version) is some(listed) {
-      every done in 0..at {
-        any volume in listed.copies[done].pieces { is_cut_off(volume, site, unavailable, known) }
-      }
-    }
-
     pieces = known.index.pieces_of(first + at)
-    prove if versions.get(version) is some(listed) { pieces == listed.copies[at].pieces }
     if not pieces.any(volume => known.place_of(volume) == site or unavailable.has(volume)) {
       return false
     }

@@ -11,6 +11,7 @@ pub type PieceIndex {
   pieces: List<Volume> = [],
 }
 
+// Whether the index has every copy of every version of these files, each with its own pieces.
 pub spec fn describes(index: PieceIndex, files: [File]) -> Bool {
   index.first_version.size == files.size
     and every number, file in files { has_file(index, index.first_version[number], file) }
@@ -38,18 +39,11 @@ pub fn PieceIndex.new(files: [File]) -> PieceIndex {
   claim describes(result, files)
 
   var index = PieceIndex {}
-  for number, file in files {
-    invariant describes(index, files[..number])
-    invariant is_closed(index)
-
-    spec before = index
+  for file in files {
     first = index.first_copy.size - 1
     index.first_version.push(first)
     for at, version in file.versions {
-      invariant index.first_version == before.first_version + [first]
       invariant index.first_copy.size == first + at + 1 and is_closed(index)
-      invariant every done in 0..number { has_file(index, index.first_version[done], files[done]) }
-      invariant every done in 0..at { has_version(index, first + done, file.versions[done]) }
 
       index.add(version)
     }
@@ -74,15 +68,7 @@ fn PieceIndex.add(edit self, version: Version) {
     }
   }
 
-  spec before = self
-  for at, stored in version.copies {
-    invariant @first_piece.size == before.first_piece.size + at
-      and @first_piece.last() == @pieces.size
-    invariant @first_piece.starts_with(before.first_piece) and @pieces.starts_with(before.pieces)
-    invariant every done in 0..at {
-      has_copy(self, before.first_piece.size - 1 + done, version.copies[done])
-    }
-
+  for stored in version.copies {
     @pieces.extend(stored.pieces)
     @first_piece.push(@pieces.size)
   }

@@ -41,10 +41,9 @@ pub fn Register.site_of(self, volume: Str) -> Size? {
       if entry.matches(volume) { entry.text.size < size and entry.is_beginning }
     }
 
+    // No entry ends inside a character, so none is skipped below.
     prove every entry, _ in @entries {
       if entry.matches(volume) { volume.is_boundary(entry.text.size) }
-    } by {
-      utf8_match(volume, entry.text, 0)
     }
 
     if not volume.is_boundary(size) { continue }

@@ -14,6 +14,7 @@ spec fn is_inside(records: Catalog, number: Size, request: Request) -> Bool {
   records.files.get(number) is some(file) and file.path.starts_with(request.folder)
 }
 
+// This and `is_safe` are only for the claims below.
 fn needed_by(records: Catalog, number: Size, request: Request) -> List<Size> {
   fate = fate_of(records.files[number], request.backup, request.unavailable)
   needed_sites(records, number, fate, request.unavailable)

@@ -53,6 +53,7 @@ pub fn Sites.new(listed: Register, volumes: [Text], files: [File]) -> Sites {
     result.places.size == volumes.size and piece_index.describes(result.index, files)
   }
 
+  // Each volume is at the site that the register gives it.
   claim if succeeds {
     every number, name in volumes {
       listed.site_of(name) is some(site)
