@@ -11,9 +11,10 @@ bring them back.
 | ↑ ↓ ← → | Move, and close or open a folder |
 | Enter | Open a folder, or a file's versions. There, Tab moves to the copies, and Esc goes back |
 | `d`, `[`, `]` | Choose a date, or step to the backup before or after |
-| `/`, `l`, Esc | Filter by part of a path, show only what's lost, or clear both |
-| `v` | Show or hide the volumes. Space marks one as unavailable, and `a` clears all marks |
+| `/`, `l`, `r`, Esc | Filter by part of a path, show only what's lost or what depends on a site, or clear them all |
+| `v` | Show or hide the volumes. Space marks one, or a whole site, as unavailable. → and ← open and close a site, and `a` clears all marks |
 | `p` | Show the volumes that restore the selected folder, and print them on quitting |
+| `s` | Show which of the selected folder's files depend on each site, and print that on quitting |
 | `q` | Quit, unless a date or a filter is being typed |
 
 To try it, press `v`, go down to LUX-04, and press Space and `v`. Then go down to land/, and press
@@ -37,7 +38,8 @@ To try it, press `v`, go down to LUX-04, and press Space and `v`. Then go down t
 
 A year of daily listings for 100,000 files opens in under a second. For a million files it takes
 about 7 seconds and 1 GB, and a key then takes up to half a second. Twenty years of daily listings
-with 100 lines each open in about a second.
+with 100 lines each open in about a second. With a register of 48 sites, a key takes about a quarter
+longer. What it adds grows with the number of copies, and is about 40 ms for seven million.
 
 ## Listings
 The folder has one UTF-8 text file for each backup, under any name. Hidden files are passed over.
@@ -56,10 +58,53 @@ The folder has one UTF-8 text file for each backup, under any name. Hidden files
   CHECKSUM is any word that changes when the contents do, and PATH is the rest of the line.
 - Times have no zone, and may have seconds. Blank lines and lines that begin with `#` are skipped.
 
+## Sites
+The folder may also hold one register of sites, under any name. It's known by its first line, and
+blank lines and comments are skipped, as in a listing.
+
+    sites
+    site TALLINN-* Tallinn data embassy
+    site LUX-*,SUVA-02 Luxembourg
+    site SUVA-* Suva
+    unavailable LUX-01,LUX-02
+    end
+
+- An entry is a volume's name, or a beginning, which may be empty, followed by `*`. A volume is at
+  the site that names it exactly, or else at the one with the longest matching beginning. Every
+  volume has to have a site.
+- A site's name is the rest of the line, trimmed, and may recur.
+- Volumes that match an `unavailable` line start marked, and can be unmarked for that run.
+
+The panel then lists the sites, and a restore list groups its volumes by site. A recoverable file
+*depends on* a site if marking that whole site as well would make it lost, and it's *safe* if it
+depends on none. An older version doesn't make it safe, and a lost file is neither. All of this
+follows the date and the marks. A file's details say which it is, and a folder's count the files
+that depend on a site.
+
+To try it, copy sample/, and add the register above without its `unavailable` line. Then go down to
+land/, and press `s` and `q`. It prints:
+
+    Sites for /land/ as of 2026-04-05
+    Backup: weekly-0405, taken 2026-04-05 02:00
+    Unavailable: none
+    Recoverable: 6 of 6 files
+    Safe from the loss of any one site: 2 of 6 files
+
+    Depending on Tallinn data embassy (2):
+      /land/deeds/north-0412.pdf
+      /land/deeds/south-0097.pdf
+
+    Depending on Luxembourg (2):
+      /land/deeds/south-0098.pdf
+      /land/parcels.db
+        2026-03-27 10:10  older version, would be offered from TALLINN-04
+
 ## Limits
 - A name that's too long for its room has its middle cut, so names that differ only in the middle
-  may look alike in their rows. Opening a file shows its whole path. Filters and restore lists use
-  whole names.
+  may look alike in their rows. Opening a file shows its whole path. Filters, restore lists and
+  site reports use whole names.
+- A file's details have two lines for the sites that it depends on, and end in `…` if it needs more.
+  A site report has them all.
 - Listings can disagree about a deletion. Say that Monday's backup stores a file, Tuesday's deletes
   it, Wednesday's stores a different file under that name, and Friday's holds the changes since
   Monday and doesn't mention it. Friday then has neither file. It has Monday's only if a backup
@@ -95,25 +140,42 @@ that return, so they don't rule out a panic or an endless loop.
   as lost. Only its lost files are named so, and the volumes for older versions have a whole copy of
   each that's offered. Each volume has a piece of a copy that's used. The restore list has a line
   for each of those volumes, lost files and offers (src/plan.stet).
+- A volume is at the site that names it exactly, or else at the one with the longest matching
+  beginning (src/register.stet). Each site has just the volumes that are at it (src/sites.stet).
+  Toggling a site marks all of them, or clears them if all were marked, and changes no other mark
+  (src/app.stet).
+- A file is found to depend on a site just when marking that site would newly lose it. A recoverable
+  file that's found to depend on none is still recoverable after any more volumes at one site are
+  marked (src/dependence.stet). Whether each file depends on a site is kept in step with the backup
+  and the marks (src/app.stet).
+- For a site report, each site is given just those of the folder's files that depend on it, and the
+  files counted as safe are just the recoverable ones that depend on none. A site's part has a line
+  for each file that it's given, and for each version that would be offered, with that version's
+  own date and volumes (src/site_report.stet).
 
-The compiler checks that the program does nothing to a file but read it, so no listing is changed.
-That's also enforced at run time, by the limits in package.stet.
+The compiler checks that the program does nothing to a file but read it, so neither a listing nor
+the register is changed. That's also enforced at run time, by the limits in package.stet.
 
 ## What's only tested
 - Reading the listings, refusing bad ones, ordering the copies and any backups that were taken
   together, finding each backup's base, and gathering each file's lines into versions. So it's only
   tested that no stored file is left out.
+- Reading the register, refusing a bad one, the order of its sites, and which volumes start marked.
+- The marks in the panel, the line of unavailable volumes, and that a volume in a restore list or a
+  file in a site report is printed under its own site.
+- That keys stay about as quick with dozens of sites as with no register.
 - That every file which is held and passes the filter has a row, and a folder's totals.
 - What each key does, and that the screen passes the right file, backup and marks to the proved
   functions. That includes how their answers reach the screen: the offer in a file's details,
-  and the volumes after "lost without" and "recoverable from".
+  the volumes after "lost without" and "recoverable from", and the sites after "Depends on".
 - How times and names are written, and the rest of the wording, including the headings and the order
-  of a restore list. So it's only tested that an offer is printed under its own file.
+  of a restore list or a site report. So it's only tested that an offer is printed under its own file.
 - That a long history opens in time that grows only with its length.
 - The layout, including that no screen up to 90 columns cuts an offer's date and leaves the offer.
 - That a name which fits is shown whole, and that one which doesn't keeps both of its ends.
 
 src/screens.tests types generated keys into generated histories, and compares every row, its
-details, its list of versions and its restore list with the model in src/model.tests. src/app.tests
-compares histories with whole snapshots, and src/long_names.tests checks generated names on screens
-of many widths. The scripts in test/ run the built program.
+details, its list of versions, its restore list and its site report with the model in
+src/model.tests, with and without a register. src/app.tests compares histories with whole snapshots,
+and src/long_names.tests checks generated names on screens of many widths. The scripts in test/ run
+the built program.
