@@ -38,8 +38,9 @@ To try it, press `v`, go down to LUX-04, and press Space and `v`. Then go down t
 
 A year of daily listings for 100,000 files opens in under a second. For a million files it takes
 about 7 seconds and 1 GB, and a key then takes up to half a second. Twenty years of daily listings
-with 100 lines each open in about a second. With a register of 48 sites, a key takes about a quarter
-longer. What it adds grows with the number of copies, and is about 40 ms for seven million.
+with 100 lines each open in about a second. With a register of 48 sites, a key on the million
+files takes about a quarter longer. That grows with the number of copies, and not of sites. A site
+report that lists a million files takes 3 to 6 seconds.
 
 ## Listings
 The folder has one UTF-8 text file for each backup, under any name. Hidden files are passed over.
