@@ -1,9 +1,10 @@
 # Notes
 
 ## Open questions
-- Should a register be refused if two sites' names differ only in case or in inner blanks, as in
-  `Suva` and `SUVA`? For now they're two sites, so after such a slip a file with a copy at each is
-  called safe. The panel shows both.
+- Is an older version's line in `f`'s list worded as wanted? The ticket gives each line just a path
+  and a piece. But an older version can be under a needed volume, among the current files, where a
+  bare path would pass for the lost version and break rule 4. So for now its line goes on with its
+  own date, as in `/land/parcels.db  2026-03-27 10:10  older version`.
 
 ## Rules that must always hold
 1. A date shows the records as the last backup taken by then had them, and nothing from later.
@@ -21,6 +22,8 @@
    between them, inside its own room.
 8. A file is called safe only if it would still be recoverable after any one more site was marked.
 9. The files said to depend on a site are exactly those that marking it would newly lose.
+10. In `f`'s list, every copy that's restored or offered is under its volumes, and no other copy is.
+11. `f` and `p` always name the same volumes.
 
 ## Other rules
 - Listings have the format in README.md, so a backup tool's own have to be converted to it.
@@ -55,8 +58,11 @@
   selected version's copies, and scrolls with them.
 - A filter ignores case. It hides rows, but a folder's totals, its restore list and its site report
   still cover all of its files. With both `l` and `r` on, files of either kind are shown.
-- With a file selected, `p` and `s` choose the folder that it's in. Lists and reports are printed in
-  the order chosen, the same one only once, and none after Ctrl-C, which exits with 130.
+- With a file selected, `p`, `f` and `s` choose the folder that it's in. Lists and reports are
+  printed in the order chosen, the same one only once, and none after Ctrl-C, which exits with 130.
+  If a list has no volumes, `p`'s and `f`'s are the same one.
+- In `f`'s list, an older version is under each of its volumes, in whichever group that volume is,
+  and in the order of paths with the other files. Its date comes after the number of its piece.
 - A restore list or a site report is printed as it was when it was chosen, so it can name a volume
   that was marked afterward.
 - Marks on volumes aren't saved between runs. Each run starts with the register's, and `a` clears
@@ -73,6 +79,10 @@
 - A second register, a bad line in it, no `end`, one entry given to two sites, a volume with no site
   and an `unavailable` entry that matches nothing stop the browser from starting, with exit code 1.
   It names the register and the cause. Of several volumes with no site, it names the first.
+- So do two sites' names that differ only in case, in the blanks between the same words, or in both,
+  even if one has no volumes. It names both spellings. A tab or a no-break space is a blank, and an
+  accented letter is the same whether it was typed as one character or two. `Apia vault` and
+  `Apiavault` are different sites, and so are `Noumea` and `Nouméa`.
 - Sites are shown in the order that the register first names them, and a site's volumes in the order
   of their names. A site with no volumes is left out.
 - Space on a site marks all of its volumes, or clears them if all were marked. ← on one of its
