@@ -153,6 +153,12 @@ test "a register that's damaged or doesn't fit the listings is named, with the c
   (text, cause) = each(
     (register_with("").replace("site SUVA-* Suva\n", ""), "the volume SUVA-01 has no site"),
     (register_with("site LUX-* Suva"), `line 5: "LUX-*" is given to both Luxembourg and Suva`),
+    (register_with("site SUVA-02 SUVA"), "line 5: the sites Suva and SUVA differ only in case"),
+    (register_with("site APIA-* suva"), "line 5: the sites Suva and suva differ only in case"),
+    (
+      register_with("site LUX-01 Apia vault\nsite LUX-02 Apia  vault"),
+      `line 6: the sites "Apia vault" and "Apia  vault" differ only in case or blanks`,
+    ),
     (register_with("unavailable LUX-4"), "the unavailable entry LUX-4 matches no volume"),
     (register_with("site APIA-*"), "line 5: expected the site's name"),
     (register_with("").trim_suffix("\nend\n"), "line 4: there's no `end` line"),

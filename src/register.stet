@@ -59,6 +59,7 @@ pub type Problem =
   | unknown_line
   | bad_entries
   | no_site_name
+  | two_spellings(first: Text, second: Text)
   | shared_entry(entry: Text, first: Text, second: Text)
   | after_end
   | no_end
@@ -70,6 +71,8 @@ pub Problem is Shown {
       :unknown_line => "expected `site`, `unavailable` or `end`"
       :bad_entries => "expected volumes with commas and no spaces between them"
       :no_site_name => "expected the site's name after its volumes"
+      :two_spellings(first, second) =>
+        "the sites {first} and {second} differ only in case or blanks"
       :shared_entry(entry, first, second) => "{entry} is given to both {first} and {second}"
       :after_end => "nothing may follow `end`"
       :no_end => "there's no `end` line, so the register may have been cut short"
@@ -95,10 +98,10 @@ pub fn parse(text: Str) -> Register {
 
 fn parse_lines(edit lines: Lines) -> Register {
   some(("sites", "")) = lines.next() else fail Problem.no_heading
-  var register = Register {}
+  var register = Register {}, spellings = Map<Text, Text>()
   loop {
     match lines.next() else fail Problem.no_end {
-      ("site", fields) => register.add_site(fields)
+      ("site", fields) => register.add_site(fields, edit spellings)
       ("unavailable", fields) => {
         (entries, "") = first_word(fields) else fail Problem.bad_entries
         register.unavailable.append(parse_entries(entries))
@@ -112,13 +115,19 @@ fn parse_lines(edit lines: Lines) -> Register {
   register
 }
 
-fn Register.add_site(edit self, fields: Str) {
+// `spellings` has each site's name so far, by its `site_key`.
+fn Register.add_site(edit self, fields: Str, edit spellings: Map<Text, Text>) {
   (written, rest) = first_word(fields)
   entries = parse_entries(written)
 
   // A no-break space at the end would otherwise make two sites that look like one.
   name = unicode.trim(rest)
   if name.is_empty() { fail Problem.no_site_name }
+
+  // If one site were taken for two, a file with a copy at each would be called safe.
+  spelling = spellings.get_or_insert(site_key(name), name)
+  if spelling != name { fail Problem.two_spellings(spelling, name) }
+
   @sites.add(name)
   site = @sites.position(name) else panic("it was just added")
   for entry in entries {
@@ -128,6 +137,9 @@ fn Register.add_site(edit self, fields: Str) {
     }
   }
 }
+
+// Names have the same key if they differ only in case, or in the blanks between their words.
+fn site_key(name: Str) -> Text { unicode.words(unicode.name_key(name)).join(" ") }
 
 fn parse_entries(written: Str) -> List<Entry> {
   entries = written.split(',').list()

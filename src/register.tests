@@ -68,6 +68,32 @@ test "an entry can't be given to two sites, but a name and a beginning are diffe
   expect problem_in("sites\nsite A Suva\nsite A* Apia\nend") is none
 }
 
+test "a site can't be spelled in two ways that differ only in case or blanks" {
+  (first, second) = each(
+    ("Suva", "SUVA"),
+    ("Apia vault", "Apia  vault"),
+    ("Apia vault", "Apia\tvault"),
+    ("Apia\u{a0}vault", "Apia vault"),
+    ("Apia  vault", "apia Vault"),
+    ("Nouméa", "NOUMÉA"),
+    ("Nouméa", "Noume\u{301}a"),
+    ("Gießen", "GIESSEN"),
+  )
+  expect problem_in("sites\nsite A {first}\nsite B Nauru\nsite C {first}\nsite D {second}\nend")
+    == (5, :two_spellings(first, second))
+}
+
+test "names with other words or letters are different sites" {
+  (first, second) = each(
+    ("Suva", "Suva annex"),
+    ("Apia vault", "Apiavault"),
+    ("Apia vault", "Api avault"),
+    ("Apia vault", "Apia-vault"),
+    ("Nouméa", "Noumea"),
+  )
+  expect parse("sites\nsite A {first}\nsite B {second}\nend").sites.keys() == [first, second]
+}
+
 test "nothing may follow the end" {
   expect problem_in("sites\nend\nunavailable A") == (3, :after_end)
 }

@@ -21,6 +21,12 @@ test "the panel lists the sites that have volumes, closed at first" {
   expect panel_after(edit browser, "v") == "▸ [ ] Tallinn, ▸ [ ] Luxembourg, ▸ [ ] Suva"
 }
 
+test "a name that begins with another site's is a site of its own" {
+  var browser = browser_with("site SUVA-02 Suva annex")
+  expect panel_after(edit browser, "v")
+    == "▸ [ ] Tallinn, ▸ [ ] Luxembourg, ▸ [ ] Suva, ▸ [ ] Suva annex"
+}
+
 test "Space marks all of a site, or clears it if all was marked" {
   var browser = browser_with()
   expect marks_after(edit browser, "v{down} ") == "4 volumes unavailable: all of Luxembourg"
