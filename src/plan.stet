@@ -2,6 +2,7 @@
 import printf
 import time { Date }
 import ./catalog { Catalog, File, Volume }
+import ./pick_list { Pick, Picks, picks_for }
 import ./recovery { Source, fate_of, pieces_of }
 import ./stamp
 
@@ -97,7 +98,8 @@ pub fn plan_for(files: [File], folder: Str, backup: Size, unavailable: Set<Volum
 pub data Request { folder: Str, date: Date, backup: Size, unavailable: read Set<Volume> }
 
 // Returns the lines to print. Names come from listings, so their control characters are replaced.
-pub fn restore_list(records: Catalog, request: Request) -> List<Text> {
+// `with_files` adds what to take from each volume, and changes no other line.
+pub fn restore_list(records: Catalog, request: Request, with_files: Bool = false) -> List<Text> {
   // Each volume that the plan needs has a line, and so does each lost file.
   spec planned = plan_for(records.files, request.folder, request.backup, request.unavailable)
   claim every volume in planned.volumes {
@@ -121,12 +123,18 @@ pub fn restore_list(records: Catalog, request: Request) -> List<Text> {
   }
 
   plan = plan_for(records.files, request.folder, request.backup, request.unavailable)
+  picks = if with_files {
+    picks_for(records.files, request.folder, request.backup, request.unavailable)
+  } else {
+    Picks()
+  }
+
   held = plan.recoverable + plan.lost.size
   var lines = heading("To restore", request, plan.recoverable, held, records)
-  add_volumes(edit lines, "Volumes needed", plan.volumes, records)
+  add_volumes(edit lines, "Volumes needed", plan.volumes, picks, records)
   more = plan.older_volumes.difference(plan.volumes)
   if not more.is_empty() {
-    add_volumes(edit lines, "More volumes, for older versions", more, records)
+    add_volumes(edit lines, "More volumes, for older versions", more, picks, records)
   }
 
   if not plan.lost.is_empty() {
@@ -168,14 +176,20 @@ pub fn heading(
   ]
 }
 
-fn add_volumes(edit lines: List<Text>, title: Str, volumes: Set<Volume>, records: Catalog) {
+fn add_volumes(
+  edit lines: List<Text>,
+  title: Str,
+  volumes: Set<Volume>,
+  picks: Picks,
+  records: Catalog,
+) {
   claim every line in old lines { lines.has(line) }
   claim every volume in volumes { lines.has(volume_line(volume, records)) }
 
   lines.append(["", "{title} ({volumes.size.with_commas()}):"])
   sorted = volumes.keys().sorted()
   known = records.sites else {
-    for volume in sorted { lines.push(volume_line(volume, records)) }
+    for volume in sorted { add_volume(edit lines, volume, picks, records) }
     return
   }
 
@@ -188,13 +202,35 @@ fn add_volumes(edit lines: List<Text>, title: Str, volumes: Set<Volume>, records
 
     here = sorted.filter(volume => known.place_of(volume) == position)
     if not here.is_empty() { lines.push("  {site.name} ({here.size.with_commas()}):") }
-    for volume in here { lines.push(volume_line(volume, records)) }
+    for volume in here { add_volume(edit lines, volume, picks, records) }
   }
 }
 
+fn add_volume(edit lines: List<Text>, volume: Volume, picks: Picks, records: Catalog) {
+  lines.push(volume_line(volume, records))
+  if picks.get(volume) is some(here) { lines.append(here.map(pick => pick_line(pick, records))) }
+}
+
+fn volume_indent(records: Catalog) -> Str {
+  if records.sites is none { "  " } else { "    " }
+}
+
 fn volume_line(volume: Volume, records: Catalog) -> Text {
-  indent = if records.sites is none { "  " } else { "    " }
-  "{indent}{records.volume_name(volume)}"
+  "{volume_indent(records)}{records.volume_name(volume)}"
+}
+
+// An older version may be among current files, where a bare path would pass for the lost version.
+fn pick_line(pick: Pick, records: Catalog) -> Text {
+  file = records.files[pick.file]
+  count = pieces_of(file, pick.source).size
+  var line = "{volume_indent(records)}  /{file.path}"
+  if count > 1 { line.add("  (piece {pick.piece + 1} of {count})") }
+  if pick.is_older {
+    modified = stamp.format(file.versions[pick.source.version].content.modified)
+    line.add("  {modified}  older version")
+  }
+
+  line
 }
 
 pub fn path_line(file: File) -> Text { "  /{file.path}" }

@@ -1,8 +1,15 @@
 import ./fixtures { catalog_of, file_line, island, listing_on, march, volumes_named, with_register }
 
-fn printed(records: Catalog, folder: Str, backup: Size, names: [Str]) -> Text {
+fn printed(
+  records: Catalog,
+  folder: Str,
+  backup: Size,
+  names: [Str],
+  with_files: Bool = false,
+) -> Text {
   unavailable = volumes_named(records, names)
-  restore_list(records, Request { folder, date: march(20), backup, unavailable }).join("\n")
+  request = Request { folder, date: march(20), backup, unavailable }
+  restore_list(records, request, with_files).join("\n")
 }
 
 test "a folder needs the volumes of its own files, as they stood" {
@@ -66,15 +73,79 @@ test "with a register, both kinds of volume are grouped by site, in the register
 test "a folder doesn't take in one whose name begins the same way" {
   records = catalog_of([listing_on(1, none, [file_line("a/x", 1, "A"), file_line("ab/x", 1, "B")])])
   expect printed(records, "a/", 0, []).ends_with("Volumes needed (1):\n  A")
+  expect printed(records, "a/", 0, [], with_files: true).ends_with("(1):\n  A\n    /a/x")
 }
 
 test "a listing can't send escape codes to the terminal" {
   records = catalog_of([listing_on(1, none, [file_line("a\x1b[2J", 1, "A\x1b")])])
   expect not printed(records, "", 0, ["A\x1b"]).contains("\x1b")
+  expect not printed(records, "", 0, [], with_files: true).contains("\x1b")
 }
 
 test "nor can the register" {
   records = with_register(island(), "site A Su\x1bva\nsite * Ap\x1bia")
   expect not printed(records, "", 0, ["A"]).contains("\x1b")
   expect not printed(records, "", 0, []).contains("\x1b")
+}
+
+test "a file's pieces are numbered as in the listing, and are in that order on one volume" {
+  records = catalog_of([listing_on(1, none, [file_line("maps/atlas.tif", 1, "B,A,B")])])
+  expect printed(records, "", 0, [], with_files: true).ends_with("""
+    Volumes needed (2):
+      A
+        /maps/atlas.tif  (piece 2 of 3)
+      B
+        /maps/atlas.tif  (piece 1 of 3)
+        /maps/atlas.tif  (piece 3 of 3)
+    """)
+}
+
+test "a volume's files are in the order of their paths, and not of the listing" {
+  lines = ["b", "a/z", "a.txt", "B", "a"].map(path => file_line(path, 1, "A"))
+  expect printed(catalog_of([listing_on(1, none, lines)]), "", 0, [], with_files: true)
+    .ends_with("  A\n    /B\n    /a\n    /a.txt\n    /a/z\n    /b")
+}
+
+test "an older version is under its volumes in both groups, with its own date" {
+  records = catalog_of([
+    listing_on(2, none, [file_line("a", 1, "A"), file_line("b", 1, "A,B"), file_line("c", 1, "A")]),
+    listing_on(4, 2, [file_line("b", 3, "C")]),
+  ])
+  expect printed(records, "", 1, ["C"], with_files: true).ends_with("""
+    Volumes needed (1):
+      A
+        /a
+        /b  (piece 1 of 2)  2026-03-01 09:30  older version
+        /c
+
+    More volumes, for older versions (1):
+      B
+        /b  (piece 2 of 2)  2026-03-01 09:30  older version
+
+    Lost files (1):
+      /b
+        2026-03-03 09:30  lost without C
+        2026-03-01 09:30  older version, offered from A, B
+    """)
+}
+
+test "with a register, the files of both groups are indented under their volumes" {
+  records = with_register(island(), "site F,B Suva\nsite D,E Nauru\nsite * Apia")
+  expect printed(records, "", 2, ["E", "D"], with_files: true).contains("""
+    Volumes needed (2):
+      Suva (1):
+        F
+          /births.db
+      Apia (1):
+        A
+          /land/deeds/1.pdf
+          /land/map.tif  (piece 1 of 2)  2026-03-02 09:30  older version
+
+    More volumes, for older versions (1):
+      Suva (1):
+        B
+          /land/map.tif  (piece 2 of 2)  2026-03-02 09:30  older version
+
+    Lost files (2):
+    """)
 }
