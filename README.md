@@ -14,6 +14,7 @@ bring them back.
 | `/`, `l`, `r`, Esc | Filter by part of a path, show only what's lost or what depends on a site, or clear them all |
 | `v` | Show or hide the volumes. Space marks one, or a whole site, as unavailable. → and ← open and close a site, and `a` clears all marks |
 | `p` | Show the volumes that restore the selected folder, and print them on quitting |
+| `f` | The same, with the files to take from each volume |
 | `s` | Show which of the selected folder's files depend on each site, and print that on quitting |
 | `q` | Quit, unless a date or a filter is being typed |
 

@@ -93,6 +93,7 @@ fn help_lines(has_sites: Bool) {
       ("←→", "close, open"),
       ("enter", "open"),
       ("p", "print the folder's volumes"),
+      ("f", "and files"),
     ])
   }
 

@@ -8,8 +8,11 @@ import ./site_report
 type Printout { title: Text, lines: Frozen<List<Text>> }
 
 fn print_keys(edit screen: Screen, records: Catalog) {
-  if screen.app.backup is some(backup) and ui.is_pressed(:char('p')) {
-    screen.choose("Restore list", plan.restore_list(records, request_at(screen.app, backup)))
+  for (key, with_files) in [('p', false), ('f', true)] {
+    if screen.app.backup is some(backup) and ui.is_pressed(:char(key)) {
+      request = request_at(screen.app, backup)
+      screen.choose("Restore list", plan.restore_list(records, request, with_files))
+    }
   }
 
   if ui.is_pressed(:char('s')) {

@@ -1,0 +1,113 @@
+// What f shows and prints. Most of these use the sample.
+import ./catalog { Catalog }
+import ./fixtures { sample, three_sites, with_register }
+import ./keyboard { Browser, down, escape, home, right }
+
+const to_land = "{home}{down.repeat(4)}"
+
+// Types each group of keys in turn, and returns what's printed. The last has to quit.
+fn printed_after(take records: Catalog, groups: [Str]) -> Text {
+  var browser = Browser(records)
+  for keys in groups { _ = browser.press(keys) }
+  expect browser.session.has_quit()
+  browser.screen.printout()
+}
+
+const land_files = """
+  To restore /land/ as of 2026-04-05
+  Backup: weekly-0405, taken 2026-04-05 02:00
+  Unavailable: none
+  Recoverable: 6 of 6 files
+
+  Volumes needed (3):
+    LUX-04
+      /land/deeds/south-0098.pdf
+      /land/parcels.db
+    TALLINN-03
+      /land/cadastral map.tif  (piece 1 of 2)
+    TALLINN-04
+      /land/cadastral map.tif  (piece 2 of 2)
+      /land/deeds/north-0412.pdf
+      /land/deeds/north-0413.pdf
+      /land/deeds/south-0097.pdf
+
+  """
+
+test "f prints the files to take from each volume" {
+  expect printed_after(sample(), ["{to_land}fq"]) == land_files
+}
+
+test "a file that's on two of the volumes is under the one that has the right version" {
+  expect printed_after(with_register(sample(), three_sites), ["d2026-03-22\r{to_land}fq"]) == """
+    To restore /land/ as of 2026-03-22
+    Backup: catchup-0322, taken 2026-03-22 02:00
+    Unavailable: none
+    Recoverable: 5 of 5 files
+
+    Volumes needed (3):
+      Tallinn (1):
+        TALLINN-02
+          /land/deeds/north-0412.pdf
+          /land/deeds/south-0097.pdf
+      Suva (2):
+        SUVA-01
+          /land/cadastral map.tif  (piece 1 of 2)
+        SUVA-02
+          /land/cadastral map.tif  (piece 2 of 2)
+          /land/deeds/north-0413.pdf
+          /land/parcels.db
+
+    """
+}
+
+test "the files follow the marks, and one with nothing to offer is under no volume" {
+  marks = "v{down.repeat(3)} {down.repeat(6)} v"
+  expect printed_after(sample(), [marks, "{to_land}{right}{down}{down}fq"]) == """
+    To restore /land/deeds/ as of 2026-04-05
+    Backup: weekly-0405, taken 2026-04-05 02:00
+    Unavailable: LUX-04, TALLINN-04
+    Recoverable: 3 of 4 files
+
+    Volumes needed (2):
+      SUVA-02
+        /land/deeds/north-0413.pdf
+      TALLINN-02
+        /land/deeds/north-0412.pdf
+        /land/deeds/south-0097.pdf
+
+    Lost files (1):
+      /land/deeds/south-0098.pdf
+        2026-04-02 09:55  lost without LUX-04
+
+    """
+}
+
+test "a file chooses its folder, a filter doesn't shorten it, and f and p are each printed once" {
+  volumes = printed_after(sample(), ["{to_land}pq"])
+  expect printed_after(sample(), ["/parcels\r{down}{down}f", escape, "p", escape, "fq"])
+    == "{land_files}\n{volumes}"
+}
+
+test "a list with no volumes is the same for f and p, and is printed once" {
+  records = with_register(sample(), "{three_sites}\nunavailable *")
+  expect printed_after(records, ["f\rpq"]) == printed_after(records, ["pq"])
+}
+
+test "f prints nothing before the first backup, and is a letter in a filter" {
+  expect printed_after(sample(), [each("d2020-01-01\rfq", "/f\rq")]) == ""
+}
+
+test "a narrow list wraps an older version's line, and cuts nothing from it" {
+  records = with_register(fixtures.deed_history(), "site * Apia\nunavailable E,G")
+  var browser = Browser(records, (each(14..90), 120))
+  _ = browser.press("f")
+  letters = browser.lines_in("Res").join("").replace(" ", "")
+  expect letters.contains("D/deed(piece2of2)2026-03-0309:30olderversion")
+}
+
+test "the help names f, and fits in 80 columns" {
+  var browser = Browser(each(sample(), with_register(sample(), three_sites)))
+  expect browser.press("")
+    .lines()
+    .has("↑↓ move ←→ close, open enter open p print the folder's volumes f and files")
+}
