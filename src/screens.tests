@@ -21,7 +21,8 @@ const nodes: List<(Text, Text)> = [
   ("landings/log", "log"),
 ]
 
-const height = 40
+// This has room for the longest list, so that it needn't be scrolled.
+const height = 48
 
 // A file that the chosen backup holds, and what a restore would read for it.
 type Held { record: Record, edition: Edition, restored: Stored? }
@@ -182,32 +183,48 @@ fn heading(title: Str, model: Model, folder: Str, day: Int, backup: Int) -> List
   ]
 }
 
-fn tape_lines(model: Model, tapes: [Tape]) -> List<Text> {
-  if model.places is none { return tapes.map(tape => "{tape}") }
+// Returns the tape's line, and then one for each piece of these files that's read from it.
+fn tape_and_files(tape: Tape, files: [Held]) -> List<Text> {
+  var lines: List<Text> = ["{tape}"]
+  for file in files {
+    stored = file.restored else continue
+    date = if file.is_lost() { " 2026-03-0{stored.edition} 09:30 older version" } else { "" }
+    if stored.tapes == [tape] { lines.push("/{file.record.path}{date}") }
+    [first, second] = stored.tapes else continue
+    if first == tape { lines.push("/{file.record.path} (piece 1 of 2){date}") }
+    if second == tape { lines.push("/{file.record.path} (piece 2 of 2){date}") }
+  }
+
+  lines
+}
+
+fn tape_lines(model: Model, tapes: [Tape], files: [Held]) -> List<Text> {
+  if model.places is none { return tapes.flat_map(tape => tape_and_files(tape, files)) }
   var lines = List<Text>()
   for place in model.sites() {
     here = model.tapes_at(place).filter(tape => tapes.has(tape))
     if not here.is_empty() { lines.push("{place} ({here.size}):") }
-    lines += here.map(tape => "{tape}")
+    lines += here.flat_map(tape => tape_and_files(tape, files))
   }
 
   lines
 }
 
 // Returns the lines of a folder's restore list, with no blanks or indents.
-fn restore_list(model: Model, folder: Str, day: Int, backup: Int) -> List<Text> {
+fn restore_list(model: Model, folder: Str, day: Int, backup: Int, with_files: Bool) -> List<Text> {
   files = held_under(model, folder, backup)
+  listed = files.filter(_ => with_files)
   lost = files.filter(file => file.is_lost())
   needed = sorted_tapes(files.filter(file => not file.is_lost()).filter_map(file => file.restored))
   more = sorted_tapes(lost.filter_map(file => file.restored)).filter(tape => not needed.has(tape))
   var lines = heading("To restore", model, folder, day, backup)
   lines.push("Volumes needed ({needed.size}):")
-  lines += tape_lines(model, needed)
+  lines += tape_lines(model, needed, listed)
   if not more.is_empty() {
     lines.push("More volumes, for older versions ({more.size}):")
   }
 
-  lines += tape_lines(model, more)
+  lines += tape_lines(model, more, listed)
   if not lost.is_empty() { lines.push("Lost files ({lost.size}):") }
   for file in lost {
     lines.push("/{file.record.path}")
@@ -349,12 +366,12 @@ fn check_screen(edit browser: Browser, model: Model, choice: Choice) {
       rows.push(folder_row(name, files))
       expect details == folder_details(model, files, choice.backup)
       if choice.backup is some(backup) {
-        check_printing(
-          edit browser,
-          "p",
-          "Restore list",
-          restore_list(model, path, choice.day, backup),
-        )
+        for (key, width) in [("f", 90), ("p", 80)] {
+          browser.session.resize((width, height))  // f's longest line wraps in 80 columns.
+          expected = restore_list(model, path, choice.day, backup, with_files: key == "f")
+          check_printing(edit browser, key, "Restore list", expected)
+        }
+
         if model.places is not none {
           check_printing(
             edit browser,
