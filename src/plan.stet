@@ -3,7 +3,7 @@ import printf
 import time { Date }
 import ./catalog { Catalog, File, Volume }
 import ./pick_list { Pick, Picks, picks_for }
-import ./recovery { Source, fate_of, pieces_of }
+import ./recovery { Fate, Source, fate_of, pieces_of }
 import ./stamp
 
 pub data Plan {
@@ -18,6 +18,20 @@ pub data Plan {
 spec fn can_restore(file: File, version: Size, volumes: Set<Volume>) -> Bool {
   any stored in file.versions[version].copies {
     every volume in stored.pieces { volumes.has(volume) }
+  }
+}
+
+spec fn is_within(file: File, source: Source, volumes: Set<Volume>) -> Bool {
+  file.versions.get(source.version) is some(version)
+    and version.copies.get(source.stored) is some(stored)
+    and every volume in stored.pieces { volumes.has(volume) }
+}
+
+spec fn has_volumes_for(plan: Plan, file: File, fate: Fate) -> Bool {
+  match fate {
+    :recoverable(source) => is_within(file, source, plan.volumes)
+    :lost(_, some(older)) => is_within(file, older, plan.older_volumes)
+    :absent | :lost(_, none) => true
   }
 }
 
@@ -46,6 +60,13 @@ pub fn plan_for(files: [File], folder: Str, backup: Size, unavailable: Set<Volum
   claim every number in result.lost {
     if fate_of(files[number], backup, unavailable) is :lost(_, some(older)) {
       can_restore(files[number], older.version, result.older_volumes)
+    }
+  }
+
+  // The volumes are those of the very copies that are restored or offered.
+  claim every file in files {
+    if file.path.starts_with(folder) {
+      has_volumes_for(result, file, fate_of(file, backup, unavailable))
     }
   }
 
@@ -78,6 +99,12 @@ pub fn plan_for(files: [File], folder: Str, backup: Size, unavailable: Set<Volum
       }
     }
 
+    invariant every done in files[..number] {
+      if done.path.starts_with(folder) {
+        has_volumes_for(plan, done, fate_of(done, backup, unavailable))
+      }
+    }
+
     if not file.path.starts_with(folder) { continue }
     match fate_of(file, backup, unavailable) {
       :absent => {}
@@ -93,6 +120,45 @@ pub fn plan_for(files: [File], folder: Str, backup: Size, unavailable: Set<Volum
   }
 
   plan
+}
+
+// No piece is on a volume that a list leaves out, and no volume in a list has nothing to take. This
+// is only for its claim.
+pub fn picks_match_plan(
+  files: [File],
+  folder: Str,
+  backup: Size,
+  unavailable: Set<Volume>,
+) -> ProofOnly<Bool> {
+  claim result
+
+  plan = plan_for(files, folder, backup, unavailable)
+  picks = picks_for(files, folder, backup, unavailable)
+  prove every _, here in picks {
+    every pick in here {
+      has_volumes_for(plan, files[pick.file], fate_of(files[pick.file], backup, unavailable))
+    }
+  }
+
+  prove every _, here in picks { here.has(here[0]) }
+  prove every volume, _ in picks { plan.volumes.has(volume) or plan.older_volumes.has(volume) }
+  prove every volume in plan.volumes { picks.has(volume) }
+  prove every number in plan.lost {
+    number < files.size and files[number].path.starts_with(folder)
+  }
+
+  prove every number in plan.lost {
+    if fate_of(files[number], backup, unavailable) is :lost(_, some(older)) {
+      every volume in pieces_of(files[number], older) { picks.has(volume) }
+    }
+  }
+
+  prove every volume in plan.older_volumes { picks.has(volume) }
+  proof_only(
+    every volume: Volume {
+      picks.has(volume) == (plan.volumes.has(volume) or plan.older_volumes.has(volume))
+    }
+  )
 }
 
 pub data Request { folder: Str, date: Date, backup: Size, unavailable: read Set<Volume> }
@@ -207,6 +273,17 @@ fn add_volumes(
 }
 
 fn add_volume(edit lines: List<Text>, volume: Volume, picks: Picks, records: Catalog) {
+  claim every line in old lines { lines.has(line) }
+  claim lines.has(volume_line(volume, records))
+
+  // The volume's line is followed by one for each of its picks, and nothing else is added.
+  claim lines[..(old lines).size] == old lines
+  claim lines[(old lines).size] == volume_line(volume, records)
+  claim match picks.get(volume) {
+    some(here) => lines[(old lines).size + 1..] == here.map(pick => pick_line(pick, records))
+    none => lines.size == (old lines).size + 1
+  }
+
   lines.push(volume_line(volume, records))
   if picks.get(volume) is some(here) { lines.append(here.map(pick => pick_line(pick, records))) }
 }
@@ -221,6 +298,12 @@ fn volume_line(volume: Volume, records: Catalog) -> Text {
 
 // An older version may be among current files, where a bare path would pass for the lost version.
 fn pick_line(pick: Pick, records: Catalog) -> Text {
+  claim result.starts_with("{volume_indent(records)}  /{records.files[pick.file].path}")
+  claim if pick.is_older {
+    offered = records.files[pick.file].versions[pick.source.version]
+    result.ends_with("  {stamp.format(offered.content.modified)}  older version")
+  }
+
   file = records.files[pick.file]
   count = pieces_of(file, pick.source).size
   var line = "{volume_indent(records)}  /{file.path}"
