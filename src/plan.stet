@@ -134,6 +134,8 @@ pub fn picks_match_plan(
 
   plan = plan_for(files, folder, backup, unavailable)
   picks = picks_for(files, folder, backup, unavailable)
+
+  // A volume's first pick is from a copy that the plan has the volumes for.
   prove every _, here in picks {
     every pick in here {
       has_volumes_for(plan, files[pick.file], fate_of(files[pick.file], backup, unavailable))
@@ -142,6 +144,8 @@ pub fn picks_match_plan(
 
   prove every _, here in picks { here.has(here[0]) }
   prove every volume, _ in picks { plan.volumes.has(volume) or plan.older_volumes.has(volume) }
+
+  // Each of the plan's volumes has a piece of such a copy, and so it has a pick.
   prove every volume in plan.volumes { picks.has(volume) }
   prove every number in plan.lost {
     number < files.size and files[number].path.starts_with(folder)
@@ -208,6 +212,7 @@ pub fn restore_list(records: Catalog, request: Request, with_files: Bool = false
   }
 
   for done, number in plan.lost {
+    // The lines so far are kept.
     invariant every volume in plan.volumes { lines.has(volume_line(volume, records)) }
     invariant every volume in plan.older_volumes { lines.has(volume_line(volume, records)) }
     invariant every named in plan.lost[..done] { lines.has(path_line(records.files[named])) }
