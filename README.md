@@ -37,11 +37,24 @@ To try it, press `v`, go down to LUX-04, and press Space and `v`. Then go down t
         2026-04-02 10:05  lost without LUX-04
         2026-03-27 10:10  older version, offered from TALLINN-04
 
+With `f` in place of `p`, it prints the same lines, and under each volume the files to take from it.
+A file in several pieces has a line for each, and an older version has its own date:
+
+    Volumes needed (2):
+      TALLINN-03
+        /land/cadastral map.tif  (piece 1 of 2)
+      TALLINN-04
+        /land/cadastral map.tif  (piece 2 of 2)
+        /land/deeds/north-0412.pdf
+        /land/deeds/north-0413.pdf
+        /land/deeds/south-0097.pdf
+        /land/parcels.db  2026-03-27 10:10  older version
+
 A year of daily listings for 100,000 files opens in under a second. For a million files it takes
 about 7 seconds and 1 GB, and a key then takes up to half a second. Twenty years of daily listings
 with 100 lines each open in about a second. With a register of 48 sites, a key on the million
 files takes about a quarter longer. That grows with the number of copies, and not of sites. A site
-report that lists a million files takes 3 to 6 seconds.
+report that lists a million files takes 3 to 6 seconds, and `f`'s list of them takes 1 to 2.
 
 ## Listings
 The folder has one UTF-8 text file for each backup, under any name. Hidden files are passed over.
@@ -143,6 +156,11 @@ that return, so they don't rule out a panic or an endless loop.
   as lost. Only its lost files are named so, and the volumes for older versions have a whole copy of
   each that's offered. Each volume has a piece of a copy that's used. The restore list has a line
   for each of those volumes, lost files and offers (src/plan.stet).
+- For `f`, each volume is given every piece on it of the copies that are restored or offered, once
+  each and in order, and nothing else. Just the offered ones are marked as older
+  (src/pick_list.stet). The volumes that are given a piece are just those that `p` finds. A volume's
+  line is followed by one for each piece that it's given, which has the whole path and, for an older
+  version, its own date (src/plan.stet).
 - A volume is at the site that names it exactly, or else at the one with the longest matching
   beginning (src/register.stet). Each site has just the volumes that are at it (src/sites.stet).
   Toggling a site marks all of them, or clears them if all were marked, and changes no other mark
@@ -163,9 +181,13 @@ the register is changed. That's also enforced at run time, by the limits in pack
 - Reading the listings, refusing bad ones, ordering the copies and any backups that were taken
   together, finding each backup's base, and gathering each file's lines into versions. So it's only
   tested that no stored file is left out.
-- Reading the register, refusing a bad one, the order of its sites, and which volumes start marked.
+- Reading the register, refusing a bad one or one that spells a site in two ways, the order of its
+  sites, and which volumes start marked.
 - The marks in the panel, the line of unavailable volumes, and that a volume in a restore list or a
   file in a site report is printed under its own site.
+- How `f`'s list is put together from those parts: that its other lines are `p`'s, that the files
+  were sorted by path, and how a piece's number is written. So is that its time grows only with its
+  lines.
 - That keys stay about as quick with dozens of sites as with no register.
 - That every file which is held and passes the filter has a row, and a folder's totals.
 - What each key does, and that the screen passes the right file, backup and marks to the proved
@@ -178,7 +200,7 @@ the register is changed. That's also enforced at run time, by the limits in pack
 - That a name which fits is shown whole, and that one which doesn't keeps both of its ends.
 
 src/screens.tests types generated keys into generated histories, and compares every row, its
-details, its list of versions, its restore list and its site report with the model in
+details, its list of versions, both of its restore lists and its site report with the model in
 src/model.tests, with and without a register. src/app.tests compares histories with whole snapshots,
 and src/long_names.tests checks generated names on screens of many widths. The scripts in test/ run
 the built program.
