@@ -127,76 +127,87 @@ land/, and press `s` and `q`. It prints:
   after the deletion stored that version again.
 
 ## What's proved
-Each of these is proved of the function that decides it, for any history. The proofs cover the calls
-that return, so they don't rule out a panic or an endless loop.
+Each rule is proved of the function that decides it, for any history. Reading the listings, passing
+the right backup and marks to those functions, and putting their answers together on the screen or
+in print are only tested, except where a rule says more. The proofs don't rule out a panic or an
+endless loop.
+
+What a date shows (src/catalog.stet, src/catalog_builder.stet, src/timeline.stet and src/app.stet):
 - The backups are in the order that they were taken, and a date gets the last one taken by the end
-  of that day (src/catalog.stet).
-- A backup holds what its listing stores, or else what its base held, unless the file has been gone
-  and hasn't had that version since. A deleted file is never held again until a backup stores it
-  again. A listing that doesn't mention a file never drops a version that both its base and the
-  backup before it have (src/timeline.stet).
-- A backup holds only a version that had been stored by then, with no listed deletion since, and a
-  complete one holds only what it stored itself (src/catalog_builder.stet).
-- A deleted path is taken for a folder only if the base holds a file under it. That the right
-  base is looked at, and that a folder's deletion is refused, are only tested
-  (src/catalog_builder.stet).
-- A file that the chosen backup doesn't hold has no row in the tree, and each file's state is kept
-  in step with that backup and the marks (src/app.stet).
+  of that day.
+- A backup holds what its listing stores, and a complete one holds nothing else. No backup holds a
+  version that was first stored later.
+- A deleted file doesn't come back until a backup stores it again.
+- If a listing of changes doesn't mention a file, the file is as it was in the listing's *base*, the
+  backup that it has the changes since. But if the file has been gone since the base, and hasn't
+  had that version again, it's left out. It's always kept if the base and the backup just before
+  have the same version.
+- A `deleted` path is taken for a folder only if the base holds a file under it.
+- A file that the chosen backup doesn't hold has no row.
+
+What can be recovered (src/recovery.stet, src/view_tree.stet and src/view_versions.stet):
 - A file is found recoverable only if every piece of one copy of its version is on an available
-  volume, and lost only if no copy is. The copy that's used is the one that NOTES.md describes, and
-  getting back the volumes that a file is "lost without" would recover it (src/recovery.stet).
-- A version that's offered instead can be read, and the file had it at an earlier backup, with no
-  deletion since. If there's any such version, the latest is offered (src/recovery.stet).
-- The text of an offer has that version's own date, in a file's row, its list of versions, its
-  details and a restore list. In the last two it also names the volumes of the copy that can be read
-  (src/view_tree.stet, src/view_versions.stet and src/plan.stet).
-- A file's row says "recoverable" just when it was found so, and its list of versions says it of
-  just those that have a whole copy. No other version than the offered one is marked as offered.
-- A folder's volumes are all available, and have a whole copy of each of its files that isn't named
-  as lost. Only its lost files are named so, and the volumes for older versions have a whole copy of
-  each that's offered. Each volume has a piece of a copy that's used. The restore list has a line
-  for each of those volumes, lost files and offers (src/plan.stet).
-- For `f`, each volume is given every piece on it of the copies that are restored or offered, once
-  each and in order, and nothing else. Just the offered ones are marked as older
-  (src/pick_list.stet). The volumes that are given a piece are just those that `p` finds. A volume's
-  line is followed by one for each piece that it's given, which has the whole path and, for an older
-  version, its own date (src/plan.stet).
+  volume, and lost only if there's no such copy. Getting back the volumes that it's "lost without"
+  would recover it.
+- The copy that's used is the last readable one made by the chosen backup's time, or else the first
+  made after it.
+- An older version that's offered can be read, and the file had it at an earlier backup, with no
+  deletion since. If there are any such versions, the one that it had last is offered.
+- A file's row says "recoverable" just when it was found so, and gives an offered version's own date.
+- A file's list of versions gives each its own date, says "recoverable" of just those that have a
+  whole copy, and marks only the offered version as offered.
+
+Restore lists (src/plan.stet and src/pick_list.stet):
+- The volumes found for a folder are all available, and each has a piece of a copy that's used.
+  Together they have a whole copy of each file that isn't named as lost, and of each older version
+  that's offered. Only lost files are named as lost.
+- The list has a line for each of those volumes, lost files and offers. An offer's line has that
+  version's own date, and the volumes to read it from.
+- The pieces found for `f` are just those of the copies that are restored or offered, each once and
+  with its own volume. Their volumes are just those found for `p`.
+- A piece's line has the file's whole path and, for an older version, its own date. That `f`'s
+  finished list has those lines is only tested.
+
+Sites (src/register.stet, src/sites.stet, src/app.stet, src/dependence.stet and
+src/site_report.stet):
 - A volume is at the site that names it exactly, or else at the one with the longest matching
-  beginning (src/register.stet). Each site has just the volumes that are at it (src/sites.stet).
-  Toggling a site marks all of them, or clears them if all were marked, and changes no other mark
-  (src/app.stet).
+  beginning. Each site has just the volumes that are at it.
+- Toggling a site marks all of its volumes, or clears them if all were marked, and changes no other
+  mark.
 - A file is found to depend on a site just when marking that site would newly lose it. A recoverable
   file that's found to depend on none is still recoverable after any more volumes at one site are
-  marked (src/dependence.stet). Whether each file depends on a site is kept in step with the backup
-  and the marks (src/app.stet).
-- For a site report, each site is given just those of the folder's files that depend on it, and the
-  files counted as safe are just the recoverable ones that depend on none. A site's part has a line
-  for each file that it's given, and for each version that would be offered, with that version's
-  own date and volumes (src/site_report.stet).
+  marked.
+- The files found for a site's part of a report are just those in the folder that depend on it. The
+  files counted as safe are just the recoverable ones that depend on no site.
+- A site's part has a line for each of its files, and for each version that would be offered, with
+  that version's own date and volumes. That the finished report has every site's part is only tested.
 
 The compiler checks that the program does nothing to a file but read it, so neither a listing nor
 the register is changed. That's also enforced at run time, by the limits in package.stet.
 
 ## What's only tested
-- Reading the listings, refusing bad ones, ordering the copies and any backups that were taken
-  together, finding each backup's base, and gathering each file's lines into versions. So it's only
-  tested that no stored file is left out.
+- Reading the listings, refusing bad ones such as one that deletes a folder, ordering the copies and
+  any backups that were taken together, finding each backup's base, and gathering each file's lines
+  into versions. So it's only tested that no stored file is left out, and that each copy has the
+  backup and the volumes that its listing gives.
 - Reading the register, refusing a bad one or one that spells a site in two ways, the order of its
   sites, and which volumes start marked.
 - The marks in the panel, the line of unavailable volumes, and that a volume in a restore list or a
   file in a site report is printed under its own site.
-- How `f`'s list is put together from those parts: that its other lines are `p`'s, that the files
-  were sorted by path, and how a piece's number is written. So is that its time grows only with its
-  lines.
+- That a restore list or a site report has no line that it shouldn't, and its count of recoverable
+  files.
+- That `f`'s list is `p`'s with the pieces added, in the order of their paths and rightly numbered,
+  and that no current file in it is labeled as older. So is that its time grows only with its lines.
 - That keys stay about as quick with dozens of sites as with no register.
 - That every file which is held and passes the filter has a row, and a folder's totals.
-- What each key does, and that the screen passes the right file, backup and marks to the proved
-  functions. That includes how their answers reach the screen: the offer in a file's details,
-  the volumes after "lost without" and "recoverable from", and the sites after "Depends on".
+- What each key does, and that the screen shows the proved answers for the right file, backup and
+  marks. That includes each row's state, the files that `r` shows, the offer and its date in a file's
+  details, the volumes after "lost without" and "recoverable from", and the sites after "Depends on".
 - How times and names are written, and the rest of the wording, including the headings and the order
   of a restore list or a site report. So it's only tested that an offer is printed under its own file.
 - That a long history opens in time that grows only with its length.
 - The layout, including that no screen up to 90 columns cuts an offer's date and leaves the offer.
+  In `f`'s dialog, though, the date can wrap onto a row that has to be scrolled to.
 - That a name which fits is shown whole, and that one which doesn't keeps both of its ends.
 
 src/screens.tests types generated keys into generated histories, and compares every row, its
