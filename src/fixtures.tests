@@ -12,6 +12,13 @@ pub fn listing_on(day: Int, base: Int?, lines: [Text]) -> Text {
   "backup d{day}\ntaken {march(day)}T22:00\n{kind}\n{lines.join("\n")}\nend\n"
 }
 
+// The backups mon to fri are from the 2nd to the 6th.
+pub fn weekday(name: Str, base: Str?, lines: [Text]) -> Text {
+  position = ["mon", "tue", "wed", "thu", "fri"].find(name) else panic("{name} isn't a weekday")
+  kind = if base is some(earlier) { "changes-since {earlier}" } else { "complete" }
+  "backup {name}\ntaken {march(position + 2)}T02:00\n{kind}\n{lines.join("\n")}\nend\n"
+}
+
 pub fn file_line(path: Str, day: Int, volumes: Str) -> Text {
   "file {march(day)}T09:30 {day * 100} sum{day} {volumes} {path}"
 }
