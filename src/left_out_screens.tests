@@ -1,7 +1,9 @@
 // What the browser shows and prints when listings disagree about a file.
-import ./catalog { Catalog }
-import ./fixtures { catalog_of, file_line, weekday, with_register }
+import ./catalog { Catalog, Volume }
+import ./fixtures { catalog_of, file_line, march, weekday, with_register }
 import ./keyboard { Browser, down }
+import ./model { Model, Night, Record }
+import ./plan { Request }
 
 // Tuesday's backup deletes land/a, but Wednesday's builds on Monday's and doesn't mention it.
 fn disagreeing_week() -> Catalog {
@@ -76,4 +78,25 @@ test "a site report names the files that an empty complete backup left out" {
       /tax/k
 
     """
+}
+
+test "each file that a backup's chain gives is either restored or named, and never both" (
+  nights: [Night; 9],
+) {
+  var model = Model {}
+  for night in nights { model.add(night) }
+  records = catalog_of(List.filled_by(nights.size, number => model.listing(number)))
+  unavailable = Set<Volume>()
+  for backup in 0..nights.size {
+    for folder in ["", "land/"] {
+      request = Request { folder, date: march(31), backup, unavailable }
+      printed = plan.restore_list(records, request, with_files: true).join("\n")
+      (restored, named) = printed.cut_text("\nLeft out (")
+      for record in Record.all {
+        is_given = record.path.starts_with(folder) and model.given_by_chain(backup).has(record)
+        mentions = [restored, named else ""].count(part => part.contains(" /{record.path}"))
+        expect mentions == if is_given { 1 } else { 0 }
+      }
+    }
+  }
 }

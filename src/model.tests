@@ -130,6 +130,17 @@ pub fn Model.history(self, record: Record) -> List<Edition?> {
   held
 }
 
+// Returns the files that there are after restoring a complete backup, and then each of the others in
+// this backup's chain. No other listing plays a part.
+pub fn Model.given_by_chain(self, number: Int) -> List<Record> {
+  backup = @backups[number]
+  before: List<Record> = if backup.base is some(base) { @given_by_chain(base) } else { [] }
+  Record.all.filter(record => {
+    (before.has(record) and not backup.deleted.has(record))
+      or @copies.any(stored => stored.backup == number and stored.record == record)
+  })
+}
+
 // Returns an edition's copies with the best first: those made by `backup` from the last one back,
 // and then the later ones.
 pub fn Model.copies_of(self, record: Record, edition: Edition, backup: Int) -> List<Stored> {
@@ -159,4 +170,5 @@ test "the model keeps a deletion that a later listing doesn't mention" {
   }
 
   expect model.history(:deed) == [1, none, none, 2]
+  expect model.given_by_chain(1).is_empty() and model.given_by_chain(2) == [:deed]
 }

@@ -38,6 +38,13 @@ fn held_under(model: Model, path: Str, chosen: Int?) -> List<Held> {
   })
 }
 
+// Whatever the chain gives and a list doesn't count has to be named.
+fn left_out_under(model: Model, path: Str, chosen: Int?) -> List<Record> {
+  counted = held_under(model, path, chosen).map(file => file.record)
+  model.given_by_chain(chosen else return [])
+    .filter(record => record.path.starts_with(path) and not counted.has(record))
+}
+
 // Returns the sites that would make the file lost if they were marked as well.
 fn needed_sites(model: Model, file: Held, backup: Int) -> List<Place> {
   if file.is_lost() { return [] }
@@ -183,6 +190,16 @@ fn heading(title: Str, model: Model, folder: Str, day: Int, backup: Int) -> List
   ]
 }
 
+// Puts a list or a report together, with the files that it leaves out.
+fn assembled(top: [Text], parts: [Text], left_out: [Record]) -> List<Text> {
+  if left_out.is_empty() { return top + parts }
+  top
+    + ["Left out, because listings disagree: {left_out.size.with_noun("file")}"]
+    + parts
+    + ["Left out ({left_out.size}):"]
+    + left_out.map(record => "/{record.path}")
+}
+
 // Returns the tape's line, and then one for each piece of these files that's read from it.
 fn tape_and_files(tape: Tape, files: [Held]) -> List<Text> {
   var lines: List<Text> = ["{tape}"]
@@ -217,8 +234,8 @@ fn restore_list(model: Model, folder: Str, day: Int, backup: Int, with_files: Bo
   lost = files.filter(file => file.is_lost())
   needed = sorted_tapes(files.filter(file => not file.is_lost()).filter_map(file => file.restored))
   more = sorted_tapes(lost.filter_map(file => file.restored)).filter(tape => not needed.has(tape))
-  var lines = heading("To restore", model, folder, day, backup)
-  lines.push("Volumes needed ({needed.size}):")
+  top = heading("To restore", model, folder, day, backup)
+  var lines: List<Text> = ["Volumes needed ({needed.size}):"]
   lines += tape_lines(model, needed, listed)
   if not more.is_empty() {
     lines.push("More volumes, for older versions ({more.size}):")
@@ -233,15 +250,15 @@ fn restore_list(model: Model, folder: Str, day: Int, backup: Int, with_files: Bo
     )
   }
 
-  lines
+  assembled(top, lines, left_out_under(model, folder, backup))
 }
 
 // Returns the lines of a folder's site report, with no blanks or indents.
 fn site_report(model: Model, folder: Str, day: Int, backup: Int) -> List<Text> {
   files = held_under(model, folder, backup)
   safe = files.count(file => not file.is_lost() and not is_dependent(model, file, backup))
-  var lines = heading("Sites for", model, folder, day, backup)
-  lines.push("Safe from the loss of any one site: {safe} of {files.size.with_noun("file")}")
+  var top = heading("Sites for", model, folder, day, backup), lines = List<Text>()
+  top.push("Safe from the loss of any one site: {safe} of {files.size.with_noun("file")}")
   for place in model.sites() {
     dependents = files.filter(file => needed_sites(model, file, backup).has(place))
     if not dependents.is_empty() { lines.push("Depending on {place} ({dependents.size}):") }
@@ -254,7 +271,7 @@ fn site_report(model: Model, folder: Str, day: Int, backup: Int) -> List<Text> {
     }
   }
 
-  lines
+  assembled(top, lines, left_out_under(model, folder, backup))
 }
 
 // Marks or unmarks a tape, if any listing names it, and returns the keys that do the same.
@@ -325,6 +342,12 @@ fn check_heading(lines: [Str], model: Model, choice: Choice) {
     } else {
       "{marked.size.with_noun("volume")} unavailable: {marks_text(model)}"
     }
+
+  match left_out_under(model, "", choice.backup).size {
+    0 => expect lines[3].starts_with("╭")
+    1 => expect lines[3] == "1 file is left out, because listings disagree."
+    count => expect lines[3] == "{count} files are left out, because listings disagree."
+  }
 }
 
 // Chooses the selected folder, whose list or report has to be both shown and kept for printing.
