@@ -24,6 +24,8 @@
 9. The files said to depend on a site are exactly those that marking it would newly lose.
 10. In `f`'s list, every copy that's restored or offered is under its volumes, and no other copy is.
 11. `f` and `p` always name the same volumes.
+12. Every file in the folder that the chosen backup's chain gives is either counted in a list or
+    named as left out, and never both.
 
 ## Other rules
 - Listings have the format in README.md, so a backup tool's own have to be converted to it.
@@ -33,6 +35,8 @@
   is offered in its place.
 - Where listings disagree about a deletion, the file stays deleted unless that version was stored
   again, and a different file that was stored under its name isn't kept. README.md has an example.
+- The screen's count of files that are left out is for the whole backup, whatever the selection, the
+  filter or the marks. A folder that has only such files has no row, so choose one around it.
 - Two stored files are the same version if their path, modified time, size and checksum all match.
   Any backup's copy of it will do, even a later backup's, but pieces of two copies are never mixed.
 - The copy that's used is the last readable one made by the chosen backup, or else the first made

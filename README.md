@@ -73,6 +73,13 @@ The folder has one UTF-8 text file for each backup, under any name. Hidden files
   CHECKSUM is any word that changes when the contents do, and PATH is the rest of the line.
 - Times have no zone, and may have seconds. Blank lines and lines that begin with `#` are skipped.
 
+A backup's *chain* is the backup, the one that it has the changes since, and so on back to a complete
+one. Listings can disagree: Tuesday's deletes a file, say, and Wednesday's changes since Monday don't
+mention it. A deleted file never reappears, so Wednesday's view lacks a file that its chain gives.
+Such a file is *left out*. It has no row, needs no volume and is in no other count. The screen says
+how many the backup has. If the chosen folder has any, `p`, `f` and `s` end their heading with
+`Left out, because listings disagree: 1 file`, and name them in a last part.
+
 ## Sites
 The folder may also hold one register of sites, under any name. It's known by its first line, and
 blank lines and comments are skipped, as in a listing.
@@ -123,8 +130,8 @@ land/, and press `s` and `q`. It prints:
   A site report has them all.
 - Listings can disagree about a deletion. Say that Monday's backup stores a file, Tuesday's deletes
   it, Wednesday's stores a different file under that name, and Friday's holds the changes since
-  Monday and doesn't mention it. Friday then has neither file. It has Monday's only if a backup
-  after the deletion stored that version again.
+  Monday and doesn't mention it. Friday then has neither file, and names the path as left out. It
+  has Monday's only if a backup after the deletion stored that version again.
 
 ## What's proved
 Each rule is proved of the function that decides it, for any history. Reading the listings, passing

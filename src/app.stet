@@ -2,6 +2,7 @@
 import time { Date }
 import ./catalog { Catalog, File, Volume }
 import ./dependence
+import ./left_out
 import ./recovery { Fate }
 import ./sites { Site }
 import ./tree { Filter, Outline, Row }
@@ -16,6 +17,8 @@ pub type App {
   pub readonly fates: Frozen<List<Fate>> = Frozen.of([]),
   pub readonly is_dependent: Frozen<List<Bool>> = Frozen.of([]),
   pub readonly rows: Frozen<List<Row>> = Frozen.of([]),
+  // How many files the backup's own chain gives that aren't in its view.
+  pub readonly left_out_count: Size = 0,
   pub readonly selected: Size = 0,
   // What the user last selected. It's kept while it has no row, and is selected when it's back.
   wanted_path: Text = "",
@@ -145,6 +148,10 @@ fn depends_on_a_site(records: Catalog, number: Size, fate: Fate, unavailable: Se
   not dependence.needed_sites(records, number, fate, unavailable).is_empty()
 }
 
+fn count_left_out(records: Catalog, backup: Size?) -> Size {
+  left_out.files_in(records, "", backup else return 0).size
+}
+
 // The backup and the marks change only here, together with all that follows from them.
 fn App.reassess(edit self, records: Catalog, backup: Size?, take unavailable: Set<Volume>) {
   claim @backup == backup and identical(@unavailable, old unavailable)
@@ -157,6 +164,7 @@ fn App.reassess(edit self, records: Catalog, backup: Size?, take unavailable: Se
     depends_on_a_site(records, number, @fates[number], unavailable)
   }))
 
+  @left_out_count = count_left_out(records, backup)
   (@backup, @unavailable) = (backup, unavailable)
   @rows = Frozen.of([])  // These were for the old fates.
   @lay_out(records)

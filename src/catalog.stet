@@ -4,7 +4,7 @@ import ./listing { Content }
 import ./piece_index
 import ./register { Register }
 import ./sites { Site, Sites }
-import ./timeline { Timeline }
+import ./timeline { Mention, Timeline }
 
 part catalog_builder
 
@@ -22,7 +22,10 @@ pub type Pieces = List<Volume> where it.size > 0
 // The copies are in the order of their backups.
 pub data Version { content: Content, copies: List<StoredCopy> }
 
-pub data File { path: Text, versions: List<Version>, timeline: Timeline }
+// `mentions` has what the listings say of the file, in the order of their backups. It's kept only
+// if the file has ever been gone, since no other can be left out, and all would take a fifth more
+// memory.
+pub data File { path: Text, versions: List<Version>, mentions: List<Mention>, timeline: Timeline }
 
 // Volumes are in the order of their names, and files in the order of their paths, which keeps each
 // folder's files together.

@@ -3,7 +3,6 @@ part of catalog
 
 import ./chain { Chain }
 import ./listing { Listing }
-import ./timeline { Mention }
 
 pub type Mismatch =
   | no_listings
@@ -237,5 +236,6 @@ fn finish_file(
 
   resolved = Timeline.new(links, mentions)
   prove every listed in deleted_in { resolved.version_at(order.backups[listed]) is none }
-  File { path, versions, timeline: resolved }
+  if resolved.spans.all(span => span.version is not none) { mentions = [] }
+  File { path, versions, mentions, timeline: resolved }
 }

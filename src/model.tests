@@ -130,8 +130,8 @@ pub fn Model.history(self, record: Record) -> List<Edition?> {
   held
 }
 
-// Returns the files that there are after restoring a complete backup, and then each of the others in
-// this backup's chain. No other listing plays a part.
+// Returns the files that there are after restoring a complete backup, and then each of the others
+// in this backup's chain. No other listing plays a part.
 pub fn Model.given_by_chain(self, number: Int) -> List<Record> {
   backup = @backups[number]
   before: List<Record> = if backup.base is some(base) { @given_by_chain(base) } else { [] }

@@ -2,6 +2,7 @@
 import printf
 import time { Date }
 import ./catalog { Catalog, File, Volume }
+import ./left_out
 import ./pick_list { Pick, Picks, picks_for }
 import ./recovery { Fate, Source, fate_of, pieces_of }
 import ./stamp
@@ -200,7 +201,9 @@ pub fn restore_list(records: Catalog, request: Request, with_files: Bool = false
   }
 
   held = plan.recoverable + plan.lost.size
+  omitted = left_out.files_in(records, request.folder, request.backup)
   var lines = heading("To restore", request, plan.recoverable, held, records)
+  add_left_out_count(edit lines, omitted.size)
   add_volumes(edit lines, "Volumes needed", plan.volumes, picks, records)
   more = plan.older_volumes.difference(plan.volumes)
   if not more.is_empty() {
@@ -226,6 +229,7 @@ pub fn restore_list(records: Catalog, request: Request, with_files: Bool = false
     add_lost_file(edit lines, records.files[number], request, records)
   }
 
+  add_left_out_files(edit lines, omitted, records)
   lines.map(line => printf.replace_control_chars(line))
 }
 
@@ -245,6 +249,20 @@ pub fn heading(
     "Unavailable: {if marked.is_empty() { "none" } else { marked }}",
     "Recoverable: {recoverable.with_commas()} of {held.with_noun("file")}",
   ]
+}
+
+// This ends the heading of a restore list or a site report.
+pub fn add_left_out_count(edit lines: List<Text>, count: Size) {
+  if count > 0 {
+    lines.push("Left out, because listings disagree: {count.with_noun("file")}")
+  }
+}
+
+// This is the last part of a restore list or a site report.
+pub fn add_left_out_files(edit lines: List<Text>, omitted: [Size], records: Catalog) {
+  if omitted.is_empty() { return }
+  lines.append(["", "Left out ({omitted.size.with_commas()}):"])
+  lines.append(omitted.map(number => path_line(records.files[number])))
 }
 
 fn add_volumes(

@@ -2,6 +2,7 @@
 import printf
 import ./catalog { Catalog, File }
 import ./dependence { needed_sites }
+import ./left_out
 import ./plan { Request, path_line }
 import ./recovery { Source, fate_of, pieces_of }
 import ./sites { Site }
@@ -67,13 +68,16 @@ fn survey_of(records: Catalog, request: Request) -> Survey {
 // Returns the lines to print. Names come from the folder, so their control characters are replaced.
 pub fn report_for(records: Catalog, request: Request) -> List<Text> {
   survey = survey_of(records, request)
+  omitted = left_out.files_in(records, request.folder, request.backup)
   var lines = plan.heading("Sites for", request, survey.recoverable, survey.held, records)
   total = survey.held.with_noun("file")
   lines.push("Safe from the loss of any one site: {survey.safe.with_commas()} of {total}")
+  plan.add_left_out_count(edit lines, omitted.size)
   for position, dependents in survey.dependents {
     add_site(edit lines, records.site(position), dependents, request, records)
   }
 
+  plan.add_left_out_files(edit lines, omitted, records)
   lines.map(line => printf.replace_control_chars(line))
 }
 

@@ -40,6 +40,7 @@ pub fn Screen.new(take app: App) -> Screen { Screen { app } }
 pub fn show(edit screen: Screen, records: Catalog) {
   heading(screen.app, records)
   unavailable_line(screen.app, records)
+  left_out_line(screen.app)
   ui.row(() => {
     tree_panel(edit screen, records)
     if screen.shows_volumes { volume_panel(edit screen, records) }
@@ -147,6 +148,13 @@ fn heading(app: App, records: Catalog) {
     " Backup {chosen + 1} of {records.backups.size}, taken {stamp.format(backup.taken)}: "
       + "{backup.name}, {kind_of(backup, records)}"
   )
+}
+
+// The number comes first, so that a narrow screen can't cut it off.
+fn left_out_line(app: App) {
+  if app.left_out_count == 0 { return }
+  count = app.left_out_count.with_noun("file is", "files are")
+  ui.label(" {count} left out, because listings disagree.", style: bad)
 }
 
 // Draws `lead`, and then a name whose middle is cut if the row has no room for it.
