@@ -1,6 +1,6 @@
 // What f shows and prints. Most of these use the sample.
 import ./catalog { Catalog }
-import ./fixtures { sample, three_sites, with_register }
+import ./fixtures { catalog_of, file_line, sample, three_sites, weekday, with_register }
 import ./keyboard { Browser, down, escape, home, right }
 
 const to_land = "{home}{down.repeat(4)}"
@@ -58,6 +58,20 @@ test "a file that's on two of the volumes is under the one that has the right ve
           /land/parcels.db
 
     """
+}
+
+test "a piece's line names the backup that stored the copy to take" {
+  records = catalog_of([
+    weekday("mon", none, [file_line("a", 1, "A")]),
+    weekday("tue", "mon", [file_line("a", 2, "B")]),
+    weekday("wed", none, [file_line("a", 2, "A")]),
+  ])
+  (keys, ending) = each(
+    ("[", "  B\n    /a  in backup tue\n"),
+    ("[v{down} v", "  A\n    /a  in backup wed\n"),
+    ("[[", "  A\n    /a  in backup mon\n"),
+  )
+  expect printed_after(records, [keys, "fq"]).ends_with("Volumes needed (1):\n{ending}")
 }
 
 test "the files follow the marks, and one with nothing to offer is under no volume" {
