@@ -1,7 +1,11 @@
 // What f shows and prints. Most of these use the sample.
 import ./catalog { Catalog }
-import ./fixtures { catalog_of, file_line, sample, three_sites, weekday, with_register }
+import ./fixtures {
+  catalog_of, file_line, find_volume, march, sample, three_sites, weekday, with_register,
+}
 import ./keyboard { Browser, down, escape, home, right }
+import ./model { Model, Night, Record, Tape }
+import ./plan { Request }
 
 const to_land = "{home}{down.repeat(4)}"
 
@@ -72,6 +76,32 @@ test "a piece's line names the backup that stored the copy to take" {
     ("[[", "  A\n    /a  in backup mon\n"),
   )
   expect printed_after(records, [keys, "fq"]).ends_with("Volumes needed (1):\n{ending}")
+}
+
+test "a site that goes by a line's backup finds that piece of the right version on that volume" (
+  nights: [Night; 7],
+  mark: Tape,
+) {
+  var model = Model { marked: Set.of([mark]) }
+  for night in nights { model.add(night) }
+  records = catalog_of(List.filled_by(nights.size, number => model.listing(number)))
+  unavailable = Set.of([mark].filter_map(tape => find_volume(records, tape.name)))
+  for chosen in 0..nights.size {
+    request = Request { folder: "", date: march(31), backup: chosen, unavailable }
+    var volume: Tape? = none
+    for line in plan.restore_list(records, request, with_files: true) {
+      if line.starts_with("Lost files") or line.starts_with("Left out (") { break }
+      volume = Tape.from_name(line.trim()) else volume
+      record = Record.all.first_where(known => line.contains(known.path)) else continue
+      expect line.contains("  in backup ")
+      stored = try model.copies.first_where(listed => {
+        listed.record == record and line.ends_with("  in backup n{listed.backup}")
+      })
+
+      expect stored.tapes[if line.contains("(piece 2 of 2)") { 1 } else { 0 }] == volume
+      expect stored.edition == model.restored(record, chosen)?.edition
+    }
+  }
 }
 
 test "the files follow the marks, and one with nothing to offer is under no volume" {

@@ -206,10 +206,11 @@ fn tape_and_files(tape: Tape, files: [Held]) -> List<Text> {
   for file in files {
     stored = file.restored else continue
     date = if file.is_lost() { " 2026-03-0{stored.edition} 09:30 older version" } else { "" }
-    if stored.tapes == [tape] { lines.push("/{file.record.path}{date}") }
+    source = "in backup n{stored.backup}"
+    if stored.tapes == [tape] { lines.push("/{file.record.path}{date} {source}") }
     [first, second] = stored.tapes else continue
-    if first == tape { lines.push("/{file.record.path} (piece 1 of 2){date}") }
-    if second == tape { lines.push("/{file.record.path} (piece 2 of 2){date}") }
+    if first == tape { lines.push("/{file.record.path} (piece 1 of 2){date} {source}") }
+    if second == tape { lines.push("/{file.record.path} (piece 2 of 2){date} {source}") }
   }
 
   lines
@@ -389,7 +390,7 @@ fn check_screen(edit browser: Browser, model: Model, choice: Choice) {
       rows.push(folder_row(name, files))
       expect details == folder_details(model, files, choice.backup)
       if choice.backup is some(backup) {
-        for (key, width) in [("f", 90), ("p", 80)] {
+        for (key, width) in [("f", 100), ("p", 80)] {
           browser.session.resize((width, height))  // f's longest line wraps in 80 columns.
           expected = restore_list(model, path, choice.day, backup, with_files: key == "f")
           check_printing(edit browser, key, "Restore list", expected)
