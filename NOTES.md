@@ -26,6 +26,7 @@
 11. `f` and `p` always name the same volumes.
 12. Every file in the folder that the chosen backup's chain gives is either counted in a list or
     named as left out, and never both.
+13. The backup on a line of `f`'s list stored that piece of that version on that volume.
 
 ## Other rules
 - Listings have the format in README.md, so a backup tool's own have to be converted to it.

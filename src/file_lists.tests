@@ -25,15 +25,15 @@ const land_files = """
 
   Volumes needed (3):
     LUX-04
-      /land/deeds/south-0098.pdf
-      /land/parcels.db
+      /land/deeds/south-0098.pdf  in backup weekly-0405
+      /land/parcels.db  in backup weekly-0405
     TALLINN-03
-      /land/cadastral map.tif  (piece 1 of 2)
+      /land/cadastral map.tif  (piece 1 of 2)  in backup full-0401
     TALLINN-04
-      /land/cadastral map.tif  (piece 2 of 2)
-      /land/deeds/north-0412.pdf
-      /land/deeds/north-0413.pdf
-      /land/deeds/south-0097.pdf
+      /land/cadastral map.tif  (piece 2 of 2)  in backup full-0401
+      /land/deeds/north-0412.pdf  in backup full-0401
+      /land/deeds/north-0413.pdf  in backup full-0401
+      /land/deeds/south-0097.pdf  in backup full-0401
 
   """
 
@@ -51,15 +51,15 @@ test "a file that's on two of the volumes is under the one that has the right ve
     Volumes needed (3):
       Tallinn (1):
         TALLINN-02
-          /land/deeds/north-0412.pdf
-          /land/deeds/south-0097.pdf
+          /land/deeds/north-0412.pdf  in backup full-0301
+          /land/deeds/south-0097.pdf  in backup full-0301
       Suva (2):
         SUVA-01
-          /land/cadastral map.tif  (piece 1 of 2)
+          /land/cadastral map.tif  (piece 1 of 2)  in backup catchup-0322
         SUVA-02
-          /land/cadastral map.tif  (piece 2 of 2)
-          /land/deeds/north-0413.pdf
-          /land/parcels.db
+          /land/cadastral map.tif  (piece 2 of 2)  in backup catchup-0322
+          /land/deeds/north-0413.pdf  in backup catchup-0322
+          /land/parcels.db  in backup catchup-0322
 
     """
 }
@@ -114,10 +114,10 @@ test "the files follow the marks, and one with nothing to offer is under no volu
 
     Volumes needed (2):
       SUVA-02
-        /land/deeds/north-0413.pdf
+        /land/deeds/north-0413.pdf  in backup catchup-0322
       TALLINN-02
-        /land/deeds/north-0412.pdf
-        /land/deeds/south-0097.pdf
+        /land/deeds/north-0412.pdf  in backup full-0301
+        /land/deeds/south-0097.pdf  in backup full-0301
 
     Lost files (1):
       /land/deeds/south-0098.pdf

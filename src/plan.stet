@@ -324,11 +324,12 @@ fn pick_line(pick: Pick, records: Catalog) -> Text {
   claim result.starts_with("{volume_indent(records)}  /{records.files[pick.file].path}")
   claim if pick.is_older {
     offered = records.files[pick.file].versions[pick.source.version]
-    result.ends_with("  {stamp.format(offered.content.modified)}  older version")
+    result.contains("  {stamp.format(offered.content.modified)}  older version")
   }
 
   file = records.files[pick.file]
-  count = pieces_of(file, pick.source).size
+  stored = file.versions[pick.source.version].copies[pick.source.stored]
+  count = stored.pieces.size
   var line = "{volume_indent(records)}  /{file.path}"
   if count > 1 { line.add("  (piece {pick.piece + 1} of {count})") }
   if pick.is_older {
@@ -336,7 +337,8 @@ fn pick_line(pick: Pick, records: Catalog) -> Text {
     line.add("  {modified}  older version")
   }
 
-  line
+  // A volume may have other versions of the file.
+  line + "  in backup {records.backups[stored.backup].name}"
 }
 
 pub fn path_line(file: File) -> Text { "  /{file.path}" }

@@ -73,7 +73,8 @@ test "with a register, both kinds of volume are grouped by site, in the register
 test "a folder doesn't take in one whose name begins the same way" {
   records = catalog_of([listing_on(1, none, [file_line("a/x", 1, "A"), file_line("ab/x", 1, "B")])])
   expect printed(records, "a/", 0, []).ends_with("Volumes needed (1):\n  A")
-  expect printed(records, "a/", 0, [], with_files: true).ends_with("(1):\n  A\n    /a/x")
+  expect printed(records, "a/", 0, [], with_files: true)
+    .ends_with("(1):\n  A\n    /a/x  in backup d1")
 }
 
 test "a listing can't send escape codes to the terminal" {
@@ -93,17 +94,25 @@ test "a file's pieces are numbered as in the listing, and are in that order on o
   expect printed(records, "", 0, [], with_files: true).ends_with("""
     Volumes needed (2):
       A
-        /maps/atlas.tif  (piece 2 of 3)
+        /maps/atlas.tif  (piece 2 of 3)  in backup d1
       B
-        /maps/atlas.tif  (piece 1 of 3)
-        /maps/atlas.tif  (piece 3 of 3)
+        /maps/atlas.tif  (piece 1 of 3)  in backup d1
+        /maps/atlas.tif  (piece 3 of 3)  in backup d1
     """)
 }
 
 test "a volume's files are in the order of their paths, and not of the listing" {
   lines = ["b", "a/z", "a.txt", "B", "a"].map(path => file_line(path, 1, "A"))
   expect printed(catalog_of([listing_on(1, none, lines)]), "", 0, [], with_files: true)
-    .ends_with("  A\n    /B\n    /a\n    /a.txt\n    /a/z\n    /b")
+    .ends_with("""
+      Volumes needed (1):
+        A
+          /B  in backup d1
+          /a  in backup d1
+          /a.txt  in backup d1
+          /a/z  in backup d1
+          /b  in backup d1
+      """)
 }
 
 test "an older version is under its volumes in both groups, with its own date" {
@@ -114,13 +123,13 @@ test "an older version is under its volumes in both groups, with its own date" {
   expect printed(records, "", 1, ["C"], with_files: true).ends_with("""
     Volumes needed (1):
       A
-        /a
-        /b  (piece 1 of 2)  2026-03-01 09:30  older version
-        /c
+        /a  in backup d2
+        /b  (piece 1 of 2)  2026-03-01 09:30  older version  in backup d2
+        /c  in backup d2
 
     More volumes, for older versions (1):
       B
-        /b  (piece 2 of 2)  2026-03-01 09:30  older version
+        /b  (piece 2 of 2)  2026-03-01 09:30  older version  in backup d2
 
     Lost files (1):
       /b
@@ -135,16 +144,16 @@ test "with a register, the files of both groups are indented under their volumes
     Volumes needed (2):
       Suva (1):
         F
-          /births.db
+          /births.db  in backup d9
       Apia (1):
         A
-          /land/deeds/1.pdf
-          /land/map.tif  (piece 1 of 2)  2026-03-02 09:30  older version
+          /land/deeds/1.pdf  in backup d2
+          /land/map.tif  (piece 1 of 2)  2026-03-02 09:30  older version  in backup d2
 
     More volumes, for older versions (1):
       Suva (1):
         B
-          /land/map.tif  (piece 2 of 2)  2026-03-02 09:30  older version
+          /land/map.tif  (piece 2 of 2)  2026-03-02 09:30  older version  in backup d2
 
     Lost files (2):
     """)

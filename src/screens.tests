@@ -209,8 +209,13 @@ fn tape_and_files(tape: Tape, files: [Held]) -> List<Text> {
     source = "in backup n{stored.backup}"
     if stored.tapes == [tape] { lines.push("/{file.record.path}{date} {source}") }
     [first, second] = stored.tapes else continue
-    if first == tape { lines.push("/{file.record.path} (piece 1 of 2){date} {source}") }
-    if second == tape { lines.push("/{file.record.path} (piece 2 of 2){date} {source}") }
+    if first == tape {
+      lines.push("/{file.record.path} (piece 1 of 2){date} {source}")
+    }
+
+    if second == tape {
+      lines.push("/{file.record.path} (piece 2 of 2){date} {source}")
+    }
   }
 
   lines

@@ -43,7 +43,8 @@ def check(indent):
     lines, seconds = run_timed("fq")
     expected = []
     for line in plain:
-        expected += [line, *(indent + taken for taken in taken_from.get(line.strip(), []))]
+        pieces = taken_from.get(line.strip(), [])
+        expected += [line, *(f"{indent}{piece}  in backup full" for piece in pieces)]
 
     assert len(lines) == len(plain) + 2 * FILES and lines == expected, lines[:20]
     assert seconds < MAX_SLOWDOWN * plain_seconds, (seconds, plain_seconds)
