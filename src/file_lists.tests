@@ -126,6 +126,33 @@ test "the files follow the marks, and one with nothing to offer is under no volu
     """
 }
 
+test "an older version's line begins with its date" {
+  expect printed_after(sample(), ["v{down.repeat(3)} v", "{to_land}fq"]) == """
+    To restore /land/ as of 2026-04-05
+    Backup: weekly-0405, taken 2026-04-05 02:00
+    Unavailable: LUX-04
+    Recoverable: 4 of 6 files
+
+    Volumes needed (2):
+      TALLINN-03
+        /land/cadastral map.tif  (piece 1 of 2)  in backup full-0401
+      TALLINN-04
+        /land/cadastral map.tif  (piece 2 of 2)  in backup full-0401
+        /land/deeds/north-0412.pdf  in backup full-0401
+        /land/deeds/north-0413.pdf  in backup full-0401
+        /land/deeds/south-0097.pdf  in backup full-0401
+        2026-03-27 10:10  older version of /land/parcels.db  in backup full-0401
+
+    Lost files (2):
+      /land/deeds/south-0098.pdf
+        2026-04-02 09:55  lost without LUX-04
+      /land/parcels.db
+        2026-04-02 10:05  lost without LUX-04
+        2026-03-27 10:10  older version, offered from TALLINN-04
+
+    """
+}
+
 test "a file chooses its folder, a filter doesn't shorten it, and f and p are each printed once" {
   volumes = printed_after(sample(), ["{to_land}pq"])
   expect printed_after(sample(), ["/parcels\r{down}{down}f", escape, "p", escape, "fq"])

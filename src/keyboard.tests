@@ -10,6 +10,7 @@ pub const down = "\x1b[B"
 pub const right = "\x1b[C"
 pub const left = "\x1b[D"
 pub const home = "\x1b[H"
+pub const end_key = "\x1b[F"
 pub const escape = "\x1b"
 
 pub data Browser { records: Catalog, screen: Screen, session: ui.Session }
