@@ -1,6 +1,6 @@
 // Scrolls through lists and reports, and checks that an older version never loses its date.
 import ./catalog { Catalog }
-import ./fixtures { catalog_of, file_line, weekday }
+import ./fixtures { catalog_of, file_line, weekday, with_register }
 import ./keyboard { Browser, down, end_key, home, up }
 
 // Monday's backup has the file on A among many others, and Tuesday's has a new version on B.
@@ -44,4 +44,60 @@ test "a long path of an older version is never in view without its date" {
   for part in ["land", "deeds", "northern", "district", "2026/", "conveyance", "0412", "pdf"] {
     check_shown_only_with_date(part, screens)
   }
+}
+
+// A path has a letter for each of these, from an alphabet that nothing else on the screen uses.
+table Letter  | before: Str | alphabet: Char | after: Str {
+  narrow      | ""          | 'А'            | ""
+  wide        | ""          | '一'           | ""
+  accented    | ""          | 'А'            | "\u{301}"
+  after_blank | " "         | 'А'            | ""
+  after_slash | "/"         | 'А'            | ""
+}
+
+table Precision | time: Str {
+  minutes       | "01:00"
+  seconds       | "01:00:15"
+  milliseconds  | "01:00:15.250"
+}
+
+const two_sites = "site A Apia\nsite B Suva"
+
+type Width = Int where 40 <= it <= 100
+type Height = Int where 12 <= it <= 30
+
+test "any older version's path can all be read, and none of it is in view without its date" (
+  letters: [Letter; 60],
+  precision: Precision,
+  has_register: Bool,
+  width: Width,
+  height: Height,
+) {
+  var path = "p", parts = List<Text>()
+  for position, letter in letters {
+    part = "{try Char.of(u32(Int(letter.alphabet) + position))}"
+    path.add("{letter.before}{part}{letter.after}")
+    parts.push(part)
+  }
+
+  records = with_two_versions(path, precision.time)
+  var browser = Browser(if has_register { with_register(records, two_sites) } else { records })
+  _ = browser.press("v{down} vf")
+  browser.session.resize((width, height))
+  screens = try above_lost_files(scrolled(edit browser))
+  for part in parts { check_shown_only_with_date(part, screens) }
+}
+
+test "nor is any of an offer, under a lost file or in a site report" {
+  (marks, key) = each(("unavailable B", "p"), ("", "s"))
+  others = List.filled_by(8, n => file_line("z{n}", 2, "B"))
+  records = catalog_of([
+    weekday("mon", none, [file_line("deed", 1, "A")]),
+    weekday("tue", "mon", others + [file_line("deed", 2, "B")]),
+  ])
+
+  var browser = Browser(with_register(records, "{two_sites}\n{marks}"), (each(40..70), 12))
+  _ = browser.press(key)
+  screens = scrolled(edit browser)
+  for part in [" version,", " offered ", " from "] { check_shown_only_with_date(part, screens) }
 }
