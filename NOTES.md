@@ -1,10 +1,7 @@
 # Notes
 
 ## Open questions
-- Is an older version's line in `f`'s list worded as wanted? The ticket gives each line just a path
-  and a piece. But an older version can be under a needed volume, among the current files, where a
-  bare path would pass for the lost version and break rule 4. So for now its line goes on with its
-  own date, as in `/land/parcels.db  2026-03-27 10:10  older version`.
+None.
 
 ## Rules that must always hold
 1. A date shows the records as the last backup taken by then had them, and nothing from later.
@@ -67,7 +64,7 @@
   printed in the order chosen, the same one only once, and none after Ctrl-C, which exits with 130.
   If a list has no volumes, `p`'s and `f`'s are the same one.
 - In `f`'s list, an older version is under each of its volumes, in whichever group that volume is,
-  and in the order of paths with the other files. Its date comes after the number of its piece.
+  and in the order of paths with the other files.
 - A restore list or a site report is printed as it was when it was chosen, so it can name a volume
   that was marked afterward.
 - Marks on volumes aren't saved between runs. Each run starts with the register's, and `a` clears

@@ -39,7 +39,7 @@ To try it, press `v`, go down to LUX-04, and press Space and `v`. Then go down t
 
 With `f` in place of `p`, it prints the same lines, and under each volume the files to take from it.
 Each line names the backup that stored the copy to take, since a volume may have others. A file in
-several pieces has a line for each, and an older version has its own date:
+several pieces has a line for each, and an older version's begins with its own date:
 
     Volumes needed (2):
       TALLINN-03
@@ -49,7 +49,7 @@ several pieces has a line for each, and an older version has its own date:
         /land/deeds/north-0412.pdf  in backup full-0401
         /land/deeds/north-0413.pdf  in backup full-0401
         /land/deeds/south-0097.pdf  in backup full-0401
-        /land/parcels.db  2026-03-27 10:10  older version  in backup full-0401
+        2026-03-27 10:10  older version of /land/parcels.db  in backup full-0401
 
 A year of daily listings for 100,000 files opens in under a second. For a million files it takes
 about 7 seconds and 1 GB, and a key then takes up to half a second. Twenty years of daily listings

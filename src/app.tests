@@ -2,6 +2,7 @@
 // listings from its snapshots, so the browser has to work its way back to them.
 import ./fixtures { catalog_of, file_line, find_volume, listing_on, march }
 import ./plan { Request }
+import ./report_line { texts }
 
 // In the order of their paths.
 table Record | path: Str {
@@ -124,7 +125,7 @@ test "every date shows that day's snapshot, and prints enough to restore it" (
     expect files_shown(app, records) == expected
 
     request = Request { folder: "land/", date: app.date, backup: day, unavailable: app.unavailable }
-    lines = plan.restore_list(records, request)
+    lines = texts(plan.restore_list(records, request))
     fetched = Tape.all.map(tape => "{tape}").filter(name => lines.has("  {name}"))
     expect fetched.all(name => available.has(name))
     for record, edition in snapshot {

@@ -6,6 +6,7 @@ import ./fixtures {
 import ./keyboard { Browser, down, escape, home, right }
 import ./model { Model, Night, Record, Tape }
 import ./plan { Request }
+import ./report_line { texts }
 
 const to_land = "{home}{down.repeat(4)}"
 
@@ -89,7 +90,7 @@ test "a site that goes by a line's backup finds that piece of the right version 
   for chosen in 0..nights.size {
     request = Request { folder: "", date: march(31), backup: chosen, unavailable }
     var volume: Tape? = none
-    for line in plan.restore_list(records, request, with_files: true) {
+    for line in texts(plan.restore_list(records, request, with_files: true)) {
       if line.starts_with("Lost files") or line.starts_with("Left out (") { break }
       volume = Tape.from_name(line.trim()) else volume
       record = Record.all.first_where(known => line.contains(known.path)) else continue
@@ -173,7 +174,7 @@ test "a narrow list wraps an older version's line, and cuts nothing from it" {
   var browser = Browser(records, (each(14..90), 120))
   _ = browser.press("f")
   letters = browser.lines_in("Res").join("").replace(" ", "")
-  expect letters.contains("D/deed(piece2of2)2026-03-0309:30olderversion")
+  expect letters.contains("D2026-03-0309:30olderversionof/deed(piece2of2)inbackupd6")
 }
 
 test "the help names f, and fits in 80 columns" {

@@ -1,10 +1,10 @@
 // Works out which volumes are needed to restore a folder, and words that as a list to print.
-import printf
 import time { Date }
 import ./catalog { Catalog, File, Volume }
 import ./left_out
 import ./pick_list { Pick, Picks, picks_for }
 import ./recovery { Fate, Source, fate_of, pieces_of }
+import ./report_line { Line, part_heading }
 import ./stamp
 
 pub data Plan {
@@ -168,28 +168,21 @@ pub fn picks_match_plan(
 
 pub data Request { folder: Str, date: Date, backup: Size, unavailable: read Set<Volume> }
 
-// Returns the lines to print. Names come from listings, so their control characters are replaced.
 // `with_files` adds what to take from each volume, and changes no other line.
-pub fn restore_list(records: Catalog, request: Request, with_files: Bool = false) -> List<Text> {
+pub fn restore_list(records: Catalog, request: Request, with_files: Bool = false) -> List<Line> {
   // Each volume that the plan needs has a line, and so does each lost file.
   spec planned = plan_for(records.files, request.folder, request.backup, request.unavailable)
-  claim every volume in planned.volumes {
-    result.has(printf.replace_control_chars(volume_line(volume, records)))
-  }
+  claim every volume in planned.volumes { result.has(volume_line(volume, records)) }
 
-  claim every volume in planned.older_volumes {
-    result.has(printf.replace_control_chars(volume_line(volume, records)))
-  }
+  claim every volume in planned.older_volumes { result.has(volume_line(volume, records)) }
 
-  claim every number in planned.lost {
-    result.has(printf.replace_control_chars(path_line(records.files[number])))
-  }
+  claim every number in planned.lost { result.has(path_line(records.files[number])) }
 
   // So does each offer, and so no older version's volumes are listed without its date.
   claim every number in planned.lost {
     file = records.files[number]
     if fate_of(file, request.backup, request.unavailable) is :lost(_, some(older)) {
-      result.has(printf.replace_control_chars(offer_line(file, older, records)))
+      result.has(offer_line(file, older, records))
     }
   }
 
@@ -210,9 +203,7 @@ pub fn restore_list(records: Catalog, request: Request, with_files: Bool = false
     add_volumes(edit lines, "More volumes, for older versions", more, picks, records)
   }
 
-  if not plan.lost.is_empty() {
-    lines.append(["", "Lost files ({plan.lost.size.with_commas()}):"])
-  }
+  if not plan.lost.is_empty() { lines.append(part_heading("Lost files", plan.lost.size)) }
 
   for done, number in plan.lost {
     // The lines so far are kept.
@@ -230,7 +221,7 @@ pub fn restore_list(records: Catalog, request: Request, with_files: Bool = false
   }
 
   add_left_out_files(edit lines, omitted, records)
-  lines.map(line => printf.replace_control_chars(line))
+  lines
 }
 
 // Returns the lines that begin a restore list or a site report.
@@ -240,33 +231,33 @@ pub fn heading(
   recoverable: Int,
   held: Int,
   records: Catalog,
-) -> List<Text> {
+) -> List<Line> {
   backup = records.backups[request.backup]
   marked = marks_text(request.unavailable, records)
   [
-    "{title} /{request.folder} as of {request.date}",
-    "Backup: {backup.name}, taken {stamp.format(backup.taken)}",
-    "Unavailable: {if marked.is_empty() { "none" } else { marked }}",
-    "Recoverable: {recoverable.with_commas()} of {held.with_noun("file")}",
+    :plain("{title} /{request.folder} as of {request.date}"),
+    :plain("Backup: {backup.name}, taken {stamp.format(backup.taken)}"),
+    :plain("Unavailable: {if marked.is_empty() { "none" } else { marked }}"),
+    :plain("Recoverable: {recoverable.with_commas()} of {held.with_noun("file")}"),
   ]
 }
 
 // This ends the heading of a restore list or a site report.
-pub fn add_left_out_count(edit lines: List<Text>, count: Size) {
+pub fn add_left_out_count(edit lines: List<Line>, count: Size) {
   if count > 0 {
-    lines.push("Left out, because listings disagree: {count.with_noun("file")}")
+    lines.push(:plain("Left out, because listings disagree: {count.with_noun("file")}"))
   }
 }
 
 // This is the last part of a restore list or a site report.
-pub fn add_left_out_files(edit lines: List<Text>, omitted: [Size], records: Catalog) {
+pub fn add_left_out_files(edit lines: List<Line>, omitted: [Size], records: Catalog) {
   if omitted.is_empty() { return }
-  lines.append(["", "Left out ({omitted.size.with_commas()}):"])
+  lines.append(part_heading("Left out", omitted.size))
   lines.append(omitted.map(number => path_line(records.files[number])))
 }
 
 fn add_volumes(
-  edit lines: List<Text>,
+  edit lines: List<Line>,
   title: Str,
   volumes: Set<Volume>,
   picks: Picks,
@@ -275,7 +266,7 @@ fn add_volumes(
   claim every line in old lines { lines.has(line) }
   claim every volume in volumes { lines.has(volume_line(volume, records)) }
 
-  lines.append(["", "{title} ({volumes.size.with_commas()}):"])
+  lines.append(part_heading(title, volumes.size))
   sorted = volumes.keys().sorted()
   known = records.sites else {
     for volume in sorted { add_volume(edit lines, volume, picks, records) }
@@ -290,12 +281,15 @@ fn add_volumes(
     }
 
     here = sorted.filter(volume => known.place_of(volume) == position)
-    if not here.is_empty() { lines.push("  {site.name} ({here.size.with_commas()}):") }
+    if not here.is_empty() {
+      lines.push(:plain("  {site.name} ({here.size.with_commas()}):"))
+    }
+
     for volume in here { add_volume(edit lines, volume, picks, records) }
   }
 }
 
-fn add_volume(edit lines: List<Text>, volume: Volume, picks: Picks, records: Catalog) {
+fn add_volume(edit lines: List<Line>, volume: Volume, picks: Picks, records: Catalog) {
   claim every line in old lines { lines.has(line) }
   claim lines.has(volume_line(volume, records))
 
@@ -315,41 +309,57 @@ fn volume_indent(records: Catalog) -> Str {
   if records.sites is none { "  " } else { "    " }
 }
 
-fn volume_line(volume: Volume, records: Catalog) -> Text {
-  "{volume_indent(records)}{records.volume_name(volume)}"
+fn volume_line(volume: Volume, records: Catalog) -> Line {
+  :plain("{volume_indent(records)}{records.volume_name(volume)}")
 }
 
 // An older version may be among current files, where a bare path would pass for the lost version.
-fn pick_line(pick: Pick, records: Catalog) -> Text {
-  claim result.starts_with("{volume_indent(records)}  /{records.files[pick.file].path}")
-  claim if pick.is_older {
-    offered = records.files[pick.file].versions[pick.source.version]
-    result.contains("  {stamp.format(offered.content.modified)}  older version")
+fn pick_line(pick: Pick, records: Catalog) -> Line {
+  spec picked = records.files[pick.file]
+  spec version = picked.versions[pick.source.version]
+  claim match result {
+    :plain(text) =>
+      not pick.is_older and text.starts_with("{volume_indent(records)}  /{picked.path}")
+    :older(_, modified, text) => pick.is_older
+      and modified == version.content.modified
+      and text.starts_with("older version of /{picked.path}")
+  }
+
+  // A volume may have other versions of the file, so the line says which backup stored this one.
+  claim if result is :plain(text) | :older(_, _, text) {
+    text.ends_with("  in backup {records.backups[version.copies[pick.source.stored].backup].name}")
   }
 
   file = records.files[pick.file]
   stored = file.versions[pick.source.version].copies[pick.source.stored]
-  count = stored.pieces.size
-  var line = "{volume_indent(records)}  /{file.path}"
-  if count > 1 { line.add("  (piece {pick.piece + 1} of {count})") }
-  if pick.is_older {
-    modified = stamp.format(file.versions[pick.source.version].content.modified)
-    line.add("  {modified}  older version")
+  var words = "/{file.path}"
+  if stored.pieces.size > 1 {
+    words.add("  (piece {pick.piece + 1} of {stored.pieces.size})")
   }
 
-  // A volume may have other versions of the file.
-  line + "  in backup {records.backups[stored.backup].name}"
+  words.add("  in backup {records.backups[stored.backup].name}")
+
+  indent = "{volume_indent(records)}  "
+  if not pick.is_older { return :plain(indent + words) }
+  :older(
+    indent.size,
+    file.versions[pick.source.version].content.modified,
+    "older version of {words}",
+  )
 }
 
-pub fn path_line(file: File) -> Text { "  /{file.path}" }
+pub fn path_line(file: File) -> Line { :plain("  /{file.path}") }
 
-fn offer_line(file: File, older: Source, records: Catalog) -> Text {
-  claim result.ends_with(offer_text(file, older, records))
+pub fn offer_line(file: File, older: Source, records: Catalog) -> Line {
+  claim result is :older(_, modified, words)
+    and modified == file.versions[older.version].content.modified
+    and words.ends_with(records.volume_names(pieces_of(file, older)))
 
-  "    {offer_text(file, older, records)}"
+  volumes = records.volume_names(pieces_of(file, older))
+  :older(4, file.versions[older.version].content.modified, "older version, offered from {volumes}")
 }
 
-fn add_lost_file(edit lines: List<Text>, file: File, request: Request, records: Catalog) {
+fn add_lost_file(edit lines: List<Line>, file: File, request: Request, records: Catalog) {
   claim every line in old lines { lines.has(line) }
   claim lines.has(path_line(file))
   claim if fate_of(file, request.backup, request.unavailable) is :lost(_, some(offered)) {
@@ -360,10 +370,9 @@ fn add_lost_file(edit lines: List<Text>, file: File, request: Request, records: 
     panic("a plan names only files that are lost")
   }
 
+  loss = loss_text(file.versions[version], request.backup, request.unavailable, records)
   lines.push(path_line(file))
-  lines.push(
-    "    {loss_text(file.versions[version], request.backup, request.unavailable, records)}"
-  )
+  lines.push(:plain("    {loss}"))
   if older is some(source) { lines.push(offer_line(file, source, records)) }
 }
 
@@ -391,13 +400,4 @@ pub fn loss_text(
 ) -> Text {
   missing = records.volume_names(recovery.missing_volumes(version, backup, unavailable))
   "{stamp.format(version.content.modified)}  lost without {missing}"
-}
-
-// The date comes first, so that a narrow screen can't cut it off and leave the offer.
-pub fn offer_text(file: File, older: Source, records: Catalog) -> Text {
-  claim result.starts_with(stamp.format(file.versions[older.version].content.modified))
-  claim result.ends_with(records.volume_names(pieces_of(file, older)))
-
-  modified = stamp.format(file.versions[older.version].content.modified)
-  "{modified}  older version, offered from {records.volume_names(pieces_of(file, older))}"
 }

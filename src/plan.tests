@@ -9,7 +9,7 @@ fn printed(
 ) -> Text {
   unavailable = volumes_named(records, names)
   request = Request { folder, date: march(20), backup, unavailable }
-  restore_list(records, request, with_files).join("\n")
+  report_line.texts(restore_list(records, request, with_files)).join("\n")
 }
 
 test "a folder needs the volumes of its own files, as they stood" {
@@ -124,12 +124,12 @@ test "an older version is under its volumes in both groups, with its own date" {
     Volumes needed (1):
       A
         /a  in backup d2
-        /b  (piece 1 of 2)  2026-03-01 09:30  older version  in backup d2
+        2026-03-01 09:30  older version of /b  (piece 1 of 2)  in backup d2
         /c  in backup d2
 
     More volumes, for older versions (1):
       B
-        /b  (piece 2 of 2)  2026-03-01 09:30  older version  in backup d2
+        2026-03-01 09:30  older version of /b  (piece 2 of 2)  in backup d2
 
     Lost files (1):
       /b
@@ -148,12 +148,12 @@ test "with a register, the files of both groups are indented under their volumes
       Apia (1):
         A
           /land/deeds/1.pdf  in backup d2
-          /land/map.tif  (piece 1 of 2)  2026-03-02 09:30  older version  in backup d2
+          2026-03-02 09:30  older version of /land/map.tif  (piece 1 of 2)  in backup d2
 
     More volumes, for older versions (1):
       Suva (1):
         B
-          /land/map.tif  (piece 2 of 2)  2026-03-02 09:30  older version  in backup d2
+          2026-03-02 09:30  older version of /land/map.tif  (piece 2 of 2)  in backup d2
 
     Lost files (2):
     """)

@@ -205,17 +205,12 @@ fn tape_and_files(tape: Tape, files: [Held]) -> List<Text> {
   var lines: List<Text> = ["{tape}"]
   for file in files {
     stored = file.restored else continue
-    date = if file.is_lost() { " 2026-03-0{stored.edition} 09:30 older version" } else { "" }
-    source = "in backup n{stored.backup}"
-    if stored.tapes == [tape] { lines.push("/{file.record.path}{date} {source}") }
+    label = if file.is_lost() { "2026-03-0{stored.edition} 09:30 older version of " } else { "" }
+    (name, source) = ("{label}/{file.record.path}", "in backup n{stored.backup}")
+    if stored.tapes == [tape] { lines.push("{name} {source}") }
     [first, second] = stored.tapes else continue
-    if first == tape {
-      lines.push("/{file.record.path} (piece 1 of 2){date} {source}")
-    }
-
-    if second == tape {
-      lines.push("/{file.record.path} (piece 2 of 2){date} {source}")
-    }
+    if first == tape { lines.push("{name} (piece 1 of 2) {source}") }
+    if second == tape { lines.push("{name} (piece 2 of 2) {source}") }
   }
 
   lines

@@ -1,12 +1,11 @@
 // Works out which of a folder's files depend on each site, and words that as a report to print.
-import printf
 import ./catalog { Catalog, File }
 import ./dependence { needed_sites }
 import ./left_out
 import ./plan { Request, path_line }
 import ./recovery { Source, fate_of, pieces_of }
+import ./report_line { Line, part_heading }
 import ./sites { Site }
-import ./stamp
 
 // `dependents` has a list for each site, with the positions of the files that depend on it.
 data Survey { held: Int = 0, recoverable: Int = 0, safe: Int = 0, dependents: List<List<Size>> }
@@ -65,24 +64,23 @@ fn survey_of(records: Catalog, request: Request) -> Survey {
   survey
 }
 
-// Returns the lines to print. Names come from the folder, so their control characters are replaced.
-pub fn report_for(records: Catalog, request: Request) -> List<Text> {
+pub fn report_for(records: Catalog, request: Request) -> List<Line> {
   survey = survey_of(records, request)
   omitted = left_out.files_in(records, request.folder, request.backup)
   var lines = plan.heading("Sites for", request, survey.recoverable, survey.held, records)
   total = survey.held.with_noun("file")
-  lines.push("Safe from the loss of any one site: {survey.safe.with_commas()} of {total}")
+  lines.push(:plain("Safe from the loss of any one site: {survey.safe.with_commas()} of {total}"))
   plan.add_left_out_count(edit lines, omitted.size)
   for position, dependents in survey.dependents {
     add_site(edit lines, records.site(position), dependents, request, records)
   }
 
   plan.add_left_out_files(edit lines, omitted, records)
-  lines.map(line => printf.replace_control_chars(line))
+  lines
 }
 
 fn add_site(
-  edit lines: List<Text>,
+  edit lines: List<Line>,
   site: Site,
   dependents: [Size],
   request: Request,
@@ -101,7 +99,7 @@ fn add_site(
   }
 
   if dependents.is_empty() { return }
-  lines.append(["", "Depending on {site.name} ({dependents.size.with_commas()}):"])
+  lines.append(part_heading("Depending on {site.name}", dependents.size))
   without_site = site.added_to(request.unavailable)
   for number in dependents {
     file = records.files[number]
@@ -112,12 +110,12 @@ fn add_site(
   }
 }
 
-// The date comes first, so that a narrow screen can't cut it off and leave the offer.
-fn would_offer_line(file: File, older: Source, records: Catalog) -> Text {
-  claim result.starts_with("    {stamp.format(file.versions[older.version].content.modified)}")
-  claim result.ends_with(records.volume_names(pieces_of(file, older)))
+fn would_offer_line(file: File, older: Source, records: Catalog) -> Line {
+  claim result is :older(_, date, words)
+    and date == file.versions[older.version].content.modified
+    and words.ends_with(records.volume_names(pieces_of(file, older)))
 
-  modified = stamp.format(file.versions[older.version].content.modified)
+  modified = file.versions[older.version].content.modified
   volumes = records.volume_names(pieces_of(file, older))
-  "    {modified}  older version, would be offered from {volumes}"
+  :older(4, modified, "older version, would be offered from {volumes}")
 }

@@ -3,9 +3,10 @@
 part of view
 
 import ./plan { Request }
+import ./report_line { Line }
 import ./site_report
 
-type Printout { title: Text, lines: Frozen<List<Text>> }
+type Printout { title: Text, lines: Frozen<List<Line>> }
 
 fn print_keys(edit screen: Screen, records: Catalog) {
   for (key, with_files) in [('p', false), ('f', true)] {
@@ -32,7 +33,7 @@ fn request_at(app: App, backup: Size) -> Request {
   Request { folder, date: app.date, backup, unavailable: app.unavailable }
 }
 
-fn Screen.choose(edit self, title: Str, take lines: List<Text>) {
+fn Screen.choose(edit self, title: Str, take lines: List<Line>) {
   printout = Printout { title, lines: Frozen.of(lines) }
   @chosen.push_unique(printout)
   @dialog = :printout(printout)
@@ -40,7 +41,7 @@ fn Screen.choose(edit self, title: Str, take lines: List<Text>) {
 
 // Returns each list and report that was chosen, with a blank line between them.
 pub fn Screen.printout(self) -> Text {
-  @chosen.map(printout => printout.lines.join("\n") + "\n").join("\n")
+  @chosen.map(printout => report_line.texts(printout.lines).join("\n") + "\n").join("\n")
 }
 
 // Returns true when it should close.
@@ -49,7 +50,7 @@ fn printout_dialog(printout: Printout) -> Bool {
   title = "{printout.title}, which is printed when you quit"
   ui.dialog("printout", title, width: :percent(96), height: :percent(80), () => {
     ui.scroll_list("lines", printout.lines.size, number => {
-      line = printout.lines[number]
+      line = printout.lines[number].text()
       ui.text(line, style: Style { bold: number == 0 or line.ends_with("):") })
     })
 
