@@ -11,7 +11,8 @@ None.
 3. A version is called recoverable only when every piece is on an available volume, and it's
    called lost only when no backup has such a copy.
 4. An older version offered in place of a lost one is always labeled with its own date, at any
-   width.
+   width. On a screen of 40 by 12 or more, no part of its line in a list or a report is in view
+   without that date, however it's scrolled, and all of the line can be read.
 5. The volumes printed for a folder are enough to restore all of it that can be recovered, and
    what can't be is named.
 6. The browser never changes a listing or the register.
@@ -65,6 +66,9 @@ None.
   If a list has no volumes, `p`'s and `f`'s are the same one.
 - In `f`'s list, an older version is under each of its volumes, in whichever group that volume is,
   and in the order of paths with the other files.
+- Where a dialog wraps a line about an older version, each further row begins with that version's
+  day again, dimmed. That goes for an offer in `p` or `s` too. On a screen under 40 columns that has
+  no room for it, the line wraps like any other. In print it's always one line.
 - A restore list or a site report is printed as it was when it was chosen, so it can name a volume
   that was marked afterward.
 - Marks on volumes aren't saved between runs. Each run starts with the register's, and `a` clears

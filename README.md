@@ -215,7 +215,8 @@ the register is changed. That's also enforced at run time, by the limits in pack
   of a restore list or a site report. So it's only tested that an offer is printed under its own file.
 - That a long history opens in time that grows only with its length.
 - The layout, including that no screen up to 90 columns cuts an offer's date and leaves the offer.
-  In `f`'s dialog, though, the date can wrap onto a row that has to be scrolled to.
+- That on screens from 40 by 12 up, a list or a report can't be scrolled so that part of an older
+  version's line is in view without its date, and that its whole path can be read.
 - That a name which fits is shown whole, and that one which doesn't keeps both of its ends.
 
 src/screens.tests types generated keys into generated histories, and compares every row, its

@@ -173,7 +173,7 @@ test "a narrow list wraps an older version's line, and cuts nothing from it" {
   records = with_register(fixtures.deed_history(), "site * Apia\nunavailable E,G")
   var browser = Browser(records, (each(14..90), 120))
   _ = browser.press("f")
-  letters = browser.lines_in("Res").join("").replace(" ", "")
+  letters = keyboard.unwrapped(browser.lines_in("Res"), "2026-03-03", "09:30")
   expect letters.contains("D2026-03-0309:30olderversionof/deed(piece2of2)inbackupd6")
 }
 

@@ -53,3 +53,15 @@ pub fn Browser.lines_in(edit self, title: Str) -> List<Text> {
 }
 
 pub fn squeezed(line: Str) -> Text { line.words().list().join(" ") }
+
+// Joins a dialog's rows without their blanks, and without the date that a wrapped line repeats.
+// Only a line's first row has a time after the date.
+pub fn unwrapped(rows: [Text], date: Str, time: Str) -> Text {
+  parts = rows.map(row => if row.starts_with("{date} ") and not row.starts_with("{date} {time}") {
+    row.trim_prefix(date)
+  } else {
+    row[..]
+  })
+
+  parts.join("").replace(" ", "")
+}

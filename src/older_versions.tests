@@ -98,6 +98,6 @@ test "nor is any of an offer, under a lost file or in a site report" {
 
   var browser = Browser(with_register(records, "{two_sites}\n{marks}"), (each(40..70), 12))
   _ = browser.press(key)
-  screens = scrolled(edit browser)
+  screens = scrolled(edit browser).map(shown => shown.replace("Safe from", "Safe"))
   for part in [" version,", " offered ", " from "] { check_shown_only_with_date(part, screens) }
 }

@@ -1,5 +1,6 @@
 // A line of a restore list or a site report.
 import printf
+import time
 import ./stamp
 
 // A line about an older version holds that version's date apart from its words, so that the screen
@@ -22,6 +23,12 @@ pub fn Line.text(self) -> Text {
     :older(indent, modified, words) =>
       "{" ".repeat(indent)}{stamp.format(modified)}  {printf.replace_control_chars(words)}"
   }
+}
+
+// Returns the beginning of an older version's line, up to the time of day.
+pub fn Line.through_day(self) -> Text? {
+  :older(indent, modified, _) = self else return none
+  "{" ".repeat(indent)}{time.date(modified)} "
 }
 
 pub fn texts(lines: [Line]) -> List<Text> { lines.map(line => line.text()) }

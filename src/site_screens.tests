@@ -305,7 +305,7 @@ test "a narrow report wraps an offer, and cuts nothing from it" {
   records = with_register(fixtures.deed_history(), "site E,G Suva\nsite * Apia")
   var browser = Browser(records, (each(14..90), 120))
   _ = browser.press("s")
-  letters = browser.lines_in("Sit").join("").replace(" ", "")
+  letters = keyboard.unwrapped(browser.lines_in("Sit"), "2026-03-03", "09:30")
   expect letters.contains("2026-03-0309:30olderversion,wouldbeofferedfromC,D")
 }
 

@@ -199,7 +199,7 @@ test "a wider list of versions never says less of the offer, and has the longest
 test "a narrow restore list wraps an offer, and cuts nothing from it" {
   var browser = Browser(deed_history(), (each(14..90), 120))
   _ = browser.press(marking("EG") + "p")
-  letters = browser.lines_in("Res").join("").replace(" ", "")
+  letters = keyboard.unwrapped(browser.lines_in("Res"), "2026-03-03", "09:30")
   expect letters.contains("2026-03-0309:30olderversion,offeredfromC,D")
 }
 

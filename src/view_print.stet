@@ -44,15 +44,16 @@ pub fn Screen.printout(self) -> Text {
   @chosen.map(printout => report_line.texts(printout.lines).join("\n") + "\n").join("\n")
 }
 
+const scroll_bar_width = 1
+
 // Returns true when it should close.
 fn printout_dialog(printout: Printout) -> Bool {
   var is_done = false
   title = "{printout.title}, which is printed when you quit"
   ui.dialog("printout", title, width: :percent(96), height: :percent(80), () => {
-    ui.scroll_list("lines", printout.lines.size, number => {
-      line = printout.lines[number].text()
-      ui.text(line, style: Style { bold: number == 0 or line.ends_with("):") })
-    })
+    ui.with_size((width, _) => ui.scroll_list("lines", printout.lines.size, number => {
+      printout_line(printout.lines[number], number == 0, width - scroll_bar_width)
+    }))
 
     if ui.is_pressed(:escape, help: "back") or ui.is_pressed(:enter) { is_done = true }
     if ui.is_pressed(:char('q'), help: "print and quit") { ui.quit() }
@@ -60,4 +61,25 @@ fn printout_dialog(printout: Printout) -> Bool {
   })
 
   is_done
+}
+
+// This keeps the longest time, such as 09:30:15.250, on one row with its day.
+const min_room_after_day = 12
+
+// A list scrolls by rows, so any one row of a line may be all that's in view. Each row of an older
+// version's line therefore begins with its day.
+fn printout_line(line: Line, is_title: Bool, width: Int) {
+  text = line.text()
+  lead = line.through_day()
+    else return ui.text(text, style: Style { bold: is_title or text.ends_with("):") })
+
+  room = width - lead.size
+  if room < min_room_after_day { return ui.text(text) }
+
+  var rows = tui.wrap([Run { text: text[lead.size..] }], room)
+  for number, edit row in rows {
+    tui.trim_row_end(edit row)
+    row.insert(0, Run { text: lead, style: if number == 0 { Style {} } else { muted } })
+    ui.styled_text(row, wraps: false)
+  }
 }
