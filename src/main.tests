@@ -168,6 +168,25 @@ test "a register that's damaged or doesn't fit the listings is named, with the c
   expect main() == 1 and Stdout.out.is_empty() and has_logged("\"places\": {cause}")
 }
 
+test "a slip that would put a volume at the wrong site is named" {
+  run_as_written()
+  (line, cause) = each(
+    ("site SUVA-02 Suva # moved", `line 5: the site's name "Suva # moved" has a #`),
+    ("site LUX-1 Suva", "the site entry LUX-1 names no volume"),
+    ("site LUX-01 ,LUX-02 Apia", `line 5: the site's name ",LUX-02 Apia" begins with a comma`),
+  )
+  use_sample(register_with(line))
+  Stdin.after(1s, "q")  // If it were accepted, the test would otherwise never end.
+  expect main() == 1 and Stdout.out.is_empty() and has_logged("\"places\": {cause}")
+}
+
+test "an entry with a star may match nothing, and a site's name may have a comma inside it" {
+  run_as_written()
+  use_sample(register_with(each("site APIA-* Apia", "site LUX-01 Apia, Samoa")))
+  Stdin.after(1s, "q")
+  expect main() == 0
+}
+
 test "a second register is refused, and both are named" {
   run_as_written()
   use_sample(register_with(""))
