@@ -80,3 +80,42 @@ test "volumes are placed and marked as a search of every entry would have it" (
 fn begins(entry: Str, volume: Str) -> Bool {
   entry.strip_suffix("*") is some(beginning) and volume.starts_with(beginning)
 }
+
+// Ways to miswrite `site V-01,V-02 Suva`, where the line means those volumes to be at that site.
+type Slip =
+  | comment(gap: Gap, words: Name)
+  | gap_before_comma(Gap)
+  | dropped(Offset)
+  | added(Offset, Letter)
+  | lower_case
+
+type Offset = Int where 0 <= it <= 8
+
+table Gap  | text: Str {
+  closed   | ""
+  blank    | " "
+  tab      | "\t"
+  no_break | "\u{a0}"
+}
+
+fn line_with(slip: Slip) -> Text {
+  entries = "V-01,V-02"
+  match slip {
+    :comment(gap, words) => "site {entries} Suva{gap.text}#{words.text()}"
+    :gap_before_comma(gap) => "site V-01{gap.text},V-02 Suva"
+    :dropped(at) => "site {entries[..at]}{entries[at + 1..]} Suva"
+    :added(at, letter) => "site {entries[..at]}{letter}{entries[at..]} Suva"
+    :lower_case => "site {entries.lower_ascii()} Suva"
+  }
+}
+
+test "a register with a slip is refused, or else has each volume where it was meant" (slip: Slip) {
+  others = each("site V-03 Suva", "site V-03 Suva\nsite * Home", "site * Suva")
+  sites = placed("V-01,V-02,V-03", "{others}\n{line_with(slip)}") catch e {
+    expect e is Misfit(_) | register.BadLine(_)
+    expect slip != :gap_before_comma(:closed)
+    return
+  }
+
+  expect try sites == ["Suva: V-01, V-02, V-03"]
+}
