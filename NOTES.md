@@ -84,7 +84,8 @@ None.
   same site. An `unavailable` entry goes by a volume's name, whichever site that volume is at.
 - A second register, a bad line in it, no `end`, one entry given to two sites, a volume with no site
   and an `unavailable` entry that matches nothing stop the browser from starting, with exit code 1.
-  It names the register and the cause. Of several volumes with no site, it names the first.
+  It names the register and the cause. Of several volumes with no site, it names the first, and a
+  `site` entry that names no volume comes ahead of those.
 - So do two sites' names that differ only in case, in the blanks between the same words, or in both,
   even if one has no volumes. It names both spellings. A tab or a no-break space is a blank, and an
   accented letter is the same whether it was typed as one character or two. `Apia vault` and

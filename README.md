@@ -94,9 +94,10 @@ blank lines and comments are skipped, as in a listing.
 
 - An entry is a volume's name, or a beginning, which may be empty, followed by `*`. A volume is at
   the site that names it exactly, or else at the one with the longest matching beginning. Every
-  volume has to have a site.
+  volume has to have a site, and a `site` entry with no `*` at its end has to name a volume.
 - A site's name is the rest of the line, trimmed, and may recur. Two names that differ only in case
-  or in the blanks between their words, such as `Suva` and `SUVA`, are refused.
+  or in the blanks between their words, such as `Suva` and `SUVA`, are refused. So is a name that
+  has a `#` or begins with a comma.
 - Volumes that match an `unavailable` line start marked, and can be unmarked for that run.
 
 The panel then lists the sites, and a restore list groups its volumes by site. A recoverable file

@@ -83,12 +83,12 @@ pub fn Model.listing(self, number: Int) -> Text {
   text + "end\n"
 }
 
-// Returns the register's `site` lines. Each also names a volume that doesn't exist.
+// Returns the register's `site` lines. Each also has an entry that matches no volume.
 pub fn Model.register(self) -> Text? {
-  places = try @places
+  if @places is none { return none }
   lines = Place.all.map(place => {
-    tapes = Tape.all.filter(tape => places[Int(tape)] == place).map(tape => ",{tape}")
-    "site spare-{place}{tapes.join("")} {place}"
+    tapes = @tapes_at(place).map(tape => ",{tape}")
+    "site spare-{place}*{tapes.join("")} {place}"
   })
 
   lines.join("\n")

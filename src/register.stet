@@ -59,6 +59,8 @@ pub type Problem =
   | unknown_line
   | bad_entries
   | no_site_name
+  | comment_in_name(name: Text)
+  | comma_before_name(name: Text)
   | two_spellings(first: Text, second: Text)
   | shared_entry(entry: Text, first: Text, second: Text)
   | after_end
@@ -71,6 +73,9 @@ pub Problem is Shown {
       :unknown_line => "expected `site`, `unavailable` or `end`"
       :bad_entries => "expected volumes with commas and no spaces between them"
       :no_site_name => "expected the site's name after its volumes"
+      :comment_in_name(name) => "the site's name {name} has a #, but a comment needs its own line"
+      :comma_before_name(name) =>
+        "the site's name {name} begins with a comma, but volumes have no spaces between them"
       :two_spellings(first, second) =>
         "the sites {first} and {second} differ only in case or blanks"
       :shared_entry(entry, first, second) => "{entry} is given to both {first} and {second}"
@@ -125,6 +130,8 @@ fn Register.add_site(edit self, fields: Str, edit spellings: Map<Text, Text>) {
   if name.is_empty() { fail Problem.no_site_name }
 
   // If one site were taken for two, a file with a copy at each would be called safe.
+  if name.has('#') { fail Problem.comment_in_name(name) }
+  if name.starts_with(",") { fail Problem.comma_before_name(name) }
   spelling = spellings.get_or_insert(site_key(name), name)
   if spelling != name { fail Problem.two_spellings(spelling, name) }
 

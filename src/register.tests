@@ -54,6 +54,10 @@ test "a bad line is refused" {
     ("site A, B Suva", Problem.bad_entries),
     ("site A,,B Suva", Problem.bad_entries),
     ("site APIA-* ", Problem.no_site_name),
+    ("site A # Suva", Problem.comment_in_name("# Suva")),
+    ("site A Vault#2", Problem.comment_in_name("Vault#2")),
+    ("site A , B Suva", Problem.comma_before_name(", B Suva")),
+    ("site A \u{a0},B Suva", Problem.comma_before_name(",B Suva")),
     ("unavailable", Problem.bad_entries),
     ("unavailable A,", Problem.bad_entries),
     ("unavailable A B", Problem.bad_entries),

@@ -36,12 +36,13 @@ pub type Sites {
     }
   }
 
-pub type Misfit = no_site(volume: Text) | no_match(entry: Text)
+pub type Misfit = no_site(volume: Text) | no_volume(entry: Text) | no_match(entry: Text)
 
 pub Misfit is Shown {
   fn text(self) -> LogLine {
     match self {
       :no_site(volume) => "the volume {volume} has no site"
+      :no_volume(entry) => "the site entry {entry} names no volume"
       :no_match(entry) => "the unavailable entry {entry} matches no volume"
     }
   }
@@ -53,6 +54,11 @@ pub fn Sites.new(listed: Register, volumes: [Text], files: [File]) -> Sites {
     result.places.size == volumes.size and piece_index.describes(result.index, files)
   }
 
+  // An entry with no star names a volume.
+  claim if succeeds {
+    every entry, _ in listed.entries { entry.is_beginning or volumes.has(entry.text) }
+  }
+
   // Each volume is at the site that the register gives it.
   claim if succeeds {
     every number, name in volumes {
@@ -61,6 +67,7 @@ pub fn Sites.new(listed: Register, volumes: [Text], files: [File]) -> Sites {
     }
   }
 
+  check_names(listed, volumes)
   named = volumes.map(name => listed.site_of(name) else fail Misfit.no_site(name))
   used = Set.of(named).into_list().sorted()
   places: List<Size> = named.map(site => used.partition_point(other => other < site))
@@ -72,6 +79,15 @@ pub fn Sites.new(listed: Register, volumes: [Text], files: [File]) -> Sites {
 }
 
 pub fn Sites.place_of(self, volume: Volume) -> Size { @places[Int(volume)] }
+
+// A mistyped name would leave the volume that it meant at the site of some other entry.
+fn check_names(listed: Register, volumes: [Text]) {
+  for entry, _ in listed.entries {
+    if entry.is_beginning { continue }
+    first = volumes.partition_point(name => name < entry.text)
+    if volumes.get(first) != entry.text { fail Misfit.no_volume(entry.text) }
+  }
+}
 
 fn matching(entries: [Entry], volumes: [Text]) -> Set<Volume> {
   var found = Set<Volume>()

@@ -22,7 +22,7 @@ test "a volume is at the site that names it, or else the one with the longest be
 }
 
 test "sites are in the order first named, even by a line with no volumes, and none is empty" {
-  lines = "site X Suva\nsite Y* Apia\nsite A Nauru\nsite C,B Suva"
+  lines = "site X* Suva\nsite Y* Apia\nsite A Nauru\nsite C,B Suva"
   expect try placed("A,B,C", lines) == ["Suva: B, C", "Nauru: A"]
 }
 
@@ -37,6 +37,11 @@ test "the volumes that match any unavailable line start marked" {
 
 test "a volume with no site is refused" {
   expect placed("A,AB,C", "site A Suva") fails Misfit.no_site("AB")
+}
+
+test "an entry with no star has to name a volume, and is named ahead of the volume that it missed" {
+  entry = each("A", "AB1", "B", "D", "ab")
+  expect placed("AB,C", "site C,{entry} Suva") fails Misfit.no_volume(entry)
 }
 
 test "an unavailable entry that matches nothing is refused, even beside one that does" {
@@ -61,9 +66,14 @@ test "volumes are placed and marked as a search of every entry would have it" (
     "V{name.text()}{if has_star { "*" } else { "" }}"
   })
 
-  // Each entry has a site of its own, which is named after it.
-  entries: List<Text> = written[..6] + ["*"]
-  records = records_on(volumes.join(","), entries.map(entry => "site {entry} {entry}").join("\n"))
+  var entries: List<Text> = written[..6] + ["*"]
+  strays = entries.filter(entry => not entry.ends_with("*") and not volumes.has(entry))
+  if strays.first() is some(stray) {
+    expect placed(volumes.join(","), own_sites(entries)) fails Misfit.no_volume(stray)
+  }
+
+  entries.retain(entry => not strays.has(entry))
+  records = records_on(volumes.join(","), own_sites(entries))
   sites = try records.sites
   for number, volume in volumes {
     longest = entries.filter(entry => begins(entry, volume)).max_by(entry => entry.size)
@@ -76,6 +86,9 @@ test "volumes are placed and marked as a search of every entry would have it" (
   found = marked(volumes.join(","), "unavailable {written[6]}") catch Misfit(_) { "refused" }
   expect found == if expected.is_empty() { "refused" } else { expected.join(", ") }
 }
+
+// Gives each entry a site of its own, which is named after it.
+fn own_sites(entries: [Text]) -> Text { entries.map(entry => "site {entry} {entry}").join("\n") }
 
 fn begins(entry: Str, volume: Str) -> Bool {
   entry.strip_suffix("*") is some(beginning) and volume.starts_with(beginning)
