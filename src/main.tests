@@ -123,6 +123,32 @@ test "listings that don't fit together are refused, with the reason" {
   expect main() == 1 and Stdout.out.is_empty() and has_logged(reason)
 }
 
+test "two volumes that differ only in case are refused, and a listing is named for each" {
+  run_as_written()
+  for (name, volume) in [("mon", "LUX-01"), ("tue", "lux-01")] {
+    text = fixtures.weekday(name, none, [fixtures.file_line("a", 1, volume)])
+    Fs.files["listings/{name}.txt"] = copy text.bytes
+  }
+
+  if each(false, true) {
+    Fs.files["listings/places"] = copy "sites\nsite LUX-* Luxembourg\nsite * Home\nend".bytes
+  }
+
+  Stdin.after(1s, "q")  // If they were accepted, the test would otherwise never end.
+  expect main() == 1 and Stdout.out.is_empty()
+  expect has_logged(`the volumes LUX-01 in "mon.txt" and lux-01 in "tue.txt" differ only in case`)
+}
+
+test "a path that begins with a comma is refused, but a later part of one may" {
+  run_as_written()
+  (ending, exit_code) = each(("A ,B land/a", 1), ("A,B land/,a", 0))
+  text = fixtures.weekday("mon", none, ["file 2026-03-01T01:00 5 c1 {ending}"])
+  Fs.files["listings/mon.txt"] = copy text.bytes
+  Stdin.after(1s, "q")
+  expect main() == exit_code
+  expect has_logged(`"mon.txt": line 4: the path begins with a comma`) == (exit_code == 1)
+}
+
 test "a folder with no listings is refused" {
   run_as_written()
   _ = Fs.files.swap_remove("listings/mon.txt")
