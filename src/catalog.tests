@@ -194,3 +194,46 @@ test "sizes too large to add up are refused" {
   huge = "file 2026-03-01T09:30 9223372036854775807 x A"
   expect catalog_of([listing_on(1, none, ["{huge} a", "{huge} b"])]) fails Mismatch.too_large("d1")
 }
+
+// Spellings of the same volume have the same number.
+table Spelling   | volume: Int | text: Str {
+  upper          | 1           | "LUX-01"
+  lower          | 1           | "lux-01"
+  mixed          | 1           | "Lux-01"
+  short          | 2           | "LUX-1"
+  accented       | 3           | "Nouméa"
+  accented_upper | 3           | "NOUMÉA"
+  accent_apart   | 3           | "Noume\u{301}a"
+  unaccented     | 4           | "Noumea"
+  sharp_s        | 5           | "Gießen"
+  double_s       | 5           | "GIESSEN"
+}
+
+test "no volume is taken for two, and listings are refused only for a true pair of spellings" (
+  written: [[Spelling; 2]; 3],
+) {
+  listings = List.filled_by(written.size, number => {
+    volumes = written[number].map(spelling => spelling.text).join(",")
+    listing_on(number + 1, none, [file_line("a", 1, volumes)])
+  })
+
+  var uses = List<(Spelling, Text)>()
+  for number, spellings in written {
+    for spelling in spellings { uses.push((spelling, "{spelling.text} in listing{number}")) }
+  }
+
+  catalog = catalog_of(listings) catch Mismatch(mismatch) {
+    message = Text("{mismatch}").replace("\"", "")
+    expect any (first, first_use) in uses {
+      any (second, second_use) in uses {
+        first != second
+          and first.volume == second.volume
+          and message.contains("{first_use} and {second_use}")
+      }
+    }
+
+    return
+  }
+
+  expect catalog.volumes.size == Set.of(uses.map(((spelling, _)) => spelling.volume)).size
+}

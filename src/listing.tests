@@ -48,6 +48,23 @@ test "a bad entry is refused" {
   expect problem_in("{heading}{line}\nend") == (4, problem)
 }
 
+table Gap | text: Str {
+  closed  | ""
+  blank   | " "
+  tab     | "\t"
+}
+
+test "blanks around the commas between a file's volumes never lose it a piece" (gaps: [Gap; 4]) {
+  volumes = "A{gaps[0].text},{gaps[1].text}B{gaps[2].text},{gaps[3].text}C"
+  text = "{heading}file 2026-03-02T09:30 1 c {volumes} land/a\nend"
+  listing = parse(text) catch bad {
+    expect bad.number == 4 and gaps.any(gap => gap is not :closed)
+    return
+  }
+
+  expect listing.entries is [Entry { path: "land/a", change: :stored(_, ["A", "B", "C"]) }]
+}
+
 test "a listing can't say two things about a path" {
   expect problem_in(heading + "file 2026-03-02T09:30 1 c A a\ndeleted a\nend")
     == (5, :repeated_path)
