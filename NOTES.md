@@ -72,7 +72,7 @@ None.
 - A restore list or a site report is printed as it was when it was chosen, so it can name a volume
   that was marked afterward.
 - Marks on volumes aren't saved between runs. Each run starts with the register's, and `a` clears
-  those too. Volumes whose names differ in case are different ones.
+  those too.
 - Blanks before a listing's path are padding, and blanks after it are part of it.
 - A damaged listing, a missing base and the deletion of a file that no listing stored all stop the
   browser from starting, and it names the listing.
@@ -80,6 +80,10 @@ None.
   leads outside, two backups with one name, a path listed twice in one listing, sizes that add up to
   2^63 bytes, and a `deleted` path that no earlier backup has as a file, or that's a folder in the
   listing's base and hasn't been a file since. So a deleted folder has to be listed file by file.
+- Two volumes' names that differ only in case are refused, even within one listing, and so are two
+  that differ only in whether an accented letter was typed as one character or two. The message names
+  the first listing that has each, in the order of their files' names. The register's entries have to
+  match a volume's case.
 - In the register, only a `*` at the end of an entry is special. An entry may be given twice to the
   same site. An `unavailable` entry goes by a volume's name, whichever site that volume is at.
 - A second register, a bad line in it, no `end`, one entry given to two sites, a volume with no site

@@ -72,6 +72,8 @@ The folder has one UTF-8 text file for each backup, under any name. Hidden files
   names an earlier backup of either kind, and lists each file that was stored or deleted since.
 - VOLUMES has the volume of each piece of the file, with commas and no spaces. SIZE is in bytes,
   CHECKSUM is any word that changes when the contents do, and PATH is the rest of the line.
+- Two volumes whose names differ only in case, such as `LUX-01` and `lux-01`, are refused. So is a
+  PATH that begins with a comma.
 - Times have no zone, and may have seconds. Blank lines and lines that begin with `#` are skipped.
 
 A backup's *chain* is the backup, the one that it has the changes since, and so on back to a complete
@@ -130,6 +132,13 @@ land/, and press `s` and `q`. It prints:
   site reports use whole names.
 - A file's details have two lines for the sites that it depends on, and end in `…` if it needs more.
   A site report has them all.
+- Some slips can't be told from what was meant, and are read as they're written:
+  - Other spellings of one site, such as `Noumea` and `Nouméa` or `Nuku'alofa` and `Nuku’alofa`, make
+    two sites, so a file with a copy at each is called safe.
+  - With a blank in place of a comma, a `file` line that ends `A B land/a` is a file named `B land/a`,
+    which needs only A. Likewise `site A B Suva` puts just A at a site named `B Suva`.
+  - With a missing checksum, the volumes are taken for it if the path has a blank. A line that ends
+    `5 A land/old map.tif` is `map.tif`, on a volume named `land/old`.
 - Listings can disagree about a deletion. Say that Monday's backup stores a file, Tuesday's deletes
   it, Wednesday's stores a different file under that name, and Friday's holds the changes since
   Monday and doesn't mention it. Friday then has neither file, and names the path as left out. It

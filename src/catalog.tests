@@ -196,7 +196,7 @@ test "sizes too large to add up are refused" {
 }
 
 // Spellings of the same volume have the same number.
-table Spelling   | volume: Int | text: Str {
+table Written    | volume: Int | text: Str {
   upper          | 1           | "LUX-01"
   lower          | 1           | "lux-01"
   mixed          | 1           | "Lux-01"
@@ -210,14 +210,14 @@ table Spelling   | volume: Int | text: Str {
 }
 
 test "no volume is taken for two, and listings are refused only for a true pair of spellings" (
-  written: [[Spelling; 2]; 3],
+  written: [[Written; 2]; 3],
 ) {
   listings = List.filled_by(written.size, number => {
     volumes = written[number].map(spelling => spelling.text).join(",")
     listing_on(number + 1, none, [file_line("a", 1, volumes)])
   })
 
-  var uses = List<(Spelling, Text)>()
+  var uses = List<(Written, Text)>()
   for number, spellings in written {
     for spelling in spellings { uses.push((spelling, "{spelling.text} in listing{number}")) }
   }

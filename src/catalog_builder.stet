@@ -1,6 +1,7 @@
 // Gathers listings one at a time, in any order, and checks that they fit together.
 part of catalog
 
+import unicode
 import ./chain { Chain }
 import ./listing { Listing }
 
@@ -12,6 +13,10 @@ pub type Mismatch =
   | unknown_deletion(backup: Text, path: Text)
   | folder_deletion(backup: Text, path: Text)
   | too_large(backup: Text)
+  | two_spellings(first: Spelling, second: Spelling)
+
+// A volume's name, and the file name of a listing that writes it so.
+pub data Spelling { volume: Text, listing: Text }
 
 pub Mismatch is Shown {
   fn text(self) -> LogLine {
@@ -27,6 +32,8 @@ pub Mismatch is Shown {
       :folder_deletion(backup, path) =>
         "the backup {backup} deletes {path}, which is a folder, so list its files instead"
       :too_large(backup) => "with {backup}, the files' sizes add up to more than can be counted"
+      :two_spellings(a, b) =>
+        "the volumes {a.volume} in {a.listing} and {b.volume} in {b.listing} differ only in case"
     }
   }
 }
@@ -35,6 +42,8 @@ pub Mismatch is Shown {
 pub type Builder {
   headings: List<Heading> = [],
   volumes: Set<Text> = Set(),
+  // Each volume's name so far, by its `unicode.name_key`.
+  spellings: Map<Text, Spelling> = Map(),
   drafts: Map<Text, Draft> = Map(),
   // Keeping this in range lets any folder's sizes be added up.
   total_size: Int = 0,
@@ -63,7 +72,7 @@ fn Draft.find_version(edit self, content: Content) -> Int? {
 
 pub fn Builder.new() -> Builder { Builder {} }
 
-pub fn Builder.add(edit self, added: Listing) {
+pub fn Builder.add(edit self, file_name: Str, added: Listing) {
   backup = @headings.size
   @headings.push(Heading { name: added.name, taken: added.taken, base: added.base })
   for entry in added.entries {
@@ -73,7 +82,8 @@ pub fn Builder.add(edit self, added: Listing) {
       continue
     }
 
-    stored = StoredCopy { backup, pieces: names.map(name => number_volume(edit @volumes, name)) }
+    pieces = names.map(name => number_volume(edit @volumes, edit @spellings, name, file_name))
+    stored = StoredCopy { backup, pieces }
     if draft.find_version(content) is some(known) {
       draft.versions[known].copies.push(stored)
     } else {
@@ -83,8 +93,19 @@ pub fn Builder.add(edit self, added: Listing) {
   }
 }
 
-fn number_volume(edit volumes: Set<Text>, name: Str) -> Volume {
+fn number_volume(
+  edit volumes: Set<Text>,
+  edit spellings: Map<Text, Spelling>,
+  name: Str,
+  file_name: Str,
+) -> Volume {
   if volumes.position(name) is some(known) { return Volume(known) }
+
+  // If one volume were taken for two, marking it would leave some of its files looking recoverable.
+  spelling = Spelling { volume: name, listing: file_name }
+  first = spellings.get_or_insert(unicode.name_key(name), spelling)
+  if first != spelling { fail Mismatch.two_spellings(first, spelling) }
+
   volumes.add(name)
   Volume(volumes.size - 1)
 }

@@ -25,7 +25,7 @@ pub fn file_line(path: Str, day: Int, volumes: Str) -> Text {
 
 pub fn catalog_of(listings: [Text]) -> Catalog {
   var builder = Builder.new()
-  for text in listings { builder.add(listing.parse(text)) }
+  for number, text in listings { builder.add("listing{number}", listing.parse(text)) }
   builder.finish()
 }
 

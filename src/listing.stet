@@ -22,6 +22,7 @@ pub table Problem   | message: Str {
   bad_modified      | "expected the time that the file was modified, as YYYY-MM-DDTHH:MM"
   bad_size          | "expected the file's size in bytes"
   bad_volumes       | "expected a checksum, and then volumes with commas between them"
+  comma_before_path | "the path begins with a comma, but volumes have no spaces between them"
   bad_path          | "expected a path such as land/deeds/12.pdf, with no empty, . or .. part"
   repeated_path     | "this path is listed twice"
   complete_deletion | "a complete backup can't list a deletion"
@@ -80,6 +81,7 @@ fn parse_file(fields: Str) -> Entry {
   size = Int.of(digits.to_u64() else fail Problem.bad_size) else fail Problem.bad_size
   volumes = names.split(',').list()
   if volumes.has("") { fail Problem.bad_volumes }
+  if path.starts_with(",") { fail Problem.comma_before_path }
   Entry { path, change: :stored(Content { modified, size, checksum }, volumes) }
 }
 

@@ -35,7 +35,7 @@ fn load(folder: Path) -> Catalog {
     text = io.read_text("{folder}/{name}")
     if not register.is_register(text) {
       parsed = listing.parse(text) catch e { fail Failure { message: "{name}: {e}" } }
-      builder.add(parsed)
+      builder.add(name, parsed)
     } else if found is some((first, _)) {
       fail Failure { message: "{name}: there's already a register of sites, {first}" }
     } else {

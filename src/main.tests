@@ -136,7 +136,7 @@ test "two volumes that differ only in case are refused, and a listing is named f
 
   Stdin.after(1s, "q")  // If they were accepted, the test would otherwise never end.
   expect main() == 1 and Stdout.out.is_empty()
-  expect has_logged(`the volumes LUX-01 in "mon.txt" and lux-01 in "tue.txt" differ only in case`)
+  expect has_logged("the volumes LUX-01 in mon.txt and lux-01 in tue.txt differ only in case")
 }
 
 test "a path that begins with a comma is refused, but a later part of one may" {

@@ -17,8 +17,8 @@ fn marked(volumes: Str, lines: Str) -> Text? {
 
 test "a volume is at the site that names it, or else the one with the longest beginning" {
   lines = "site * Any\nsite LUX-1* Ten\nsite LUX-1 One\nsite L* Lux\nsite LUX-2 Two"
-  expect try placed("LUX-1,LUX-12,LUX-2,LUX-22,lux-1,Lé", lines)
-    == ["Any: lux-1", "Ten: LUX-12", "One: LUX-1", "Lux: LUX-22, Lé", "Two: LUX-2"]
+  expect try placed("LUX-1,LUX-12,LUX-2,LUX-22,lux-13,Lé", lines)
+    == ["Any: lux-13", "Ten: LUX-12", "One: LUX-1", "Lux: LUX-22, Lé", "Two: LUX-2"]
 }
 
 test "sites are in the order first named, even by a line with no volumes, and none is empty" {
