@@ -37,6 +37,8 @@ pub type App {
       @is_dependent[number] == depends_on_a_site(records, number, fate, @unavailable)
     }
   }
+  // Nor is the number of files that are left out.
+  claim if @assessed is some(records) { @left_out_count == count_left_out(records, @backup) }
   // A file that the chosen backup doesn't hold has no row.
   claim every row in @rows {
     if row.kind is :file(number) {

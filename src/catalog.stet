@@ -39,9 +39,16 @@ pub type Catalog {
   claim every i in 0..@backups.size {
     every j in 0..i { @backups[j].taken <= @backups[i].taken }
   }
+  claim builds_on_earlier(@backups)
   claim if @sites is some(known) {
     known.places.size == @volumes.size and piece_index.describes(known.index, @files)
   }
+
+pub spec fn builds_on_earlier(backups: [Backup]) -> Bool {
+  every position, backup in backups {
+    if backup.base is some(base) { base < position }
+  }
+}
 
 pub fn Catalog.place_volumes(edit self, listed: Register) {
   @sites = Sites.new(listed, @volumes, @files)

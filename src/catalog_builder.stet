@@ -222,6 +222,17 @@ fn finish_file(
     }
   }
 
+  // A file's mentions are dropped only if no backup lacks it once it has been stored.
+  claim if succeeds and result.mentions.is_empty() {
+    every first in 0..links.bases.size {
+      every later in first..links.bases.size {
+        if result.timeline.version_at(first) is not none {
+          result.timeline.version_at(later) is not none
+        }
+      }
+    }
+  }
+
   Draft { versions: drafted, deleted_in, .. } = take draft
   var versions = drafted
   var mentions = deleted_in.map(listed => Mention { backup: order.backups[listed], version: none })

@@ -3,12 +3,52 @@
 // one.
 import ./catalog { Backup, Catalog, File }
 
+spec fn is_in_chain(backups: [Backup], member: Int, backup: Size) -> Bool {
+  claim if result { member <= backup }
+  decreases backup
+
+  member == backup
+    or (backups.get(backup)?.base is some(base)
+      and base < backup
+      and is_in_chain(backups, member, base))
+}
+
+// Whether the file is stored by the last listing in this backup's chain that mentions it.
+spec fn is_given(file: File, backups: [Backup], backup: Size) -> Bool {
+  any at, stored in file.mentions {
+    stored.version is not none
+      and is_in_chain(backups, stored.backup, backup)
+      and every later, other in file.mentions {
+        if later > at { not is_in_chain(backups, other.backup, backup) }
+      }
+  }
+}
+
+spec fn is_left_out(file: File, folder: Str, backups: [Backup], backup: Size) -> Bool {
+  file.path.starts_with(folder)
+    and is_given(file, backups, backup)
+    and file.timeline.version_at(backup) is none
+}
+
 // Returns the positions of the folder's files that are left out, in the order of their paths.
 // `folder` is empty or ends in a slash.
 pub fn files_in(records: Catalog, folder: Str, backup: Size) -> List<Size> {
+  claim every number, file in records.files {
+    result.has(number) == is_left_out(file, folder, records.backups, backup)
+  }
+
+  claim every number in result { number < records.files.size }
+  claim every i in 1..result.size { result[i - 1] < result[i] }
+
   chain = chain_of(records.backups, backup)
   var found = List<Size>()
   for number, file in records.files {
+    invariant every done in found { done < number }
+    invariant every done, other in records.files[..number] {
+      found.has(done) == is_left_out(other, folder, records.backups, backup)
+    }
+
+    prove gives(chain, file) == is_given(file, records.backups, backup)
     if gives(chain, file)
         and file.timeline.version_at(backup) is none
         and file.path.starts_with(folder) {
@@ -19,11 +59,21 @@ pub fn files_in(records: Catalog, folder: Str, backup: Size) -> List<Size> {
   found
 }
 
-// Returns whether each backup is in this one's chain.
+// Returns whether each backup up to this one is in its chain.
 fn chain_of(backups: [Backup], backup: Size) -> List<Bool> {
-  var chain = List.filled(backups.size, false)
+  proved require catalog.builds_on_earlier(backups)
+  claim result.size == backup + 1
+  claim every member, is_in in result { is_in == is_in_chain(backups, member, backup) }
+
+  var chain = List.filled(backup + 1, false)
   var next: Size? = backup
   while next is some(member) {
+    invariant chain.size == backup + 1
+    invariant every other, is_in in chain {
+      is_in_chain(backups, other, backup)
+        == (is_in or (next is some(rest) and is_in_chain(backups, other, rest)))
+    }
+
     chain[member] = true
     next = backups[member].base
   }
@@ -32,5 +82,6 @@ fn chain_of(backups: [Backup], backup: Size) -> List<Bool> {
 }
 
 fn gives(chain: [Bool], file: File) -> Bool {
-  file.mentions.last_where(mention => chain[mention.backup])?.version is not none
+  last = file.mentions.last_where(mention => mention.backup < chain.size and chain[mention.backup])
+  last?.version is not none
 }

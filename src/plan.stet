@@ -186,6 +186,11 @@ pub fn restore_list(records: Catalog, request: Request, with_files: Bool = false
     }
   }
 
+  // Each file that's left out has a line too.
+  claim every number in left_out.files_in(records, request.folder, request.backup) {
+    result.has(path_line(records.files[number]))
+  }
+
   plan = plan_for(records.files, request.folder, request.backup, request.unavailable)
   picks = if with_files {
     picks_for(records.files, request.folder, request.backup, request.unavailable)
@@ -251,6 +256,9 @@ pub fn add_left_out_count(edit lines: List<Line>, count: Size) {
 
 // This is the last part of a restore list or a site report.
 pub fn add_left_out_files(edit lines: List<Line>, omitted: [Size], records: Catalog) {
+  claim every line in old lines { lines.has(line) }
+  claim every number in omitted { lines.has(path_line(records.files[number])) }
+
   if omitted.is_empty() { return }
   lines.append(part_heading("Left out", omitted.size))
   lines.append(omitted.map(number => path_line(records.files[number])))
@@ -263,6 +271,7 @@ fn add_volumes(
   picks: Picks,
   records: Catalog,
 ) {
+  require every volume in volumes { 0 <= Int(volume) < records.volumes.size }
   claim every line in old lines { lines.has(line) }
   claim every volume in volumes { lines.has(volume_line(volume, records)) }
 
@@ -286,6 +295,12 @@ fn add_volumes(
     }
 
     for volume in here { add_volume(edit lines, volume, picks, records) }
+  }
+
+  // Each of the catalog's volumes is at one of those sites.
+  prove known.places.size == records.volumes.size
+  prove every volume in volumes {
+    if 0 <= Int(volume) < records.volumes.size { lines.has(volume_line(volume, records)) }
   }
 }
 

@@ -65,6 +65,11 @@ fn survey_of(records: Catalog, request: Request) -> Survey {
 }
 
 pub fn report_for(records: Catalog, request: Request) -> List<Line> {
+  // Each file that's left out has a line.
+  claim every number in left_out.files_in(records, request.folder, request.backup) {
+    result.has(path_line(records.files[number]))
+  }
+
   survey = survey_of(records, request)
   omitted = left_out.files_in(records, request.folder, request.backup)
   var lines = plan.heading("Sites for", request, survey.recoverable, survey.held, records)
