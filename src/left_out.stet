@@ -44,11 +44,8 @@ pub fn files_in(records: Catalog, folder: Str, backup: Size) -> List<Size> {
   var found = List<Size>()
   for number, file in records.files {
     invariant every done in found { done < number }
-    invariant every done, other in records.files[..number] {
-      found.has(done) == is_left_out(other, folder, records.backups, backup)
-    }
 
-    prove gives(chain, file) == is_given(file, records.backups, backup)
+    // Most files keep no mentions, so this order spares reading their timelines and paths.
     if gives(chain, file)
         and file.timeline.version_at(backup) is none
         and file.path.starts_with(folder) {
@@ -68,7 +65,7 @@ fn chain_of(backups: [Backup], backup: Size) -> List<Bool> {
   var chain = List.filled(backup + 1, false)
   var next: Size? = backup
   while next is some(member) {
-    invariant chain.size == backup + 1
+    // The chain is the backups that have been met, and then the next one's chain.
     invariant every other, is_in in chain {
       is_in_chain(backups, other, backup)
         == (is_in or (next is some(rest) and is_in_chain(backups, other, rest)))

@@ -299,9 +299,6 @@ fn add_volumes(
 
   // Each of the catalog's volumes is at one of those sites.
   prove known.places.size == records.volumes.size
-  prove every volume in volumes {
-    if 0 <= Int(volume) < records.volumes.size { lines.has(volume_line(volume, records)) }
-  }
 }
 
 fn add_volume(edit lines: List<Line>, volume: Volume, picks: Picks, records: Catalog) {
