@@ -158,10 +158,17 @@ What a date shows (src/catalog.stet, src/catalog_builder.stet, src/timeline.stet
 - A deleted file doesn't come back until a backup stores it again.
 - If a listing of changes doesn't mention a file, the file is as it was in the listing's *base*, the
   backup that it has the changes since. But if the file has been gone since the base, and hasn't
-  had that version again, it's left out. It's always kept if the base and the backup just before
+  had that version again, it isn't held. It's always kept if the base and the backup just before
   have the same version.
 - A `deleted` path is taken for a folder only if the base holds a file under it.
 - A file that the chosen backup doesn't hold has no row.
+
+What's left out (src/left_out.stet, src/app.stet, src/plan.stet and src/site_report.stet):
+- The files found to be left out are just those in the folder that the backup's chain gives and its
+  view lacks, going by the lines that were gathered for each file. The files that a restore list
+  finds recoverable or lost add up to those in the view, so none is counted as well.
+- A restore list and a site report have a line for each of them.
+- The number kept for the screen is never left over from another backup.
 
 What can be recovered (src/recovery.stet, src/view_tree.stet and src/view_versions.stet):
 - A file is found recoverable only if every piece of one copy of its version is on an available
@@ -175,7 +182,7 @@ What can be recovered (src/recovery.stet, src/view_tree.stet and src/view_versio
 - A file's list of versions gives each its own date, says "recoverable" of just those that have a
   whole copy, and marks only the offered version as offered.
 
-Restore lists (src/plan.stet and src/pick_list.stet):
+Restore lists (src/plan.stet, src/pick_list.stet and src/report_line.stet):
 - The volumes found for a folder are all available, and each has a piece of a copy that's used.
   Together they have a whole copy of each file that isn't named as lost, and of each older version
   that's offered. Only lost files are named as lost.
@@ -183,13 +190,14 @@ Restore lists (src/plan.stet and src/pick_list.stet):
   version's own date, and the volumes to read it from.
 - The pieces found for `f` are just those of the copies that are restored or offered, each once and
   with its own volume. Their volumes are just those found for `p`.
-- A piece's line has the file's whole path and, for an older version, its own date. That `f`'s
-  finished list has those lines is only tested.
+- A piece's line has the file's whole path, and ends with the backup of the copy that's used. An
+  older version's begins with its own date. That `f`'s finished list has those lines is only tested.
 
 Sites (src/register.stet, src/sites.stet, src/app.stet, src/dependence.stet and
 src/site_report.stet):
 - A volume is at the site that names it exactly, or else at the one with the longest matching
   beginning. Each site has just the volumes that are at it.
+- A register is accepted only if each `site` entry with no `*` at its end names a volume.
 - Toggling a site marks all of its volumes, or clears them if all were marked, and changes no other
   mark.
 - A file is found to depend on a site just when marking that site would newly lose it. A recoverable
@@ -206,8 +214,10 @@ the register is changed. That's also enforced at run time, by the limits in pack
 ## What's only tested
 - Reading the listings, refusing bad ones such as one that deletes a folder, ordering the copies and
   any backups that were taken together, finding each backup's base, and gathering each file's lines
-  into versions. So it's only tested that no stored file is left out, and that each copy has the
+  into versions. So it's only tested that no stored file is missed, and that each copy has the
   backup and the volumes that its listing gives.
+- Refusing two volumes that differ only in case, and a path that begins with a comma.
+- The number of files that the screen and a heading say are left out, and that they're named last.
 - Reading the register, refusing a bad one or one that spells a site in two ways, the order of its
   sites, and which volumes start marked.
 - The marks in the panel, the line of unavailable volumes, and that a volume in a restore list or a
@@ -232,5 +242,5 @@ the register is changed. That's also enforced at run time, by the limits in pack
 src/screens.tests types generated keys into generated histories, and compares every row, its
 details, its list of versions, both of its restore lists and its site report with the model in
 src/model.tests, with and without a register. src/app.tests compares histories with whole snapshots,
-and src/long_names.tests checks generated names on screens of many widths. The scripts in test/ run
-the built program.
+src/long_names.tests checks generated names on screens of many widths, and src/older_versions.tests
+scrolls generated paths through them. The scripts in test/ run the built program.

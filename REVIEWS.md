@@ -1,4 +1,5 @@
 # Reviews
+The owner has since settled 1 to 4, 7 and 8 below. What remains of 3 and 8 is in README.md's Limits.
 
 ## 2027-01-07, of 4319f7f
 No bug was found.
