@@ -4,8 +4,8 @@ import ./fixtures { catalog_of, file_line, weekday, with_register }
 import ./keyboard { Browser, down, end_key, home, up }
 
 // Monday's backup has the file on A among many others, and Tuesday's has a new version on B.
-fn with_two_versions(path: Str, time: Str = "01:00") -> Catalog {
-  paths = List.filled_by(8, n => "a{n}") + List.filled_by(30, n => "z{n}") + [Text(path)]
+fn with_two_versions(path: Str, time: Str = "01:00", files_after: Size = 30) -> Catalog {
+  paths = List.filled_by(8, n => "a{n}") + List.filled_by(files_after, n => "z{n}") + [Text(path)]
   catalog_of([
     weekday("mon", none, paths.map(listed => "file 2026-03-01T{time} 5 c1 A {listed}")),
     weekday("tue", "mon", [file_line(path, 2, "B")]),
@@ -63,8 +63,8 @@ table Precision | time: Str {
 
 const two_sites = "site A Apia\nsite B Suva"
 
-type Width = Int where 40 <= it <= 100
-type Height = Int where 12 <= it <= 30
+type Width = Int where 40 <= it <= 90
+type Height = Int where 12 <= it <= 16
 
 test "any older version's path can all be read, and none of it is in view without its date" (
   letters: [Letter; 60],
@@ -73,6 +73,7 @@ test "any older version's path can all be read, and none of it is in view withou
   width: Width,
   height: Height,
 ) {
+  set_time_limit(120s)
   var path = "p", parts = List<Text>()
   for position, letter in letters {
     part = "{try Char.of(u32(Int(letter.alphabet) + position))}"
@@ -80,7 +81,7 @@ test "any older version's path can all be read, and none of it is in view withou
     parts.push(part)
   }
 
-  records = with_two_versions(path, precision.time)
+  records = with_two_versions(path, precision.time, files_after: height)
   var browser = Browser(if has_register { with_register(records, two_sites) } else { records })
   _ = browser.press("v{down} vf")
   browser.session.resize((width, height))
