@@ -128,10 +128,21 @@ land/, and press `s` and `q`. It prints:
 
 ## Limits
 - A name that's too long for its room has its middle cut, so names that differ only in the middle
-  may look alike in their rows. Opening a file shows its whole path. Filters, restore lists and
-  site reports use whole names.
+  may look alike in their rows, as may long volume names in the panel. A very deep file may have only
+  `…` for its name. Opening a file shows its whole path. Filters, restore lists and site reports use
+  whole names.
+- A screen under 15 rows may have no room for the tree's rows.
 - A file's details have two lines for the sites that it depends on, and end in `…` if it needs more.
   A site report has them all.
+- A list or a report is printed as it was when it was chosen, so it can name a volume that was marked
+  afterward. It isn't printed at all if the terminal closes.
+- A list may send for more volumes than the fewest that would do.
+- "Lost without" names only one copy's volumes, though another copy's might bring the file back too.
+  Opening the file shows every copy.
+- A tab or a direction mark in a path is printed as U+FFFD, the replacement character.
+- A renamed file is another file, so nothing under its old name is offered for it. A path with a
+  blank after it, or with an accent typed another way, is another file too.
+- One backup may have a file and a folder of the same name, and both are called recoverable.
 - Some slips can't be told from what was meant, and are read as they're written:
   - Other spellings of one site, such as `Noumea` and `Nouméa` or `Nuku'alofa` and `Nuku’alofa`, make
     two sites, so a file with a copy at each is called safe.
