@@ -23,6 +23,15 @@ pub fn file_line(path: Str, day: Int, volumes: Str) -> Text {
   "file {march(day)}T09:30 {day * 100} sum{day} {volumes} {path}"
 }
 
+// These two are the lines for a file's version in Monday's backup, and for one that replaces it.
+pub fn first_version(path: Str, volumes: Str) -> Text {
+  "file 2026-03-01T01:00 5 c1 {volumes} {path}"
+}
+
+pub fn new_version(path: Str, volumes: Str) -> Text {
+  "file 2026-03-03T01:00 5 c2 {volumes} {path}"
+}
+
 pub fn catalog_of(listings: [Text]) -> Catalog {
   var builder = Builder.new()
   for number, text in listings { builder.add("listing{number}", listing.parse(text)) }
@@ -72,6 +81,8 @@ pub fn deed_history() -> Catalog {
     listing_on(10, none, [file_line("deed", 7, "F,G")]),
   ])
 }
+
+pub const conveyance = "land/deeds/northern district/2026/conveyances/registered/no-00412.pdf"
 
 pub const judgment =
   "courts/high court/judgments/2026/civil division/appeals from the lands court/judgment 0413.pdf"

@@ -1,5 +1,5 @@
 // How the screen shows a name that's wider than its room.
-import ./fixtures { catalog_of, file_line, judgment, listing_on }
+import ./fixtures { catalog_of, conveyance, file_line, judgment, listing_on }
 import ./keyboard { Browser, down, escape, right, up }
 
 fn registries() -> Browser { Browser(catalog_of([fixtures.numbered_listing()])) }
@@ -40,6 +40,14 @@ test "a long path keeps its file's name in the details and the title, and is who
     100 bytes, checksum sum, 1 copy:
     full: T-1
     """
+}
+
+test "a path that would fit the title but for its first words is whole above the copies" {
+  monday = fixtures.weekday("mon", none, [fixtures.first_version(conveyance, "A")])
+  var browser = Browser(catalog_of([monday]))
+  expect browser.press("//\r{keyboard.end_key}\r")
+    .contains("╭ Versions of /land/deeds/northern district…yances/registered/no-00412.pdf ╮")
+  expect browser.lines_in("Versions")[2..4] == ["/{conveyance}", "5 bytes, checksum c1, 1 copy:"]
 }
 
 test "a path that's whole in the title isn't repeated" {

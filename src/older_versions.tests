@@ -1,6 +1,8 @@
 // Scrolls through lists and reports, and checks that an older version never loses its date.
 import ./catalog { Catalog }
-import ./fixtures { catalog_of, file_line, weekday, with_register }
+import ./fixtures {
+  catalog_of, conveyance, file_line, first_version, new_version, weekday, with_register,
+}
 import ./keyboard { Browser, down, end_key, home, up }
 
 // Monday's backup has the file on A among many others, and Tuesday's has a new version on B.
@@ -44,6 +46,29 @@ test "a long path of an older version is never in view without its date" {
   for part in ["land", "deeds", "northern", "district", "2026/", "conveyance", "0412", "pdf"] {
     check_shown_only_with_date(part, screens)
   }
+}
+
+test "on the smallest screen, each row of the deepest line about an older version has its day" {
+  paths = [Text(conveyance)] + List.filled_by(10, n => "z{n}")
+  records = catalog_of([
+    weekday("mon", none, paths.map(path => first_version(path, "A"))),
+    weekday("tue", "mon", [new_version(conveyance, "B")]),
+  ])
+
+  var browser = Browser(with_register(records, "site * Suva\nunavailable B"), (40, 12))
+  _ = browser.press("f")
+
+  // Each step brings the next row to the top.
+  var rows = List<Text>()
+  for _ in 0..30 {
+    rows.push(browser.lines_in("Restore")[0].trim_suffix("┃").trim_suffix("│").trim())
+    _ = browser.press(down)
+  }
+
+  older = rows[(try rows.find("A")) + 1..try rows.find_where(row => row.starts_with("/z0"))]
+  expect older.all(row => row.starts_with("2026-03-01 "))
+  expect keyboard.unwrapped(older, "2026-03-01", "01:00")
+    == "2026-03-01 01:00 older version of /{conveyance} in backup mon".replace(" ", "")
 }
 
 // A path has a letter for each of these, from an alphabet that nothing else on the screen uses.

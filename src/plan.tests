@@ -1,4 +1,7 @@
-import ./fixtures { catalog_of, file_line, island, listing_on, march, volumes_named, with_register }
+import ./fixtures {
+  catalog_of, file_line, first_version, island, listing_on, march, new_version, volumes_named,
+  weekday, with_register,
+}
 
 fn printed(
   records: Catalog,
@@ -157,4 +160,59 @@ test "with a register, the files of both groups are indented under their volumes
 
     Lost files (2):
     """)
+}
+
+test "a renamed file is another file, so nothing is offered for it" {
+  records = catalog_of([
+    weekday("mon", none, [first_version("old/deed", "A")]),
+    weekday("tue", "mon", ["deleted old/deed", first_version("new/deed", "B")]),
+  ])
+  expect printed(records, "", 1, ["B"]).ends_with("""
+    Recoverable: 0 of 1 file
+
+    Volumes needed (0):
+
+    Lost files (1):
+      /new/deed
+        2026-03-01 01:00  lost without B
+    """)
+}
+
+test "a path with a blank after it, or with an accent typed another way, is another file" {
+  records = catalog_of([
+    weekday("mon", none, [first_version("a", "A"), first_version("Noum\u{e9}a", "A")]),
+    weekday("tue", "mon", [new_version("a ", "B"), new_version("Noume\u{301}a", "B")]),
+  ])
+  expect printed(records, "", 1, [], with_files: true).ends_with("""
+    Recoverable: 4 of 4 files
+
+    Volumes needed (2):
+      A
+        /Noum\u{e9}a  in backup mon
+        /a  in backup mon
+      B
+        /Noume\u{301}a  in backup tue
+        /a   in backup tue
+    """)
+}
+
+test "a line with a blank for a comma, or with no checksum, is read as it's written" {
+  records = catalog_of([
+    weekday("mon", none, [
+      "file 2026-03-01T01:00 5 c1 A B land/a",
+      "file 2026-03-01T01:00 5 A land/old map.tif",
+    ]),
+  ])
+  expect printed(records, "", 0, [], with_files: true).ends_with("""
+    Volumes needed (2):
+      A
+        /B land/a  in backup mon
+      land/old
+        /map.tif  in backup mon
+    """)
+}
+
+test "a tab or a direction mark in a path is printed as the replacement character" {
+  records = catalog_of([weekday("mon", none, [first_version(each("a\tb", "a\u{200f}b"), "A")])])
+  expect printed(records, "", 0, [], with_files: true).ends_with(" /a\u{fffd}b  in backup mon")
 }
