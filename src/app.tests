@@ -1,8 +1,9 @@
 // Compares the browser with a model that keeps a whole snapshot for each day. The model writes the
 // listings from its snapshots, so the browser has to work its way back to them.
 import ./fixtures { catalog_of, file_line, find_volume, listing_on, march }
-import ./plan { Request }
+import ./report { Request }
 import ./report_line { texts }
+import ./restore_list
 
 // In the order of their paths.
 table Record | path: Str {
@@ -125,7 +126,7 @@ test "every date shows that day's snapshot, and prints enough to restore it" (
     expect files_shown(app, records) == expected
 
     request = Request { folder: "land/", date: app.date, backup: day, unavailable: app.unavailable }
-    lines = texts(plan.restore_list(records, request))
+    lines = texts(restore_list.list_for(records, request))
     fetched = Tape.all.map(tape => "{tape}").filter(name => lines.has("  {name}"))
     expect fetched.all(name => available.has(name))
     for record, edition in snapshot {

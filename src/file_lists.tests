@@ -5,8 +5,9 @@ import ./fixtures {
 }
 import ./keyboard { Browser, down, escape, home, right }
 import ./model { Model, Night, Record, Tape }
-import ./plan { Request }
+import ./report { Request }
 import ./report_line { texts }
+import ./restore_list
 
 const to_land = "{home}{down.repeat(4)}"
 
@@ -90,7 +91,7 @@ test "a site that goes by a line's backup finds that piece of the right version 
   for chosen in 0..nights.size {
     request = Request { folder: "", date: march(31), backup: chosen, unavailable }
     var volume: Tape? = none
-    for line in texts(plan.restore_list(records, request, with_files: true)) {
+    for line in texts(restore_list.list_for(records, request, with_files: true)) {
       if line.starts_with("Lost files") or line.starts_with("Left out (") { break }
       volume = Tape.from_name(line.trim()) else volume
       record = Record.all.first_where(known => line.contains(known.path)) else continue

@@ -3,8 +3,9 @@ import ./catalog { Catalog, Volume }
 import ./fixtures { catalog_of, file_line, march, weekday, with_register }
 import ./keyboard { Browser, down }
 import ./model { Model, Night, Record }
-import ./plan { Request }
+import ./report { Request }
 import ./report_line { texts }
+import ./restore_list
 
 // Tuesday's backup deletes land/a, but Wednesday's builds on Monday's and doesn't mention it.
 fn disagreeing_week() -> Catalog {
@@ -91,7 +92,7 @@ test "each file that a backup's chain gives is either restored or named, and nev
   for backup in 0..nights.size {
     for folder in ["", "land/"] {
       request = Request { folder, date: march(31), backup, unavailable }
-      printed = texts(plan.restore_list(records, request, with_files: true)).join("\n")
+      printed = texts(restore_list.list_for(records, request, with_files: true)).join("\n")
       (restored, named) = printed.cut_text("\nLeft out (")
       for record in Record.all {
         is_given = record.path.starts_with(folder) and model.given_by_chain(backup).has(record)

@@ -1,11 +1,7 @@
-// Works out which volumes are needed to restore a folder, and words that as a list to print.
-import time { Date }
-import ./catalog { Catalog, File, Volume }
-import ./left_out
-import ./pick_list { Pick, Picks, picks_for }
+// Works out which volumes are needed to restore a folder.
+import ./catalog { File, Volume }
+import ./pick_list { picks_for }
 import ./recovery { Fate, Source, fate_of, pieces_of }
-import ./report_line { Line, part_heading }
-import ./stamp
 
 pub data Plan {
   // How many files can be restored as they stood, and the volumes that they're on.
@@ -164,252 +160,4 @@ pub fn picks_match_plan(
       picks.has(volume) == (plan.volumes.has(volume) or plan.older_volumes.has(volume))
     }
   )
-}
-
-pub data Request { folder: Str, date: Date, backup: Size, unavailable: read Set<Volume> }
-
-// `with_files` adds what to take from each volume, and changes no other line.
-pub fn restore_list(records: Catalog, request: Request, with_files: Bool = false) -> List<Line> {
-  // Each volume that the plan needs has a line, and so does each lost file.
-  spec planned = plan_for(records.files, request.folder, request.backup, request.unavailable)
-  claim every volume in planned.volumes { result.has(volume_line(volume, records)) }
-
-  claim every volume in planned.older_volumes { result.has(volume_line(volume, records)) }
-
-  claim every number in planned.lost { result.has(path_line(records.files[number])) }
-
-  // So does each offer, and so no older version's volumes are listed without its date.
-  claim every number in planned.lost {
-    file = records.files[number]
-    if fate_of(file, request.backup, request.unavailable) is :lost(_, some(older)) {
-      result.has(offer_line(file, older, records))
-    }
-  }
-
-  // Each file that's left out has a line too.
-  claim every number in left_out.files_in(records, request.folder, request.backup) {
-    result.has(path_line(records.files[number]))
-  }
-
-  plan = plan_for(records.files, request.folder, request.backup, request.unavailable)
-  picks = if with_files {
-    picks_for(records.files, request.folder, request.backup, request.unavailable)
-  } else {
-    Picks()
-  }
-
-  held = plan.recoverable + plan.lost.size
-  omitted = left_out.files_in(records, request.folder, request.backup)
-  var lines = heading("To restore", request, plan.recoverable, held, records)
-  add_left_out_count(edit lines, omitted.size)
-  add_volumes(edit lines, "Volumes needed", plan.volumes, picks, records)
-  more = plan.older_volumes.difference(plan.volumes)
-  if not more.is_empty() {
-    add_volumes(edit lines, "More volumes, for older versions", more, picks, records)
-  }
-
-  if not plan.lost.is_empty() { lines.append(part_heading("Lost files", plan.lost.size)) }
-
-  for done, number in plan.lost {
-    // The lines so far are kept.
-    invariant every volume in plan.volumes { lines.has(volume_line(volume, records)) }
-    invariant every volume in plan.older_volumes { lines.has(volume_line(volume, records)) }
-    invariant every named in plan.lost[..done] { lines.has(path_line(records.files[named])) }
-    invariant every named in plan.lost[..done] {
-      file = records.files[named]
-      if fate_of(file, request.backup, request.unavailable) is :lost(_, some(older)) {
-        lines.has(offer_line(file, older, records))
-      }
-    }
-
-    add_lost_file(edit lines, records.files[number], request, records)
-  }
-
-  add_left_out_files(edit lines, omitted, records)
-  lines
-}
-
-// Returns the lines that begin a restore list or a site report.
-pub fn heading(
-  title: Str,
-  request: Request,
-  recoverable: Int,
-  held: Int,
-  records: Catalog,
-) -> List<Line> {
-  backup = records.backups[request.backup]
-  marked = marks_text(request.unavailable, records)
-  [
-    :plain("{title} /{request.folder} as of {request.date}"),
-    :plain("Backup: {backup.name}, taken {stamp.format(backup.taken)}"),
-    :plain("Unavailable: {if marked.is_empty() { "none" } else { marked }}"),
-    :plain("Recoverable: {recoverable.with_commas()} of {held.with_noun("file")}"),
-  ]
-}
-
-// This ends the heading of a restore list or a site report.
-pub fn add_left_out_count(edit lines: List<Line>, count: Size) {
-  if count > 0 {
-    lines.push(:plain("Left out, because listings disagree: {count.with_noun("file")}"))
-  }
-}
-
-// This is the last part of a restore list or a site report.
-pub fn add_left_out_files(edit lines: List<Line>, omitted: [Size], records: Catalog) {
-  claim every line in old lines { lines.has(line) }
-  claim every number in omitted { lines.has(path_line(records.files[number])) }
-
-  if omitted.is_empty() { return }
-  lines.append(part_heading("Left out", omitted.size))
-  lines.append(omitted.map(number => path_line(records.files[number])))
-}
-
-fn add_volumes(
-  edit lines: List<Line>,
-  title: Str,
-  volumes: Set<Volume>,
-  picks: Picks,
-  records: Catalog,
-) {
-  require every volume in volumes { 0 <= Int(volume) < records.volumes.size }
-  claim every line in old lines { lines.has(line) }
-  claim every volume in volumes { lines.has(volume_line(volume, records)) }
-
-  lines.append(part_heading(title, volumes.size))
-  sorted = volumes.keys().sorted()
-  known = records.sites else {
-    for volume in sorted { add_volume(edit lines, volume, picks, records) }
-    return
-  }
-
-  for position, site in known.all {
-    invariant every volume in volumes {
-      if known.places.get(Int(volume)) is some(place) and place < position {
-        lines.has(volume_line(volume, records))
-      }
-    }
-
-    here = sorted.filter(volume => known.place_of(volume) == position)
-    if not here.is_empty() {
-      lines.push(:plain("  {site.name} ({here.size.with_commas()}):"))
-    }
-
-    for volume in here { add_volume(edit lines, volume, picks, records) }
-  }
-
-  // Each of the catalog's volumes is at one of those sites.
-  prove known.places.size == records.volumes.size
-}
-
-fn add_volume(edit lines: List<Line>, volume: Volume, picks: Picks, records: Catalog) {
-  claim every line in old lines { lines.has(line) }
-  claim lines.has(volume_line(volume, records))
-
-  // The volume's line is followed by one for each of its picks, and nothing else is added.
-  claim lines[..(old lines).size] == old lines
-  claim lines[(old lines).size] == volume_line(volume, records)
-  claim match picks.get(volume) {
-    some(here) => lines[(old lines).size + 1..] == here.map(pick => pick_line(pick, records))
-    none => lines.size == (old lines).size + 1
-  }
-
-  lines.push(volume_line(volume, records))
-  if picks.get(volume) is some(here) { lines.append(here.map(pick => pick_line(pick, records))) }
-}
-
-fn volume_indent(records: Catalog) -> Str {
-  if records.sites is none { "  " } else { "    " }
-}
-
-fn volume_line(volume: Volume, records: Catalog) -> Line {
-  :plain("{volume_indent(records)}{records.volume_name(volume)}")
-}
-
-// An older version may be among current files, where a bare path would pass for the lost version.
-fn pick_line(pick: Pick, records: Catalog) -> Line {
-  spec picked = records.files[pick.file]
-  spec version = picked.versions[pick.source.version]
-  claim match result {
-    :plain(text) =>
-      not pick.is_older and text.starts_with("{volume_indent(records)}  /{picked.path}")
-    :older(_, modified, text) => pick.is_older
-      and modified == version.content.modified
-      and text.starts_with("older version of /{picked.path}")
-  }
-
-  // A volume may have other versions of the file, so the line says which backup stored this one.
-  claim if result is :plain(text) | :older(_, _, text) {
-    text.ends_with("  in backup {records.backups[version.copies[pick.source.stored].backup].name}")
-  }
-
-  file = records.files[pick.file]
-  stored = file.versions[pick.source.version].copies[pick.source.stored]
-  var words = "/{file.path}"
-  if stored.pieces.size > 1 {
-    words.add("  (piece {pick.piece + 1} of {stored.pieces.size})")
-  }
-
-  words.add("  in backup {records.backups[stored.backup].name}")
-
-  indent = "{volume_indent(records)}  "
-  if not pick.is_older { return :plain(indent + words) }
-  :older(
-    indent.size,
-    file.versions[pick.source.version].content.modified,
-    "older version of {words}",
-  )
-}
-
-pub fn path_line(file: File) -> Line { :plain("  /{file.path}") }
-
-pub fn offer_line(file: File, older: Source, records: Catalog) -> Line {
-  claim result is :older(_, modified, words)
-    and modified == file.versions[older.version].content.modified
-    and words.ends_with(records.volume_names(pieces_of(file, older)))
-
-  volumes = records.volume_names(pieces_of(file, older))
-  :older(4, file.versions[older.version].content.modified, "older version, offered from {volumes}")
-}
-
-fn add_lost_file(edit lines: List<Line>, file: File, request: Request, records: Catalog) {
-  claim every line in old lines { lines.has(line) }
-  claim lines.has(path_line(file))
-  claim if fate_of(file, request.backup, request.unavailable) is :lost(_, some(offered)) {
-    lines.has(offer_line(file, offered, records))
-  }
-
-  :lost(version, older) = fate_of(file, request.backup, request.unavailable) else {
-    panic("a plan names only files that are lost")
-  }
-
-  loss = loss_text(file.versions[version], request.backup, request.unavailable, records)
-  lines.push(path_line(file))
-  lines.push(:plain("    {loss}"))
-  if older is some(source) { lines.push(offer_line(file, source, records)) }
-}
-
-// Names the sites that are wholly marked, and then the other marked volumes.
-pub fn marks_text(unavailable: Set<Volume>, records: Catalog) -> Text {
-  var names = List<Text>(), others = unavailable.keys()
-  if records.sites is some(known) {
-    is_gone = known.all.map(site => site.is_all_marked(unavailable))
-    for position, site in known.all {
-      if is_gone[position] { names.push("all of {site.name}") }
-    }
-
-    others.retain(volume => not is_gone[known.place_of(volume)])
-  }
-
-  if not others.is_empty() { names.push(records.volume_names(others.sorted())) }
-  names.join(", ")
-}
-
-pub fn loss_text(
-  version: catalog.Version,
-  backup: Size,
-  unavailable: Set<Volume>,
-  records: Catalog,
-) -> Text {
-  missing = records.volume_names(recovery.missing_volumes(version, backup, unavailable))
-  "{stamp.format(version.content.modified)}  lost without {missing}"
 }

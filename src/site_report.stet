@@ -2,8 +2,8 @@
 import ./catalog { Catalog, File }
 import ./dependence { needed_sites }
 import ./left_out
-import ./plan { Request, path_line }
 import ./recovery { Source, fate_of, pieces_of }
+import ./report { Request, path_line }
 import ./report_line { Line, part_heading }
 import ./sites { Site }
 
@@ -72,15 +72,15 @@ pub fn report_for(records: Catalog, request: Request) -> List<Line> {
 
   survey = survey_of(records, request)
   omitted = left_out.files_in(records, request.folder, request.backup)
-  var lines = plan.heading("Sites for", request, survey.recoverable, survey.held, records)
+  var lines = report.heading("Sites for", request, survey.recoverable, survey.held, records)
   total = survey.held.with_noun("file")
   lines.push(:plain("Safe from the loss of any one site: {survey.safe.with_commas()} of {total}"))
-  plan.add_left_out_count(edit lines, omitted.size)
+  report.add_left_out_count(edit lines, omitted.size)
   for position, dependents in survey.dependents {
     add_site(edit lines, records.site(position), dependents, request, records)
   }
 
-  plan.add_left_out_files(edit lines, omitted, records)
+  report.add_left_out_files(edit lines, omitted, records)
   lines
 }
 

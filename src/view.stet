@@ -9,10 +9,10 @@ import extra/tui { Run, Style }
 import ./app { App }
 import ./catalog { Catalog, Volume }
 import ./names
-import ./plan
 import ./recovery { Fate }
 import ./stamp
 import ./tree
+import ./wording
 
 part view_dates, view_filter, view_print, view_tree, view_versions, view_volumes
 

@@ -2,8 +2,9 @@
 // screen closes.
 part of view
 
-import ./plan { Request }
+import ./report { Request }
 import ./report_line { Line }
+import ./restore_list
 import ./site_report
 
 type Printout { title: Text, lines: Frozen<List<Line>> }
@@ -12,7 +13,7 @@ fn print_keys(edit screen: Screen, records: Catalog) {
   for (key, with_files) in [('p', false), ('f', true)] {
     if screen.app.backup is some(backup) and ui.is_pressed(:char(key)) {
       request = request_at(screen.app, backup)
-      screen.choose("Restore list", plan.restore_list(records, request, with_files))
+      screen.choose("Restore list", restore_list.list_for(records, request, with_files))
     }
   }
 

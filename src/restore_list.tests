@@ -12,7 +12,7 @@ fn printed(
 ) -> Text {
   unavailable = volumes_named(records, names)
   request = Request { folder, date: march(20), backup, unavailable }
-  report_line.texts(restore_list(records, request, with_files)).join("\n")
+  report_line.texts(list_for(records, request, with_files)).join("\n")
 }
 
 test "a folder needs the volumes of its own files, as they stood" {
