@@ -18,17 +18,17 @@ pub fn heading(
   backup = records.backups[request.backup]
   marked = marks_text(request.unavailable, records)
   [
-    :plain("{title} /{request.folder} as of {request.date}"),
-    :plain("Backup: {backup.name}, taken {stamp.format(backup.taken)}"),
-    :plain("Unavailable: {if marked.is_empty() { "none" } else { marked }}"),
-    :plain("Recoverable: {recoverable.with_commas()} of {held.with_noun("file")}"),
+    Line { words: "{title} /{request.folder} as of {request.date}" },
+    Line { words: "Backup: {backup.name}, taken {stamp.format(backup.taken)}" },
+    Line { words: "Unavailable: {if marked.is_empty() { "none" } else { marked }}" },
+    Line { words: "Recoverable: {recoverable.with_commas()} of {held.with_noun("file")}" },
   ]
 }
 
 // This ends the heading of a restore list or a site report.
 pub fn add_left_out_count(edit lines: List<Line>, count: Size) {
   if count > 0 {
-    lines.push(:plain("Left out, because listings disagree: {count.with_noun("file")}"))
+    lines.push(Line { words: "Left out, because listings disagree: {count.with_noun("file")}" })
   }
 }
 
@@ -42,4 +42,4 @@ pub fn add_left_out_files(edit lines: List<Line>, omitted: [Size], records: Cata
   lines.append(omitted.map(number => path_line(records.files[number])))
 }
 
-pub fn path_line(file: File) -> Line { :plain("  /{file.path}") }
+pub fn path_line(file: File) -> Line { Line { depth: 1, words: "/{file.path}" } }

@@ -3,37 +3,54 @@ import printf
 import time
 import ./stamp
 
-// A line about an older version holds that version's date apart from its words, so that the screen
-// can keep the date in view.
-pub type Line = plain(Text) | older(indent: Size, modified: Moment, words: Text)
+pub data Line {
+  // How many levels the line is indented.
+  depth: Size = 0,
+  // A line about an older version holds that version's date apart from its words, so that the
+  // screen can keep the date in view.
+  older_date: Moment? = none,
+  words: Text,
+}
+
+const indent = "  "
+
+pub fn Line.at_depth(take self, depth: Size) -> Line { Line { ..self, depth } }
 
 // Names come from the folder, so their control characters are replaced.
 pub fn Line.text(self) -> Text {
+  claim result.starts_with(indent.repeat(@depth))
+
   // The date comes first, so that a narrow screen can't cut it off and leave the rest.
-  claim if self is :older(indent, modified, _) {
-    result.starts_with("{" ".repeat(indent)}{stamp.format(modified)}")
+  claim if @older_date is some(modified) {
+    result.starts_with("{indent.repeat(@depth)}{stamp.format(modified)}")
   }
 
-  claim if self is :plain(words) | :older(_, _, words) {
-    result.ends_with(printf.replace_control_chars(words))
-  }
+  claim result.ends_with(printf.replace_control_chars(@words))
 
-  match self {
-    :plain(words) => printf.replace_control_chars(words)
-    :older(indent, modified, words) =>
-      "{" ".repeat(indent)}{stamp.format(modified)}  {printf.replace_control_chars(words)}"
-  }
+  var text = indent.repeat(@depth)
+  if @older_date is some(modified) { text.add("{stamp.format(modified)}  ") }
+  text + printf.replace_control_chars(@words)
 }
 
 // Returns the beginning of an older version's line, up to the time of day.
 pub fn Line.through_day(self) -> Text? {
-  :older(indent, modified, _) = self else return none
-  "{" ".repeat(indent)}{time.date(modified)} "
+  day = time.date(try @older_date)
+  "{indent.repeat(@depth)}{day} "
 }
 
 pub fn texts(lines: [Line]) -> List<Text> { lines.map(line => line.text()) }
 
 // Returns the lines that begin a part with this many items.
 pub fn part_heading(title: Str, count: Size) -> List<Line> {
-  [:plain(""), :plain("{title} ({count.with_commas()}):")]
+  [Line { words: "" }, heading_line(title, count)]
 }
+
+pub fn heading_line(title: Str, count: Size) -> Line {
+  claim result.looks_like_heading()
+
+  Line { words: "{title} ({count.with_commas()}):" }
+}
+
+// Print has no bold, so a heading is known by the count and colon that end it, and the screen goes
+// by the same sign. A name that happens to end that way looks like a heading in both.
+pub fn Line.looks_like_heading(self) -> Bool { @words.ends_with("):") }

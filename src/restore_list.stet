@@ -5,7 +5,7 @@ import ./pick_list { Pick, Picks, picks_for }
 import ./plan { plan_for }
 import ./recovery { fate_of }
 import ./report { Request, path_line }
-import ./report_line { Line, part_heading }
+import ./report_line { Line, heading_line, part_heading }
 import ./wording { loss_text, offer_line }
 
 // `with_files` adds what to take from each volume, and changes no other line.
@@ -22,7 +22,7 @@ pub fn list_for(records: Catalog, request: Request, with_files: Bool = false) ->
   claim every number in planned.lost {
     file = records.files[number]
     if fate_of(file, request.backup, request.unavailable) is :lost(_, some(older)) {
-      result.has(offer_line(file, older, records))
+      result.has(offer_line(:actual, file, older, records).at_depth(2))
     }
   }
 
@@ -58,7 +58,7 @@ pub fn list_for(records: Catalog, request: Request, with_files: Bool = false) ->
     invariant every named in plan.lost[..done] {
       file = records.files[named]
       if fate_of(file, request.backup, request.unavailable) is :lost(_, some(older)) {
-        lines.has(offer_line(file, older, records))
+        lines.has(offer_line(:actual, file, older, records).at_depth(2))
       }
     }
 
@@ -95,9 +95,7 @@ fn add_volumes(
     }
 
     here = sorted.filter(volume => known.place_of(volume) == position)
-    if not here.is_empty() {
-      lines.push(:plain("  {site.name} ({here.size.with_commas()}):"))
-    }
+    if not here.is_empty() { lines.push(heading_line(site.name, here.size).at_depth(1)) }
 
     for volume in here { add_volume(edit lines, volume, picks, records) }
   }
@@ -122,30 +120,31 @@ fn add_volume(edit lines: List<Line>, volume: Volume, picks: Picks, records: Cat
   if picks.get(volume) is some(here) { lines.append(here.map(pick => pick_line(pick, records))) }
 }
 
-fn volume_indent(records: Catalog) -> Str {
-  if records.sites is none { "  " } else { "    " }
+// With a register, a volume is under its site's heading.
+fn volume_depth(records: Catalog) -> Size {
+  if records.sites is none { 1 } else { 2 }
 }
 
 fn volume_line(volume: Volume, records: Catalog) -> Line {
-  :plain("{volume_indent(records)}{records.volume_name(volume)}")
+  Line { depth: volume_depth(records), words: records.volume_name(volume) }
 }
 
 // An older version may be among current files, where a bare path would pass for the lost version.
 fn pick_line(pick: Pick, records: Catalog) -> Line {
   spec picked = records.files[pick.file]
   spec version = picked.versions[pick.source.version]
-  claim match result {
-    :plain(text) =>
-      not pick.is_older and text.starts_with("{volume_indent(records)}  /{picked.path}")
-    :older(_, modified, text) => pick.is_older
-      and modified == version.content.modified
-      and text.starts_with("older version of /{picked.path}")
+  claim result.depth == volume_depth(records) + 1
+  claim if pick.is_older {
+    result.older_date == version.content.modified
+      and result.words.starts_with("older version of /{picked.path}")
+  } else {
+    result.older_date is none and result.words.starts_with("/{picked.path}")
   }
 
   // A volume may have other versions of the file, so the line says which backup stored this one.
-  claim if result is :plain(text) | :older(_, _, text) {
-    text.ends_with("  in backup {records.backups[version.copies[pick.source.stored].backup].name}")
-  }
+  claim result.words.ends_with(
+    "  in backup {records.backups[version.copies[pick.source.stored].backup].name}"
+  )
 
   file = records.files[pick.file]
   stored = file.versions[pick.source.version].copies[pick.source.stored]
@@ -156,20 +155,17 @@ fn pick_line(pick: Pick, records: Catalog) -> Line {
 
   words.add("  in backup {records.backups[stored.backup].name}")
 
-  indent = "{volume_indent(records)}  "
-  if not pick.is_older { return :plain(indent + words) }
-  :older(
-    indent.size,
-    file.versions[pick.source.version].content.modified,
-    "older version of {words}",
-  )
+  depth = volume_depth(records) + 1
+  if not pick.is_older { return Line { depth, words } }
+  older_date = file.versions[pick.source.version].content.modified
+  Line { depth, older_date, words: "older version of {words}" }
 }
 
 fn add_lost_file(edit lines: List<Line>, file: File, request: Request, records: Catalog) {
   claim every line in old lines { lines.has(line) }
   claim lines.has(path_line(file))
   claim if fate_of(file, request.backup, request.unavailable) is :lost(_, some(offered)) {
-    lines.has(offer_line(file, offered, records))
+    lines.has(offer_line(:actual, file, offered, records).at_depth(2))
   }
 
   :lost(version, older) = fate_of(file, request.backup, request.unavailable) else {
@@ -178,6 +174,8 @@ fn add_lost_file(edit lines: List<Line>, file: File, request: Request, records: 
 
   loss = loss_text(file.versions[version], request.backup, request.unavailable, records)
   lines.push(path_line(file))
-  lines.push(:plain("    {loss}"))
-  if older is some(source) { lines.push(offer_line(file, source, records)) }
+  lines.push(Line { depth: 2, words: loss })
+  if older is some(source) {
+    lines.push(offer_line(:actual, file, source, records).at_depth(2))
+  }
 }

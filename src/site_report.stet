@@ -2,10 +2,11 @@
 import ./catalog { Catalog, File }
 import ./dependence { needed_sites }
 import ./left_out
-import ./recovery { Source, fate_of, pieces_of }
+import ./recovery { fate_of }
 import ./report { Request, path_line }
 import ./report_line { Line, part_heading }
 import ./sites { Site }
+import ./wording { offer_line }
 
 // `dependents` has a list for each site, with the positions of the files that depend on it.
 data Survey { held: Int = 0, recoverable: Int = 0, safe: Int = 0, dependents: List<List<Size>> }
@@ -74,7 +75,10 @@ pub fn report_for(records: Catalog, request: Request) -> List<Line> {
   omitted = left_out.files_in(records, request.folder, request.backup)
   var lines = report.heading("Sites for", request, survey.recoverable, survey.held, records)
   total = survey.held.with_noun("file")
-  lines.push(:plain("Safe from the loss of any one site: {survey.safe.with_commas()} of {total}"))
+  lines.push(Line {
+    words: "Safe from the loss of any one site: {survey.safe.with_commas()} of {total}",
+  })
+
   report.add_left_out_count(edit lines, omitted.size)
   for position, dependents in survey.dependents {
     add_site(edit lines, records.site(position), dependents, request, records)
@@ -99,7 +103,7 @@ fn add_site(
   claim every number in dependents {
     file = records.files[number]
     if fate_of(file, request.backup, site.added_to(request.unavailable)) is :lost(_, some(older)) {
-      lines[(old lines).size..].has(would_offer_line(file, older, records))
+      lines[(old lines).size..].has(offer_line(:possible, file, older, records).at_depth(2))
     }
   }
 
@@ -110,17 +114,7 @@ fn add_site(
     file = records.files[number]
     lines.push(path_line(file))
     if fate_of(file, request.backup, without_site) is :lost(_, some(older)) {
-      lines.push(would_offer_line(file, older, records))
+      lines.push(offer_line(:possible, file, older, records).at_depth(2))
     }
   }
-}
-
-fn would_offer_line(file: File, older: Source, records: Catalog) -> Line {
-  claim result is :older(_, date, words)
-    and date == file.versions[older.version].content.modified
-    and words.ends_with(records.volume_names(pieces_of(file, older)))
-
-  modified = file.versions[older.version].content.modified
-  volumes = records.volume_names(pieces_of(file, older))
-  :older(4, modified, "older version, would be offered from {volumes}")
 }

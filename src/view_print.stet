@@ -72,7 +72,7 @@ const min_room_after_day = 12
 fn printout_line(line: Line, is_title: Bool, width: Int) {
   text = line.text()
   lead = line.through_day()
-    else return ui.text(text, style: Style { bold: is_title or text.ends_with("):") })
+    else return ui.text(text, style: Style { bold: is_title or line.looks_like_heading() })
 
   room = width - lead.size
   if room < min_room_after_day { return ui.text(text) }

@@ -159,7 +159,7 @@ fn file_details(number: Size, app: App, records: Catalog) {
   backup = app.backup else panic("a file is shown only at a backup")
   ui.label(wording.loss_text(version, backup, app.unavailable, records), style: bad)
   :lost(_, some(older)) = fate else return ui.label("No older version can be recovered.")
-  ui.label(wording.offer_line(file, older, records).text().trim_start(), style: warning)
+  ui.label(wording.offer_line(:actual, file, older, records).text(), style: warning)
 }
 
 fn site_verdict(needed: [Size], records: Catalog) -> Run {

@@ -30,11 +30,19 @@ pub fn loss_text(
   "{stamp.format(version.content.modified)}  lost without {missing}"
 }
 
-pub fn offer_line(file: File, older: Source, records: Catalog) -> Line {
-  claim result is :older(_, modified, words)
-    and modified == file.versions[older.version].content.modified
-    and words.ends_with(records.volume_names(pieces_of(file, older)))
+// Whether an older version is offered with the marks as they are, or only if a site were lost too.
+pub table Offer | words: Str {
+  actual        | "offered"
+  possible      | "would be offered"
+}
+
+pub fn offer_line(offer: Offer, file: File, older: Source, records: Catalog) -> Line {
+  claim result.older_date == file.versions[older.version].content.modified
+  claim result.words.ends_with(records.volume_names(pieces_of(file, older)))
 
   volumes = records.volume_names(pieces_of(file, older))
-  :older(4, file.versions[older.version].content.modified, "older version, offered from {volumes}")
+  Line {
+    older_date: file.versions[older.version].content.modified,
+    words: "older version, {offer.words} from {volumes}",
+  }
 }
