@@ -38,10 +38,7 @@ pub fn list_for(records: Catalog, request: Request, with_files: Bool = false) ->
     Picks()
   }
 
-  held = plan.recoverable + plan.lost.size
-  omitted = left_out.files_in(records, request.folder, request.backup)
-  var lines = report.heading("To restore", request, plan.recoverable, held, records)
-  report.add_left_out_count(edit lines, omitted.size)
+  var lines = List<Line>()
   add_volumes(edit lines, "Volumes needed", plan.volumes, picks, records)
   more = plan.older_volumes.difference(plan.volumes)
   if not more.is_empty() {
@@ -65,8 +62,9 @@ pub fn list_for(records: Catalog, request: Request, with_files: Bool = false) ->
     add_lost_file(edit lines, records.files[number], request, records)
   }
 
-  report.add_left_out_files(edit lines, omitted, records)
-  lines
+  held = plan.recoverable + plan.lost.size
+  top = report.top_lines("To restore", request, plan.recoverable, held, records)
+  report.assemble(top, lines, request, records)
 }
 
 fn add_volumes(

@@ -72,20 +72,15 @@ pub fn report_for(records: Catalog, request: Request) -> List<Line> {
   }
 
   survey = survey_of(records, request)
-  omitted = left_out.files_in(records, request.folder, request.backup)
-  var lines = report.heading("Sites for", request, survey.recoverable, survey.held, records)
-  total = survey.held.with_noun("file")
-  lines.push(Line {
-    words: "Safe from the loss of any one site: {survey.safe.with_commas()} of {total}",
-  })
-
-  report.add_left_out_count(edit lines, omitted.size)
+  var lines = List<Line>()
   for position, dependents in survey.dependents {
     add_site(edit lines, records.site(position), dependents, request, records)
   }
 
-  report.add_left_out_files(edit lines, omitted, records)
-  lines
+  var top = report.top_lines("Sites for", request, survey.recoverable, survey.held, records)
+  safe = "{survey.safe.with_commas()} of {survey.held.with_noun("file")}"
+  top.push(Line { words: "Safe from the loss of any one site: {safe}" })
+  report.assemble(top, lines, request, records)
 }
 
 fn add_site(
