@@ -27,9 +27,8 @@ pub fn Line.text(self) -> Text {
 
   claim result.ends_with(printf.replace_control_chars(@words))
 
-  var text = indent.repeat(@depth)
-  if @older_date is some(modified) { text.add("{stamp.format(modified)}  ") }
-  text + printf.replace_control_chars(@words)
+  date: Text = if @older_date is some(modified) { "{stamp.format(modified)}  " } else { "" }
+  "{indent.repeat(@depth)}{date}{printf.replace_control_chars(@words)}"
 }
 
 // Returns the beginning of an older version's line, up to the time of day.
@@ -37,8 +36,6 @@ pub fn Line.through_day(self) -> Text? {
   day = time.date(try @older_date)
   "{indent.repeat(@depth)}{day} "
 }
-
-pub fn texts(lines: [Line]) -> List<Text> { lines.map(line => line.text()) }
 
 // Returns the lines that begin a part with this many items.
 pub fn part_heading(title: Str, count: Size) -> List<Line> {

@@ -146,13 +146,9 @@ fn pick_line(pick: Pick, records: Catalog) -> Line {
 
   file = records.files[pick.file]
   stored = file.versions[pick.source.version].copies[pick.source.stored]
-  var words = "/{file.path}"
-  if stored.pieces.size > 1 {
-    words.add("  (piece {pick.piece + 1} of {stored.pieces.size})")
-  }
-
-  words.add("  in backup {records.backups[stored.backup].name}")
-
+  count = stored.pieces.size
+  piece: Text = if count > 1 { "  (piece {pick.piece + 1} of {count})" } else { "" }
+  words = "/{file.path}{piece}  in backup {records.backups[stored.backup].name}"
   depth = volume_depth(records) + 1
   if not pick.is_older { return Line { depth, words } }
   older_date = file.versions[pick.source.version].content.modified

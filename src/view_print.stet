@@ -42,7 +42,16 @@ fn Screen.choose(edit self, title: Str, take lines: List<Line>) {
 
 // Returns each list and report that was chosen, with a blank line between them.
 pub fn Screen.printout(self) -> Text {
-  @chosen.map(printout => report_line.texts(printout.lines).join("\n") + "\n").join("\n")
+  var text = ""
+  for number, printout in @chosen {
+    if number > 0 { text.push('\n') }
+    for line in printout.lines {
+      text.add(line.text())
+      text.push('\n')
+    }
+  }
+
+  text
 }
 
 const scroll_bar_width = 1

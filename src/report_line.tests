@@ -1,0 +1,1 @@
+pub fn texts(lines: [Line]) -> List<Text> { lines.map(line => line.text()) }
