@@ -3,17 +3,16 @@ import ./catalog { Catalog }
 import ./fixtures {
   catalog_of, file_line, find_volume, march, sample, three_sites, weekday, with_register,
 }
-import ./keyboard { Browser, down, escape, home, right }
+import ./keyboard { Browser, down, escape, right, to_land }
 import ./model { Model, Night, Record, Tape }
 import ./report { Request }
 import ./report_line { texts }
 import ./restore_list
 
-const to_land = "{home}{down.repeat(4)}"
-
 // Types each group of keys in turn, and returns what's printed. The last has to quit.
-fn printed_after(take records: Catalog, groups: [Str]) -> Text {
+fn printed_after(take records: Catalog, groups: [Str], marked: [Str] = []) -> Text {
   var browser = Browser(records)
+  browser.mark(marked)
   for keys in groups { _ = browser.press(keys) }
   expect browser.session.has_quit()
   browser.screen.printout()
@@ -72,12 +71,11 @@ test "a piece's line names the backup that stored the copy to take" {
     weekday("tue", "mon", [file_line("a", 2, "B")]),
     weekday("wed", none, [file_line("a", 2, "A")]),
   ])
-  (keys, ending) = each(
-    ("[", "  B\n    /a  in backup tue\n"),
-    ("[v{down} v", "  A\n    /a  in backup wed\n"),
-    ("[[", "  A\n    /a  in backup mon\n"),
-  )
-  expect printed_after(records, [keys, "fq"]).ends_with("Volumes needed (1):\n{ending}")
+  heading = "Volumes needed (1):\n"
+  expect printed_after(records, ["[fq"]).ends_with("{heading}  B\n    /a  in backup tue\n")
+  expect printed_after(records, ["[[fq"]).ends_with("{heading}  A\n    /a  in backup mon\n")
+  expect printed_after(records, ["[fq"], marked: ["B"])
+    .ends_with("{heading}  A\n    /a  in backup wed\n")
 }
 
 test "a site that goes by a line's backup finds that piece of the right version on that volume" (
@@ -107,8 +105,8 @@ test "a site that goes by a line's backup finds that piece of the right version 
 }
 
 test "the files follow the marks, and one with nothing to offer is under no volume" {
-  marks = "v{down.repeat(3)} {down.repeat(6)} v"
-  expect printed_after(sample(), [marks, "{to_land}{right}{down}{down}fq"]) == """
+  to_deeds = "{to_land}{right}{down}{down}"
+  expect printed_after(sample(), ["{to_deeds}fq"], marked: ["LUX-04", "TALLINN-04"]) == """
     To restore /land/deeds/ as of 2026-04-05
     Backup: weekly-0405, taken 2026-04-05 02:00
     Unavailable: LUX-04, TALLINN-04
@@ -129,7 +127,7 @@ test "the files follow the marks, and one with nothing to offer is under no volu
 }
 
 test "an older version's line begins with its date" {
-  expect printed_after(sample(), ["v{down.repeat(3)} v", "{to_land}fq"]) == """
+  expect printed_after(sample(), ["{to_land}fq"], marked: ["LUX-04"]) == """
     To restore /land/ as of 2026-04-05
     Backup: weekly-0405, taken 2026-04-05 02:00
     Unavailable: LUX-04

@@ -6,17 +6,20 @@ import ./register
 
 pub fn march(day: Int) -> Date { Date.of(2026, 3, day) else panic("March has that day") }
 
+fn listing_text(name: Str, taken: Str, base: Text?, lines: [Text]) -> Text {
+  kind = if base is some(earlier) { "changes-since {earlier}" } else { "complete" }
+  "backup {name}\ntaken {taken}\n{kind}\n{lines.join("\n")}\nend\n"
+}
+
 // The backup is called d1, d2 and so on, after its day.
 pub fn listing_on(day: Int, base: Int?, lines: [Text]) -> Text {
-  kind = if base is some(earlier) { "changes-since d{earlier}" } else { "complete" }
-  "backup d{day}\ntaken {march(day)}T22:00\n{kind}\n{lines.join("\n")}\nend\n"
+  listing_text("d{day}", "{march(day)}T22:00", base.map(earlier => "d{earlier}"), lines)
 }
 
 // The backups mon to fri are from the 2nd to the 6th.
-pub fn weekday(name: Str, base: Str?, lines: [Text]) -> Text {
+pub fn weekday(name: Str, base: Text?, lines: [Text]) -> Text {
   position = ["mon", "tue", "wed", "thu", "fri"].find(name) else panic("{name} isn't a weekday")
-  kind = if base is some(earlier) { "changes-since {earlier}" } else { "complete" }
-  "backup {name}\ntaken {march(position + 2)}T02:00\n{kind}\n{lines.join("\n")}\nend\n"
+  listing_text(name, "{march(position + 2)}T02:00", base, lines)
 }
 
 pub fn file_line(path: Str, day: Int, volumes: Str) -> Text {
@@ -97,6 +100,6 @@ pub fn numbered_listing() -> Text {
     "T-1 {judgment}",
   ]
 
-  lines = files.map(file => "file 2026-02-01T09:00 100 sum {file}\n").join("")
-  "backup full\ntaken 2026-03-01T02:00\ncomplete\n{lines}end\n"
+  lines = files.map(file => "file 2026-02-01T09:00 100 sum {file}")
+  listing_text("full", "2026-03-01T02:00", none, lines)
 }

@@ -13,6 +13,10 @@ pub const home = "\x1b[H"
 pub const end_key = "\x1b[F"
 pub const escape = "\x1b"
 
+// These select land/ in the fixtures' sample, and land/map.tif in their island.
+pub const to_land = "{home}{down.repeat(4)}"
+pub const to_map = "{down}{down}{right}{down}{down}"
+
 pub data Browser { records: Catalog, screen: Screen, session: ui.Session }
 
 pub fn Browser.new(take records: Catalog, size: (Int, Int) = (80, 24)) -> Browser {
@@ -29,6 +33,38 @@ pub fn Browser.draw(edit self) -> tui.Frame {
 pub fn Browser.press(edit self, keys: Str) -> Text {
   @session.send_keys(keys, uses_alt: false)
   @draw().text().lines().map(squeezed).join("\n")
+}
+
+// Opens the panel, toggles each of these sites or volumes, and closes the panel again.
+pub fn Browser.mark(edit self, names: [Str]) {
+  if names.is_empty() { return }
+  _ = @press("v")
+  for name in names { _ = @toggle(name) }
+  _ = @press("v")
+}
+
+// Presses Space on this site or volume in the open panel, and returns the screen.
+pub fn Browser.toggle(edit self, name: Str) -> Text { @press(keys_in_panel(@records, name) + " ") }
+
+// Returns the keys that go to this site or volume in the panel. They close each site that they
+// pass.
+fn keys_in_panel(records: Catalog, name: Str) -> Text {
+  known = records.sites else {
+    row = records.volumes.find(name) else panic("there's no volume {name}")
+    return home + down.repeat(row)
+  }
+
+  var keys = Text(home)
+  for site in known.all {
+    if site.name == name { return keys }
+    if site.volumes.find_where(volume => records.volume_name(volume) == name) is some(row) {
+      return keys + right + down.repeat(row + 1)
+    }
+
+    keys.add(left + down)
+  }
+
+  panic("there's no site or volume {name}")
 }
 
 pub fn Browser.selected_path(self) -> Str { @screen.app.selected_row().path }

@@ -54,7 +54,9 @@ test "another folder's list doesn't mention it" {
 test "the screen counts it at just the backups whose own chains give it" {
   var browser = Browser(disagreeing_week(), each((80, 24), (40, 12)))
   day = each(1..7)
-  shown = browser.press("d2026-03-0{day}\r" + each("", down, "l", "v "))
+  key = each("", down, "l", "v")
+  var shown = browser.press("d2026-03-0{day}\r{key}")
+  if key == "v" { shown = browser.toggle("A") }
   expect if day is 4 | 5 {
     shown.contains("1 file is left out")
   } else {

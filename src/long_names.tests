@@ -23,7 +23,7 @@ test "volumes that differ at the end can be told apart, and so can the files tha
   expect browser.lines_in("Volumes")
     == ["[ ] T-1", "[ ] TALLINN-…SSY-0412", "[ ] TALLINN-…SSY-0413"]
 
-  shown = browser.press("{down}{down} ")
+  shown = browser.toggle("TALLINN-DATA-EMBASSY-0413")
   expect shown.contains("[✗] TALLINN-…SSY-0413")
   expect shown.contains("0412.pdf recoverable") and shown.contains("0413.pdf lost")
 }
@@ -214,7 +214,8 @@ test "a path too long for the dialog scrolls with the copies, and leaves the ver
 
 test "a long name doesn't part an offer from its date, at any width" {
   var browser = browser_of(judgment, (each(1..100), 24))
-  shown = browser.press("[v{down} v//\r{down.repeat(7)}" + each("", "v", "\r"))
+  browser.mark(["TALLINN-DATA-EMBASSY-0413"])
+  shown = browser.press("[//\r{down.repeat(7)}" + each("", "v", "\r"))
   expect browser.screen.app.fates[0] is :lost(_, some(_))
   for line in shown.lines() {
     if ["offer", "older v", "older,"].any(part => line.contains(part)) {

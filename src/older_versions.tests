@@ -41,7 +41,8 @@ fn check_shown_only_with_date(part: Str, screens: [Text]) {
 test "a long path of an older version is never in view without its date" {
   records = with_two_versions("land/deeds/northern district/2026/conveyance north-0412.pdf")
   var browser = Browser(records, each((80, 24), (40, 12)))
-  _ = browser.press("v{down} vf")
+  browser.mark(["B"])
+  _ = browser.press("f")
   screens = try above_lost_files(scrolled(edit browser))
   for part in ["land", "deeds", "northern", "district", "2026/", "conveyance", "0412", "pdf"] {
     check_shown_only_with_date(part, screens)
@@ -108,7 +109,8 @@ test "any older version's path can all be read, and none of it is in view withou
 
   records = with_two_versions(path, precision.time, files_after: height)
   var browser = Browser(if has_register { with_register(records, two_sites) } else { records })
-  _ = browser.press("v{down} vf")
+  browser.mark(["B"])
+  _ = browser.press("f")
   browser.session.resize((width, height))
   screens = try above_lost_files(scrolled(edit browser))
   for part in parts { check_shown_only_with_date(part, screens) }

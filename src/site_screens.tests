@@ -1,6 +1,6 @@
 // What the browser shows and prints when the folder has a register. Most of these use the sample.
 import ./fixtures { catalog_of, file_line, listing_on, sample, three_sites, with_register }
-import ./keyboard { Browser, down, escape, home, left, right, up }
+import ./keyboard { Browser, down, escape, home, left, right, to_land }
 
 // `more` has further lines for the register.
 fn browser_with(more: Str = "") -> Browser {
@@ -14,7 +14,7 @@ fn panel_after(edit browser: Browser, keys: Str) -> Text {
   browser.lines_in("Volumes").join(", ")
 }
 
-fn marks_after(edit browser: Browser, keys: Str) -> Text { browser.press(keys).lines()[2] }
+fn marks_line(screen: Str) -> Text { screen.lines()[2] }
 
 test "the panel lists the sites that have volumes, closed at first" {
   var browser = browser_with(each("", "site APIA-* Apia"))
@@ -29,17 +29,17 @@ test "a name that begins with another site's is a site of its own" {
 
 test "Space marks all of a site, or clears it if all was marked" {
   var browser = browser_with()
-  expect marks_after(edit browser, "v{down} ") == "4 volumes unavailable: all of Luxembourg"
+  _ = browser.press("v")
+  expect marks_line(browser.toggle("Luxembourg")) == "4 volumes unavailable: all of Luxembourg"
   expect browser.lines_in("Records")[1] == "▾ / 3 lost of 14"
   expect browser.lines_in("Volumes")[1] == "▸ [✗] Luxembourg"
 
-  expect marks_after(edit browser, "{right}{down} ")
-    == "3 volumes unavailable: LUX-02, LUX-03, LUX-04"
+  expect marks_line(browser.toggle("LUX-01")) == "3 volumes unavailable: LUX-02, LUX-03, LUX-04"
   expect browser.lines_in("Volumes")[1..6].join(", ")
     == "▾ [-] Luxembourg, [ ] LUX-01, [✗] LUX-02, [✗] LUX-03, [✗] LUX-04"
 
-  expect marks_after(edit browser, "{up} ") == "4 volumes unavailable: all of Luxembourg"
-  expect marks_after(edit browser, " ") == "All volumes are available."
+  expect marks_line(browser.toggle("Luxembourg")) == "4 volumes unavailable: all of Luxembourg"
+  expect marks_line(browser.press(" ")) == "All volumes are available."
 }
 
 test "the left arrow closes a site, from its own row or a volume's, and selects it" {
@@ -53,15 +53,16 @@ test "the left arrow closes a site, from its own row or a volume's, and selects 
 test "the register's marks go by name and not by site, and can be cleared" {
   var browser = browser_with(mixed_lines)
   expect panel_after(edit browser, "v") == "▸ [-] Tallinn, ▸ [ ] Luxembourg, ▸ [-] Suva"
-  expect marks_after(edit browser, "") == "3 volumes unavailable: SUVA-01, SUVA-02, TALLINN-04"
-  expect marks_after(edit browser, "a") == "All volumes are available."
+  expect marks_line(browser.press("")) == "3 volumes unavailable: SUVA-01, SUVA-02, TALLINN-04"
+  expect marks_line(browser.press("a")) == "All volumes are available."
 }
 
 test "wholly marked sites come first, in the register's order, and clearing one leaves the rest" {
   var browser = browser_with("unavailable SUVA-*,LUX-02,TALLINN-*")
-  expect marks_after(edit browser, "")
+  expect marks_line(browser.press(""))
     == "7 volumes unavailable: all of Tallinn, all of Suva, LUX-02"
-  expect marks_after(edit browser, "v ") == "3 volumes unavailable: all of Suva, LUX-02"
+  _ = browser.press("v")
+  expect marks_line(browser.toggle("Tallinn")) == "3 volumes unavailable: all of Suva, LUX-02"
   expect browser.press("p").contains("Unavailable: all of Suva, LUX-02 ")
 }
 
@@ -85,11 +86,10 @@ test "without a register, the panel lists the volumes, and the arrows do nothing
   expect browser.draw().text().contains("│[✗] LUX-02 ")
 }
 
-const to_land = "{home}{down.repeat(4)}"
-
 test "a restore list gives each site its part" {
   var browser = browser_with()
-  _ = browser.press("v{down} {up}{right}{down.repeat(4)} v{to_land}pq")
+  browser.mark(["Luxembourg", "TALLINN-04"])
+  _ = browser.press("{to_land}pq")
   expect browser.screen.printout() == """
     To restore /land/ as of 2026-04-05
     Backup: weekly-0405, taken 2026-04-05 02:00
@@ -142,7 +142,7 @@ test "what a file depends on follows the marks, and a lost file is neither safe 
     9 files depend on a site.
     """
 
-  _ = browser.press("v v")
+  browser.mark(["Tallinn"])
   expect details_of(edit browser, "civil/deaths/2026.csv").ends_with("\nDepends on Suva")
   expect details_of(edit browser, "electoral/roll.db").ends_with("older version can be recovered.")
   expect details_of(edit browser, "") == """
@@ -201,7 +201,8 @@ test "r shows the files that depend on a site, works with a text, and is cleared
 
 test "l and r together show both kinds" {
   var browser = browser_with()
-  expect files_after(edit browser, "v vl").size == 6
+  browser.mark(["Tallinn"])
+  expect files_after(edit browser, "l").size == 6
   expect files_after(edit browser, "lr").size == 5
   expect files_after(edit browser, "l").size == 11
   expect browser.press("").contains("Records that are lost or depend on a site")
@@ -243,7 +244,8 @@ test "a site report has the files that depend on each site, and what would be of
 
 test "a report leaves out a site that nothing depends on, and a filter doesn't shorten it" {
   var browser = browser_with()
-  _ = browser.press("v v" + each("", "l", "/land/\r") + "s")
+  browser.mark(["Tallinn"])
+  _ = browser.press(each("", "l", "/land/\r") + "s")
   expect browser.screen.printout()
       .lines()[2..]
       .filter(line => line.contains(":") and line[0] != ' ')

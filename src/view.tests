@@ -1,8 +1,9 @@
-import ./keyboard { Browser, down, escape, home, left, right, up }
+import ./keyboard { Browser, down, escape, left, right, to_map, up }
 import ./fixtures { deed_history, island }
 
-fn screen_after(keys: Str) -> Text {
+fn screen_after(keys: Str, marked: [Str] = []) -> Text {
   var browser = Browser(island())
+  browser.mark(marked)
   browser.press(keys)
 }
 
@@ -80,17 +81,10 @@ test "the selection comes back with its file" {
   expect browser.selected_path() == "land/draft.txt"
 }
 
-// Marks the volumes, which are given by their letters, and closes the panel.
-fn marking(letters: Str) -> Text {
-  marks = "ABCDEFG".char_list().map(letter => if letters.contains("{letter}") { " " } else { "" })
-  "v{home}{marks.join(down)}v"
-}
-
-const to_map = "{down}{down}{right}{down}{down}"
-
 test "marking a volume shows at once what's lost, and unmarking it undoes that" {
   var browser = Browser(island())
-  shown = browser.press("v ")
+  _ = browser.press("v")
+  shown = browser.toggle("A")
   expect shown.contains("[✗] A") and shown.contains("1 volume unavailable: A")
   expect shown.contains("▸ land/ 1 lost of 3") and shown.contains("3 of 4 files can be recovered")
   undone = browser.press(each(" ", "a"))
@@ -99,36 +93,38 @@ test "marking a volume shows at once what's lost, and unmarking it undoes that" 
 
 test "the panel shows every mark" {
   var browser = Browser(island())
-  _ = browser.press(marking("BD") + "v")
+  browser.mark(["B", "D"])
+  _ = browser.press("v")
   expect browser.lines_in("Volumes").join(" ") == "[ ] A [✗] B [ ] C [✗] D [ ] E [ ] F"
 }
 
 test "the marks last when the date changes" {
-  expect screen_after(marking("A") + "[[").contains("4 lost of 4")
+  expect screen_after("[[", marked: ["A"]).contains("4 lost of 4")
 }
 
 test "a file's details name its volumes" {
   expect screen_after(to_map).contains("2026-03-04 09:30 recoverable from C, D")
-  shown = screen_after(marking("BD") + to_map)
+  shown = screen_after(to_map, marked: ["B", "D"])
   expect shown.contains("map.tif 400 B 2026-03-04 lost │")
   expect shown.contains("2026-03-04 09:30 lost without D\nNo older version can be recovered.")
 }
 
 test "an older version is offered with its own date" {
-  shown = screen_after(marking("D") + to_map)
+  shown = screen_after(to_map, marked: ["D"])
   expect shown.contains("map.tif 400 B 2026-03-04 lost; 2026-03-02 offered")
   expect shown.contains("2026-03-02 09:30 older version, offered from A, B")
 }
 
 // Selects the one file of `deed_history`, with these volumes marked.
-fn deed_without(letters: Str) -> Browser {
+fn deed_without(volumes: Str) -> Browser {
   var browser = Browser(deed_history())
-  _ = browser.press(marking(letters) + down)
+  browser.mark(volumes.split(',').list())
+  _ = browser.press(down)
   browser
 }
 
 test "an offer has its own date, and not the first version's" {
-  var browser = deed_without("EG")
+  var browser = deed_without("E,G")
   shown = browser.press("")
   expect shown.contains("deed 700 B 2026-03-07 lost; 2026-03-03 offered")
   expect shown.contains("\n2026-03-03 09:30 older version, offered from C, D\n")
@@ -138,25 +134,25 @@ test "the volumes that are named are those of a copy that can be read" {
   (marked, line) = each(
     ("E", "2026-03-07 09:30 recoverable from F, G"),
     ("G", "2026-03-07 09:30 recoverable from E"),
-    ("BEG", "2026-03-03 09:30 older version, offered from C, D"),
-    ("DEG", "2026-03-03 09:30 older version, offered from B"),
+    ("B,E,G", "2026-03-03 09:30 older version, offered from C, D"),
+    ("D,E,G", "2026-03-03 09:30 older version, offered from B"),
   )
   var browser = deed_without(marked)
   expect browser.press("").lines().has(line)
 }
 
 test "a lost version names what's missing from the copy that would have been used" {
-  var browser = deed_without("EG")
+  var browser = deed_without("E,G")
   expect browser.press("").lines().has("2026-03-07 09:30 lost without G")
   expect browser.press("[").lines().has("2026-03-07 09:30 lost without E")
 }
 
 test "each version in a list is judged by all of its copies, and only one is offered" {
   (marked, newest, middle, oldest) = each(
-    ("AE", "recoverable", "recoverable older", "lost older"),
-    ("BEG", "lost", "recoverable older, offered", "recoverable older"),
-    ("BDEG", "lost", "lost older", "recoverable older, offered"),
-    ("ABCEF", "lost", "lost older", "lost older"),
+    ("A,E", "recoverable", "recoverable older", "lost older"),
+    ("B,E,G", "lost", "recoverable older, offered", "recoverable older"),
+    ("B,D,E,G", "lost", "lost older", "recoverable older, offered"),
+    ("A,B,C,E,F", "lost", "lost older", "lost older"),
   )
   var browser = deed_without(marked)
   shown = browser.press("\r")
@@ -166,16 +162,17 @@ test "each version in a list is judged by all of its copies, and only one is off
 }
 
 test "no screen is so narrow that an offer loses its date" {
-  (records, marks) = each((island(), marking("D")), (island_with_sites(), ""))
-  var browser = Browser(records, (each(1..90), 24))
-  for line in browser.press(marks + to_map + each("", "v")).lines() {
+  var browser = Browser(each(island(), island_with_sites()), (each(1..90), 24))
+  if browser.records.sites is none { browser.mark(["D"]) }  // The register marks it otherwise.
+  for line in browser.press(to_map + each("", "v")).lines() {
     expect line.contains("2026-03-02") or not (line.contains("offer") or line.contains("older v"))
   }
 }
 
 test "no list of versions is so narrow that a version loses its date" {
   var browser = Browser(deed_history(), (each(1..90), 24))
-  for line in browser.press(marking("AEG") + down + "\r").lines() {
+  browser.mark(["A", "E", "G"])
+  for line in browser.press(down + "\r").lines() {
     // The offered version has been held since the 4th, and it's the only one that's recoverable.
     if ["2026-03-04", "300 B", " rec", "older,", "offer"].any(part => line.contains(part)) {
       expect line.contains("2026-03-03 09:30")
@@ -191,21 +188,24 @@ test "a wider list of versions never says less of the offer, and has the longest
     ]),
     (each(54..90), 24),
   )
-  _ = browser.press(marking("B") + down + "\r")
+  browser.mark(["B"])
+  _ = browser.press(down + "\r")
   offer = browser.lines_in("Versions")[2]
   expect offer.starts_with("2026-03-01 09:30:15 ") and offer.ends_with("recoverable older, offered")
 }
 
 test "a narrow restore list wraps an offer, and cuts nothing from it" {
   var browser = Browser(deed_history(), (each(14..90), 120))
-  _ = browser.press(marking("EG") + "p")
+  browser.mark(["E", "G"])
+  _ = browser.press("p")
   letters = keyboard.unwrapped(browser.lines_in("Res"), "2026-03-03", "09:30")
   expect letters.contains("2026-03-0309:30olderversion,offeredfromC,D")
 }
 
 test "a narrow list of versions keeps their states, and leaves out the other dates" {
   var browser = Browser(deed_history(), (50, 24))
-  shown = browser.press(marking("AEG") + down + "\r")
+  browser.mark(["A", "E", "G"])
+  shown = browser.press(down + "\r")
   expect shown.contains("2026-03-03 09:30 recoverable older, offered")
   expect not shown.contains("Held since")
 }
@@ -217,7 +217,8 @@ test "80 columns have room for all of a version, even in a list that scrolls" {
     fixtures.listing_on(index + 2, none, [line.replace("09:30", time)])
   })))
 
-  shown = browser.press(marking("A") + down + "\r")
+  browser.mark(["A"])
+  shown = browser.press(down + "\r")
   expect shown.contains("2026-03-19 {time} 1.9 kB 2026-03-20 recoverable older, offered")
 }
 
@@ -254,7 +255,8 @@ test "a filter opens a folder that had been closed" {
 
 test "l shows only what's lost, and then everything again" {
   var browser = Browser(island())
-  shown = browser.press(marking("D") + "l")
+  browser.mark(["D"])
+  shown = browser.press("l")
   expect shown.contains("Lost records")
     and shown.contains("map.tif")
     and not shown.contains("births")
@@ -263,7 +265,8 @@ test "l shows only what's lost, and then everything again" {
 
 test "opening a file shows its versions, each with its date, and the selected one's pieces" {
   var browser = Browser(island())
-  shown = browser.press(marking("D") + to_map + "\r")
+  browser.mark(["D"])
+  shown = browser.press(to_map + "\r")
   expect shown.contains("2026-03-04 09:30 400 B 2026-03-05 lost ◂ on the chosen date")
   expect shown.contains("2026-03-02 09:30 200 B 2026-03-02 recoverable older, offered")
   expect shown.contains("400 bytes, checksum sum4, 1 copy")
@@ -318,7 +321,8 @@ test "a list is printed as it was when it was chosen" {
   var browser = Browser(island())
   _ = browser.press("p\r")
   chosen = browser.screen.printout()
-  expect browser.press(marking("A")).contains("1 volume unavailable: A")
+  browser.mark(["A"])
+  expect browser.press("").contains("1 volume unavailable: A")
   expect browser.screen.printout() == chosen and chosen.lines().has("  A")
 }
 
