@@ -250,8 +250,8 @@ the register is changed. That's also enforced at run time, by the limits in pack
   version's line is in view without its date, and that its whole path can be read.
 - That a name which fits is shown whole, and that one which doesn't keeps both of its ends.
 
-src/screens.tests types generated keys into generated histories, and compares every row, its
+src/screen_tests/generated_keys.tests types generated keys into generated histories, and compares every row, its
 details, its list of versions, both of its restore lists and its site report with the model in
 src/model.tests, with and without a register. src/app.tests compares histories with whole snapshots,
-src/long_names.tests checks generated names on screens of many widths, and src/older_versions.tests
+src/screen_tests/long_names.tests checks generated names on screens of many widths, and src/screen_tests/older_versions.tests
 scrolls generated paths through them. The scripts in test/ run the built program.

@@ -52,6 +52,10 @@ pub fn sample() -> Catalog { catalog_of(sample_files.map(((_, text)) => Text(tex
 
 pub const three_sites = "site TALLINN-* Tallinn\nsite LUX-* Luxembourg\nsite SUVA-* Suva"
 
+// With these too, a volume is at another site than its name suggests, and two sites are partly
+// marked.
+pub const mixed_lines = "site LUX-03 Suva\nsite * Elsewhere\nunavailable SUVA-*,TALLINN-04"
+
 pub fn find_volume(within: Catalog, name: Str) -> Volume? {
   Volume(try within.volumes.find_where(known => known == name))
 }
@@ -71,6 +75,10 @@ pub fn island() -> Catalog {
     listing_on(5, 2, [file_line("land/map.tif", 4, "C,D"), "deleted land/draft.txt"]),
     listing_on(9, 5, [file_line("land/deeds/2.pdf", 8, "E"), file_line("births.db", 9, "F")]),
   ])
+}
+
+pub fn island_with_sites() -> Catalog {
+  with_register(island(), "site A,C Suva\nsite * Apia\nunavailable D")
 }
 
 // One file with three versions, two of which were stored twice. No version was modified on the day

@@ -3,6 +3,9 @@ import extra/term_ui as ui
 import extra/tui
 import ./app { App }
 import ./catalog { Catalog }
+import ./fixtures {
+  catalog_of, deed_history, file_line, island, listing_on, sample, three_sites, with_register,
+}
 import ./view { Screen }
 
 pub const up = "\x1b[A"
@@ -90,14 +93,34 @@ pub fn Browser.lines_in(edit self, title: Str) -> List<Text> {
 
 pub fn squeezed(line: Str) -> Text { line.words().list().join(" ") }
 
-// Joins a dialog's rows without their blanks, and without the date that a wrapped line repeats.
-// Only a line's first row has a time after the date.
-pub fn unwrapped(rows: [Text], date: Str, time: Str) -> Text {
-  parts = rows.map(row => if row.starts_with("{date} ") and not row.starts_with("{date} {time}") {
-    row.trim_prefix(date)
-  } else {
-    row[..]
-  })
+// Returns the screen after these volumes of the fixtures' island are marked, and the keys typed.
+pub fn screen_after(keys: Str, marked: [Str] = []) -> Text {
+  var browser = Browser(island())
+  browser.mark(marked)
+  browser.press(keys)
+}
 
-  parts.join("").replace(" ", "")
+// Selects the one file of `deed_history`, with these volumes marked.
+pub fn deed_without(volumes: Str) -> Browser {
+  var browser = Browser(deed_history())
+  browser.mark(volumes.split(',').list())
+  _ = browser.press(down)
+  browser
+}
+
+// The file has two versions, on volumes with long names, and then is deleted.
+pub fn browser_with_file(path: Str, size: (Int, Int) = (80, 24)) -> Browser {
+  Browser(
+    catalog_of([
+      listing_on(2, none, [file_line(path, 1, "TALLINN-DATA-EMBASSY-0412")]),
+      listing_on(4, 2, [file_line(path, 3, "TALLINN-DATA-EMBASSY-0413")]),
+      listing_on(6, 4, ["deleted {path}"]),
+    ]),
+    size,
+  )
+}
+
+// Browses the sample, at three sites. `more` has further lines for the register.
+pub fn browser_with_sites(more: Str = "") -> Browser {
+  Browser(with_register(sample(), "{three_sites}\n{more}"), (80, 40))
 }

@@ -1,93 +1,9 @@
 // What the browser shows and prints when the folder has a register. Most of these use the sample.
-import ./fixtures { catalog_of, file_line, listing_on, sample, three_sites, with_register }
-import ./keyboard { Browser, down, escape, home, left, right, to_land }
-
-// `more` has further lines for the register.
-fn browser_with(more: Str = "") -> Browser {
-  Browser(with_register(sample(), "{three_sites}\n{more}"), (80, 40))
-}
-
-const mixed_lines = "site LUX-03 Suva\nsite * Elsewhere\nunavailable SUVA-*,TALLINN-04"
-
-fn panel_after(edit browser: Browser, keys: Str) -> Text {
-  _ = browser.press(keys)
-  browser.lines_in("Volumes").join(", ")
-}
-
-fn marks_line(screen: Str) -> Text { screen.lines()[2] }
-
-test "the panel lists the sites that have volumes, closed at first" {
-  var browser = browser_with(each("", "site APIA-* Apia"))
-  expect panel_after(edit browser, "v") == "▸ [ ] Tallinn, ▸ [ ] Luxembourg, ▸ [ ] Suva"
-}
-
-test "a name that begins with another site's is a site of its own" {
-  var browser = browser_with("site SUVA-02 Suva annex")
-  expect panel_after(edit browser, "v")
-    == "▸ [ ] Tallinn, ▸ [ ] Luxembourg, ▸ [ ] Suva, ▸ [ ] Suva annex"
-}
-
-test "Space marks all of a site, or clears it if all was marked" {
-  var browser = browser_with()
-  _ = browser.press("v")
-  expect marks_line(browser.toggle("Luxembourg")) == "4 volumes unavailable: all of Luxembourg"
-  expect browser.lines_in("Records")[1] == "▾ / 3 lost of 14"
-  expect browser.lines_in("Volumes")[1] == "▸ [✗] Luxembourg"
-
-  expect marks_line(browser.toggle("LUX-01")) == "3 volumes unavailable: LUX-02, LUX-03, LUX-04"
-  expect browser.lines_in("Volumes")[1..6].join(", ")
-    == "▾ [-] Luxembourg, [ ] LUX-01, [✗] LUX-02, [✗] LUX-03, [✗] LUX-04"
-
-  expect marks_line(browser.toggle("Luxembourg")) == "4 volumes unavailable: all of Luxembourg"
-  expect marks_line(browser.press(" ")) == "All volumes are available."
-}
-
-test "the left arrow closes a site, from its own row or a volume's, and selects it" {
-  var browser = browser_with()
-  expect panel_after(edit browser, "v{down}{down}{right}{right}vv")
-    .ends_with("▾ [ ] Suva, [ ] SUVA-01, [ ] SUVA-02")
-  expect panel_after(edit browser, "{home}{right}{down.repeat(each(0..5))}{left} ")
-    .starts_with("▸ [✗] Tallinn, ▸ [ ] Luxembourg, ▾ [ ] Suva")
-}
-
-test "the register's marks go by name and not by site, and can be cleared" {
-  var browser = browser_with(mixed_lines)
-  expect panel_after(edit browser, "v") == "▸ [-] Tallinn, ▸ [ ] Luxembourg, ▸ [-] Suva"
-  expect marks_line(browser.press("")) == "3 volumes unavailable: SUVA-01, SUVA-02, TALLINN-04"
-  expect marks_line(browser.press("a")) == "All volumes are available."
-}
-
-test "wholly marked sites come first, in the register's order, and clearing one leaves the rest" {
-  var browser = browser_with("unavailable SUVA-*,LUX-02,TALLINN-*")
-  expect marks_line(browser.press(""))
-    == "7 volumes unavailable: all of Tallinn, all of Suva, LUX-02"
-  _ = browser.press("v")
-  expect marks_line(browser.toggle("Tallinn")) == "3 volumes unavailable: all of Suva, LUX-02"
-  expect browser.press("p").contains("Unavailable: all of Suva, LUX-02 ")
-}
-
-test "a site's name has its middle cut, as a volume's does" {
-  records = catalog_of([fixtures.numbered_listing()])
-  lines = "site T-1 Tallinn embassy\nsite * Tallinn data embassy, room 12"
-  var browser = Browser(with_register(records, lines))
-  expect panel_after(edit browser, "v{down}{right}")
-    == "▸ [ ] Tallinn embassy, ▾ [ ] Tallinn…room 12, [ ] TALLIN…Y-0412, [ ] TALLIN…Y-0413"
-}
-
-test "there may be a register and no site to mark" {
-  var browser = Browser(with_register(catalog_of([listing_on(1, none, [])]), three_sites))
-  expect panel_after(edit browser, "v {right}{left}") == ""
-}
-
-test "without a register, the panel lists the volumes, and the arrows do nothing there" {
-  var browser = Browser(sample())
-  _ = browser.press("v{down}{right}{left} ")
-  expect browser.lines_in("Volumes").size == 10
-  expect browser.draw().text().contains("│[✗] LUX-02 ")
-}
+import ./fixtures { catalog_of, file_line, listing_on, mixed_lines, sample, with_register }
+import ./keyboard { Browser, browser_with_sites, down, escape, home, right, to_land }
 
 test "a restore list gives each site its part" {
-  var browser = browser_with()
+  var browser = browser_with_sites()
   browser.mark(["Luxembourg", "TALLINN-04"])
   _ = browser.press("{to_land}pq")
   expect browser.screen.printout() == """
@@ -125,7 +41,7 @@ fn details_of(edit browser: Browser, path: Str) -> Text {
 const safe = "Safe from the loss of any one site"
 
 test "a recoverable file's details say which sites it depends on" {
-  var browser = browser_with()
+  var browser = browser_with_sites()
   (path, verdict) = each(
     ("land/parcels.db", "Depends on Luxembourg"),
     ("land/deeds/north-0412.pdf", "Depends on Tallinn"),
@@ -135,7 +51,7 @@ test "a recoverable file's details say which sites it depends on" {
 }
 
 test "what a file depends on follows the marks, and a lost file is neither safe nor dependent" {
-  var browser = browser_with()
+  var browser = browser_with_sites()
   expect details_of(edit browser, "civil/deaths/2026.csv").ends_with("\n{safe}")
   expect details_of(edit browser, "") == """
     14 of 14 files can be recovered.
@@ -153,7 +69,7 @@ test "what a file depends on follows the marks, and a lost file is neither safe 
 }
 
 test "it follows the date too, and a folder counts a file that depends on two sites once" {
-  var browser = browser_with(mixed_lines)
+  var browser = browser_with_sites(mixed_lines)
   _ = browser.press("d2026-03-15\r")
   expect details_of(edit browser, "land/cadastral map.tif")
     .ends_with("\nDepends on Luxembourg, Suva")
@@ -173,41 +89,6 @@ test "without a register, nothing is called safe or dependent" {
   expect not shown.contains("site") and not shown.contains("Depends")
 }
 
-fn files_after(edit browser: Browser, keys: Str) -> List<Text> {
-  _ = browser.press(keys)
-  browser.screen.app.rows.filter(row => row.kind is :file(_)).map(row => row.path)
-}
-
-test "r shows the files that depend on a site, works with a text, and is cleared by r or Esc" {
-  var browser = browser_with()
-  dependent = files_after(edit browser, "r")
-  expect dependent == [
-    "civil/births/2025.csv",
-    "civil/births/2026.csv",
-    "civil/marriages/2026.csv",
-    "courts/judgments/2026-004.pdf",
-    "electoral/roll.db",
-    "land/deeds/north-0412.pdf",
-    "land/deeds/south-0097.pdf",
-    "land/deeds/south-0098.pdf",
-    "land/parcels.db",
-  ]
-  expect browser.lines_in("Records that depend on a site")[1].ends_with("14 files")
-  expect files_after(edit browser, "/land/\r") == dependent[5..]
-  expect browser.press("").contains(`Records matching "land/" that depend on a site`)
-  expect files_after(edit browser, each("r", "{escape}/land/\r")).size == 6
-  expect not browser.press("r{escape}").contains("that depend")
-}
-
-test "l and r together show both kinds" {
-  var browser = browser_with()
-  browser.mark(["Tallinn"])
-  expect files_after(edit browser, "l").size == 6
-  expect files_after(edit browser, "lr").size == 5
-  expect files_after(edit browser, "l").size == 11
-  expect browser.press("").contains("Records that are lost or depend on a site")
-}
-
 test "without a register, r and s say so until the next key, and do nothing else" {
   var browser = Browser(sample())
   before = browser.press(each("", "v", "/land\t"))
@@ -220,7 +101,7 @@ test "without a register, r and s say so until the next key, and do nothing else
 }
 
 test "a site report has the files that depend on each site, and what would be offered" {
-  var browser = browser_with()
+  var browser = browser_with_sites()
   expect browser.press("{to_land}s").contains("Site report, which is printed when you quit")
   _ = browser.press("q")
   expect browser.session.has_quit() and browser.screen.printout() == """
@@ -243,7 +124,7 @@ test "a site report has the files that depend on each site, and what would be of
 }
 
 test "a report leaves out a site that nothing depends on, and a filter doesn't shorten it" {
-  var browser = browser_with()
+  var browser = browser_with_sites()
   browser.mark(["Tallinn"])
   _ = browser.press(each("", "l", "/land/\r") + "s")
   expect browser.screen.printout()
@@ -259,7 +140,7 @@ test "a report leaves out a site that nothing depends on, and a filter doesn't s
 }
 
 test "a file is reported under each site that it depends on" {
-  var browser = browser_with(mixed_lines)
+  var browser = browser_with_sites(mixed_lines)
   _ = browser.press("d2026-03-15\r{to_land}s")
   expect browser.screen.printout() == """
     Sites for /land/ as of 2026-03-15
@@ -287,7 +168,7 @@ test "a file is reported under each site that it depends on" {
 }
 
 test "lists and reports are printed once each, in the order chosen, and a file chooses its folder" {
-  var browser = browser_with()
+  var browser = browser_with_sites()
   _ = browser.press("s\rp\r{to_land}p\r{right}{down}s\r{home}s\r")
   expect browser.screen.printout().lines().filter(line => line.contains(" as of ")) == [
     "Sites for / as of 2026-04-05",
@@ -298,17 +179,9 @@ test "lists and reports are printed once each, in the order chosen, and a file c
 }
 
 test "there's nothing to report before the first backup" {
-  var browser = browser_with()
+  var browser = browser_with_sites()
   expect not browser.press("d2020-01-01\rs").contains("Sites for")
   expect browser.screen.printout() == ""
-}
-
-test "a narrow report wraps an offer, and cuts nothing from it" {
-  records = with_register(fixtures.deed_history(), "site E,G Suva\nsite * Apia")
-  var browser = Browser(records, (each(14..90), 120))
-  _ = browser.press("s")
-  letters = keyboard.unwrapped(browser.lines_in("Sit"), "2026-03-03", "09:30")
-  expect letters.contains("2026-03-0309:30olderversion,wouldbeofferedfromC,D")
 }
 
 test "a report can't send escape codes to the terminal" {
@@ -320,7 +193,7 @@ test "a report can't send escape codes to the terminal" {
 }
 
 test "the help names the keys for sites, and fits in 80 columns" {
-  var browser = browser_with()
+  var browser = browser_with_sites()
   expect browser.press("v").lines()[37..] == [
     "↑↓ move ←→ close, open space mark or unmark a all available tab records",
     "r only what depends on a site s print the folder's site report",

@@ -1,11 +1,11 @@
 // What the browser shows and prints when listings disagree about a file.
-import ./catalog { Catalog, Volume }
-import ./fixtures { catalog_of, file_line, march, weekday, with_register }
-import ./keyboard { Browser, down }
-import ./model { Model, Night, Record }
-import ./report { Request }
-import ./report_line { texts }
-import ./restore_list
+import ../catalog { Catalog, Volume }
+import ../fixtures { catalog_of, file_line, march, weekday, with_register }
+import ../keyboard { Browser, down }
+import ../model { Model, Night, Record }
+import ../report { Request }
+import ../report_line { texts }
+import ../restore_list
 
 // Tuesday's backup deletes land/a, but Wednesday's builds on Monday's and doesn't mention it.
 fn disagreeing_week() -> Catalog {

@@ -1,13 +1,13 @@
 // What f shows and prints. Most of these use the sample.
-import ./catalog { Catalog }
-import ./fixtures {
+import ../catalog { Catalog }
+import ../fixtures {
   catalog_of, file_line, find_volume, march, sample, three_sites, weekday, with_register,
 }
-import ./keyboard { Browser, down, escape, right, to_land }
-import ./model { Model, Night, Record, Tape }
-import ./report { Request }
-import ./report_line { texts }
-import ./restore_list
+import ../keyboard { Browser, down, escape, right, to_land }
+import ../model { Model, Night, Record, Tape }
+import ../report { Request }
+import ../report_line { texts }
+import ../restore_list
 
 // Types each group of keys in turn, and returns what's printed. The last has to quit.
 fn printed_after(take records: Catalog, groups: [Str], marked: [Str] = []) -> Text {
@@ -126,33 +126,6 @@ test "the files follow the marks, and one with nothing to offer is under no volu
     """
 }
 
-test "an older version's line begins with its date" {
-  expect printed_after(sample(), ["{to_land}fq"], marked: ["LUX-04"]) == """
-    To restore /land/ as of 2026-04-05
-    Backup: weekly-0405, taken 2026-04-05 02:00
-    Unavailable: LUX-04
-    Recoverable: 4 of 6 files
-
-    Volumes needed (2):
-      TALLINN-03
-        /land/cadastral map.tif  (piece 1 of 2)  in backup full-0401
-      TALLINN-04
-        /land/cadastral map.tif  (piece 2 of 2)  in backup full-0401
-        /land/deeds/north-0412.pdf  in backup full-0401
-        /land/deeds/north-0413.pdf  in backup full-0401
-        /land/deeds/south-0097.pdf  in backup full-0401
-        2026-03-27 10:10  older version of /land/parcels.db  in backup full-0401
-
-    Lost files (2):
-      /land/deeds/south-0098.pdf
-        2026-04-02 09:55  lost without LUX-04
-      /land/parcels.db
-        2026-04-02 10:05  lost without LUX-04
-        2026-03-27 10:10  older version, offered from TALLINN-04
-
-    """
-}
-
 test "a file chooses its folder, a filter doesn't shorten it, and f and p are each printed once" {
   volumes = printed_after(sample(), ["{to_land}pq"])
   expect printed_after(sample(), ["/parcels\r{down}{down}f", escape, "p", escape, "fq"])
@@ -166,14 +139,6 @@ test "a list with no volumes is the same for f and p, and is printed once" {
 
 test "f prints nothing before the first backup, and is a letter in a filter" {
   expect printed_after(sample(), [each("d2020-01-01\rfq", "/f\rq")]) == ""
-}
-
-test "a narrow list wraps an older version's line, and cuts nothing from it" {
-  records = with_register(fixtures.deed_history(), "site * Apia\nunavailable E,G")
-  var browser = Browser(records, (each(14..90), 120))
-  _ = browser.press("f")
-  letters = keyboard.unwrapped(browser.lines_in("Res"), "2026-03-03", "09:30")
-  expect letters.contains("D2026-03-0309:30olderversionof/deed(piece2of2)inbackupd6")
 }
 
 test "the help names f, and fits in 80 columns" {

@@ -1,7 +1,7 @@
 // Choosing a restore list or a site report: its dialog, and what's printed on quitting.
-import ./catalog { Catalog }
-import ./fixtures { catalog_of, first_version, new_version, weekday, with_register }
-import ./keyboard { Browser }
+import ../catalog { Catalog }
+import ../fixtures { catalog_of, first_version, new_version, weekday, with_register }
+import ../keyboard { Browser }
 
 // The last backup's restore list has every part that one can have.
 fn troubled_week() -> Catalog {

@@ -1,7 +1,7 @@
 // Types generated keys into the browser, and compares what it draws and prints with model.tests.
-import ./fixtures { catalog_of, with_register }
-import ./keyboard { Browser, down, escape, home, left, right, squeezed }
-import ./model { Edition, Model, Night, Place, Record, Stored, Tape }
+import ../fixtures { catalog_of, with_register }
+import ../keyboard { Browser, down, escape, home, left, right, squeezed }
+import ../model { Edition, Model, Night, Place, Record, Stored, Tape }
 
 type Step = toggle(Tape) | back | forward | type_date(Day) | clear_marks | only_lost
 type SiteStep = toggle_site(Place) | only_dependent | other(Step)

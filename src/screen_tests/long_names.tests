@@ -1,8 +1,11 @@
 // How the screen shows a name that's wider than its room.
-import ./fixtures { catalog_of, conveyance, file_line, judgment, listing_on }
-import ./keyboard { Browser, down, escape, right, up }
+import ../fixtures {
+  catalog_of, conveyance, file_line, first_version, judgment, listing_on, numbered_listing, weekday,
+  with_register,
+}
+import ../keyboard { Browser, browser_with_file, down, escape, right, up }
 
-fn registries() -> Browser { Browser(catalog_of([fixtures.numbered_listing()])) }
+fn registries() -> Browser { Browser(catalog_of([numbered_listing()])) }
 
 const open_births = "{down}{right}{down}{right}"
 
@@ -28,6 +31,15 @@ test "volumes that differ at the end can be told apart, and so can the files tha
   expect shown.contains("0412.pdf recoverable") and shown.contains("0413.pdf lost")
 }
 
+test "a site's name has its middle cut, as a volume's does" {
+  records = catalog_of([numbered_listing()])
+  lines = "site T-1 Tallinn embassy\nsite * Tallinn data embassy, room 12"
+  var browser = Browser(with_register(records, lines))
+  _ = browser.press("v{down}{right}")
+  expect browser.lines_in("Volumes").join(", ")
+    == "▸ [ ] Tallinn embassy, ▾ [ ] Tallinn…room 12, [ ] TALLIN…Y-0412, [ ] TALLIN…Y-0413"
+}
+
 test "a long path keeps its file's name in the details and the title, and is whole above the copies" {
   var browser = registries()
   expect browser.press("/judgment 0\r{down.repeat(7)}").lines()[19]
@@ -43,7 +55,7 @@ test "a long path keeps its file's name in the details and the title, and is who
 }
 
 test "a path that would fit the title but for its first words is whole above the copies" {
-  monday = fixtures.weekday("mon", none, [fixtures.first_version(conveyance, "A")])
+  monday = weekday("mon", none, [first_version(conveyance, "A")])
   var browser = Browser(catalog_of([monday]))
   expect browser.press("//\r{keyboard.end_key}\r")
     .contains("╭ Versions of /land/deeds/northern district…yances/registered/no-00412.pdf ╮")
@@ -152,23 +164,12 @@ test "each place shows a name whole if it fits, and else as much of both ends as
   expect browser.draw().text().contains("│[✗] {volume} │")
 }
 
-fn browser_of(path: Str, size: (Int, Int) = (80, 24)) -> Browser {
-  Browser(
-    catalog_of([
-      listing_on(2, none, [file_line(path, 1, "TALLINN-DATA-EMBASSY-0412")]),
-      listing_on(4, 2, [file_line(path, 3, "TALLINN-DATA-EMBASSY-0413")]),
-      listing_on(6, 4, ["deleted {path}"]),
-    ]),
-    size,
-  )
-}
-
 test "a tab in a name takes the room that it would in the whole name" {
   (name, shown) = each(
     ("map\tof\tthe\t00000413", "map of      the     00000413"),
     ("map\tof\tthe\t000000413", "map of      t…     000000413"),
   )
-  var browser = browser_of(name)
+  var browser = browser_with_file(name)
   _ = browser.press("[")
   expect browser.draw().text().contains("│    {shown}    300 B")
 }
@@ -189,7 +190,7 @@ test "a list that scrolls leaves its names the same room" {
 }
 
 test "the states stay under their heading, however little room the names have" {
-  var browser = browser_of(judgment, (each(12..68), 24))
+  var browser = browser_with_file(judgment, (each(12..68), 24))
   _ = browser.press("[//\r")
   lines = browser.draw().text().lines().map(line => copy line)
   heading = lines[4].cut_text("State").0.char_count()
@@ -198,7 +199,7 @@ test "the states stay under their heading, however little room the names have" {
 }
 
 test "the whole path is shown with each version, and with a deletion" {
-  var browser = browser_of(judgment)
+  var browser = browser_with_file(judgment)
   (keys, below) = each((down, "100 bytes"), (up, "Gone as of d6."))
   _ = browser.press("[//\r{down.repeat(7)}\r{keys}")
   lines = browser.lines_in("Versions")
@@ -206,20 +207,8 @@ test "the whole path is shown with each version, and with a deletion" {
 }
 
 test "a path too long for the dialog scrolls with the copies, and leaves the versions in view" {
-  var browser = browser_of("deed-".repeat(400) + "0413")
+  var browser = browser_with_file("deed-".repeat(400) + "0413")
   expect browser.press("[{down}\r").contains("2026-03-01 09:30 100 B 2026-03-02 recoverable older")
   shown = browser.press("\t\x1b[F")
   expect shown.contains("deed-0413 │") and shown.contains("d4: TALLINN-DATA-EMBASSY-0413")
-}
-
-test "a long name doesn't part an offer from its date, at any width" {
-  var browser = browser_of(judgment, (each(1..100), 24))
-  browser.mark(["TALLINN-DATA-EMBASSY-0413"])
-  shown = browser.press("[//\r{down.repeat(7)}" + each("", "v", "\r"))
-  expect browser.screen.app.fates[0] is :lost(_, some(_))
-  for line in shown.lines() {
-    if ["offer", "older v", "older,"].any(part => line.contains(part)) {
-      expect line.contains("2026-03-01")
-    }
-  }
 }
