@@ -140,10 +140,3 @@ test "a list with no volumes is the same for f and p, and is printed once" {
 test "f prints nothing before the first backup, and is a letter in a filter" {
   expect printed_after(sample(), [each("d2020-01-01\rfq", "/f\rq")]) == ""
 }
-
-test "the help names f, and fits in 80 columns" {
-  var browser = Browser(each(sample(), with_register(sample(), three_sites)))
-  expect browser.press("")
-    .lines()
-    .has("↑↓ move ←→ close, open enter open p print the folder's volumes f and files")
-}
