@@ -91,6 +91,21 @@ pub fn Browser.lines_in(edit self, title: Str) -> List<Text> {
   inside
 }
 
+// Returns the rows between the tree and the help, with any blank ones.
+pub fn Browser.rows_for_details(edit self) -> List<Text> {
+  rows = @draw().text().lines().map(squeezed)
+  border = rows.find_last_where(row => row.starts_with("╰")) else panic("the tree has no border")
+  help = rows.find_last_where(row => row.starts_with("↑↓")) else panic("the help isn't shown")
+  copy rows[border + 1..help]
+}
+
+// Returns the selected path, and then the lines that describe it.
+pub fn Browser.details(edit self) -> List<Text> {
+  var rows = @rows_for_details()
+  while rows.last() == "" { rows.pop() }
+  rows
+}
+
 pub fn squeezed(line: Str) -> Text { line.words().list().join(" ") }
 
 // Returns the screen after these volumes of the fixtures' island are marked, and the keys typed.

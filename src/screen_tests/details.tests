@@ -1,5 +1,7 @@
 // The details of the selected file or folder.
-import ../fixtures { catalog_of, file_line, listing_on, mixed_lines, sample, with_register }
+import ../fixtures {
+  catalog_of, file_line, island, island_with_sites, listing_on, mixed_lines, sample, with_register,
+}
 import ../keyboard {
   Browser, browser_with_sites, deed_without, down, escape, home, screen_after, to_map,
 }
@@ -32,9 +34,10 @@ test "a lost version names what's missing from the copy that would have been use
 fn details_of(edit browser: Browser, path: Str) -> Text {
   _ = browser.press("{escape}//\r")
   row = browser.screen.app.rows.find_where(row => row.path == path) else panic("{path} has no row")
-  lines = browser.press(home + down.repeat(row)).lines().map(line => Text(line))
-  start = lines.find("/{path}") else panic("{path} isn't selected")
-  lines[start + 1..start + 4].join("\n").trim_end()
+  _ = browser.press(home + down.repeat(row))
+  lines = browser.details()
+  expect lines[0] == "/{path}"
+  lines[1..].join("\n")
 }
 
 const safe = "Safe from the loss of any one site"
@@ -86,4 +89,13 @@ test "without a register, nothing is called safe or dependent" {
   var browser = Browser(sample(), (80, 40))
   shown = details_of(edit browser, each("", "land/parcels.db"))
   expect not shown.contains("site") and not shown.contains("Depends")
+}
+
+test "the details and the help each keep one height, which a register adds a row to" {
+  (records, details_height, help_height) = each((island(), 3, 2), (island_with_sites(), 4, 3))
+  var browser = Browser(records, (80, 24))
+  browser.mark([each("A", "F")])
+  rows = browser.press(each("", down, to_map, "v")).lines().map(row => Text(row))
+  expect browser.rows_for_details().size == details_height
+  expect rows[24 - help_height].starts_with("↑↓") and rows[23].ends_with("q quit")
 }

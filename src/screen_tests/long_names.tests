@@ -42,7 +42,8 @@ test "a site's name has its middle cut, as a volume's does" {
 
 test "a long path keeps its file's name in the details and the title, and is whole above the copies" {
   var browser = registries()
-  expect browser.press("/judgment 0\r{down.repeat(7)}").lines()[19]
+  _ = browser.press("/judgment 0\r{down.repeat(7)}")
+  expect browser.details()[0]
     == "/courts/high court/judgments/2026/civi… from the lands court/judgment 0413.pdf"
   expect browser.press("\r")
     .contains("╭ Versions of /courts/high court/judgments/… lands court/judgment 0413.pdf ╮")
