@@ -2,7 +2,7 @@
 part of catalog
 
 import unicode
-import ./chain { Chain }
+import ./bases { Bases }
 import ./listing { Listing }
 
 pub type Mismatch =
@@ -119,18 +119,18 @@ pub fn Builder.finish(take self) -> Catalog {
     positions[heading.name] = position
   }
 
-  backups = headings.map(heading => link(heading, headings, positions))
+  backups = headings.map(heading => finish_backup(heading, headings, positions))
   volumes = @volumes.keys().sorted()
   order = Order {
     backups: @headings.map(heading => positions.get(heading.name) else panic("all were added")),
     volumes: @volumes.map(name => Volume(volumes.partition_point(other => other < name))),
   }
 
-  links = Chain.new(backups.map(backup => backup.base))
+  bases = Bases.new(backups.map(backup => backup.base))
   var files = List<File>(), deletions = List<(Text, Size)>()
   for path, draft in take @drafts {
     for listed in draft.deleted_in { deletions.push((path, order.backups[listed])) }
-    files.push(finish_file(path, draft, backups, links, order))
+    files.push(finish_file(path, draft, backups, bases, order))
   }
 
   files.sort_by(file => file.path[..])
@@ -178,7 +178,7 @@ fn is_only_a_folder(files: [File], path: Str, base: Size, backup: Size) -> Bool 
 // The final position of each backup and volume, by the number that the Builder gave it.
 type Order { backups: List<Size>, volumes: List<Volume> }
 
-fn link(heading: Heading, headings: [Heading], positions: Map<Text, Size>) -> Backup {
+fn finish_backup(heading: Heading, headings: [Heading], positions: Map<Text, Size>) -> Backup {
   claim if succeeds { result.taken == heading.taken }
 
   name = heading.name
@@ -197,12 +197,12 @@ fn finish_file(
   take path: Text,
   take draft: Draft,
   backups: [Backup],
-  links: Chain,
+  bases: Bases,
   order: Order,
 ) -> File {
   // A backup holds only a version that had been stored by then, with no deletion since.
   claim if succeeds {
-    every backup in 0..links.bases.size {
+    every backup in 0..bases.all.size {
       if result.timeline.version_at(backup) is some(number) {
         any source in 0..=backup {
           has_copy(result.versions, number, source) and every listed in (old draft).deleted_in {
@@ -215,7 +215,7 @@ fn finish_file(
 
   // A complete backup holds only what it stored itself.
   claim if succeeds {
-    every position, base in links.bases {
+    every position, base in bases.all {
       if base is none and result.timeline.version_at(position) is some(number) {
         has_copy(result.versions, number, position)
       }
@@ -224,8 +224,8 @@ fn finish_file(
 
   // A file's mentions are dropped only if no backup lacks it once it has been stored.
   claim if succeeds and result.mentions.is_empty() {
-    every first in 0..links.bases.size {
-      every later in first..links.bases.size {
+    every first in 0..bases.all.size {
+      every later in first..bases.all.size {
         if result.timeline.version_at(first) is not none {
           result.timeline.version_at(later) is not none
         }
@@ -266,7 +266,7 @@ fn finish_file(
     fail Mismatch.unknown_deletion(backups[mentions[0].backup].name, path)
   }
 
-  resolved = Timeline.new(links, mentions)
+  resolved = Timeline.new(bases, mentions)
   prove every listed in deleted_in { resolved.version_at(order.backups[listed]) is none }
   if resolved.spans.all(span => span.version is not none) { mentions = [] }
   File { path, versions, mentions, timeline: resolved }

@@ -1,7 +1,7 @@
 // Works out which version of one file each backup holds, from what the listings say about it.
 //
 // Backups are numbered in the order that they were taken, and a file's versions are numbered too.
-import ./chain { Chain }
+import ./bases { Bases }
 
 // A listing's line about the file: the version that it stored, or none for a deletion.
 pub data Mention { backup: Size, version: Size? }
@@ -14,20 +14,20 @@ pub type Timeline { pub readonly spans: List<Span> }
     every j in 0..i { @spans[j].start < @spans[i].start }
   }
 
-pub fn Timeline.new(backups: Chain, mentions: [Mention]) -> Timeline {
-  require is_in_order(mentions, backups.bases.size)
+pub fn Timeline.new(bases: Bases, mentions: [Mention]) -> Timeline {
+  require is_in_order(mentions, bases.all.size)
 
   // Each backup holds what its listing says.
   claim every mention in mentions { result.version_at(mention.backup) == mention.version }
-  claim every backup, base in backups.bases {
+  claim every backup, base in bases.all {
     is_mentioned(mentions, backup) or inherits(result, backup, base)
   }
 
   // Once a file is gone, a backup shows only what has been stored since, and not what comes later.
-  claim every backup in 0..backups.bases.size { is_current(result, mentions, backup) }
+  claim every backup in 0..bases.all.size { is_current(result, mentions, backup) }
 
   // No file drops out in silence while its base and the backup before agree that it's there.
-  claim every backup, base in backups.bases {
+  claim every backup, base in bases.all {
     if not is_mentioned(mentions, backup)
         and base is some(earlier)
         and result.version_at(earlier) is some(version)
@@ -43,8 +43,8 @@ pub fn Timeline.new(backups: Chain, mentions: [Mention]) -> Timeline {
     every j in 0..i { mentions[j].backup < mentions[i].backup }
   }
 
-  while backup < backups.bases.size {
-    invariant backup <= backups.bases.size and next <= mentions.size
+  while backup < bases.all.size {
+    invariant backup <= bases.all.size and next <= mentions.size
     invariant every span in timeline.spans { span.start < backup }
     invariant every at, mention in mentions { (at < next) == (mention.backup < backup) }
     invariant every mention in mentions[..next] {
@@ -52,7 +52,7 @@ pub fn Timeline.new(backups: Chain, mentions: [Mention]) -> Timeline {
     }
 
     invariant every done in 0..backup {
-      is_mentioned(mentions, done) or inherits(timeline, done, backups.bases[done])
+      is_mentioned(mentions, done) or inherits(timeline, done, bases.all[done])
     }
 
     invariant every done in 0..backup { is_current(timeline, mentions, done) }
@@ -63,27 +63,25 @@ pub fn Timeline.new(backups: Chain, mentions: [Mention]) -> Timeline {
     if next < mentions.size and mentions[next].backup == backup {
       version = mentions[next].version
       next += 1
-    } else if backups.bases[backup] is some(base) {
+    } else if bases.all[backup] is some(base) {
       version = timeline.carried_from(base)
     }
 
     timeline.hold(backup, version)
-    proof keeps_the_past(before, timeline, backups.bases, mentions, backup)
-    prove is_mentioned(mentions, backup) or inherits(timeline, backup, backups.bases[backup])
+    proof keeps_the_past(before, timeline, bases.all, mentions, backup)
+    prove is_mentioned(mentions, backup) or inherits(timeline, backup, bases.all[backup])
     prove is_current(timeline, mentions, backup)
 
     // An absent file comes back only by a mention. One that's there also stays as it is while each
     // backup builds on one from its present span.
-    upcoming = mentions.get(next)?.backup else backups.bases.size
+    upcoming = mentions.get(next)?.backup else bases.all.size
     backup = if timeline.spans.last() is some(span) and span.version is not none {
-      min(upcoming, backups.next_break(backup + 1, span.start))
+      min(upcoming, bases.next_break(backup + 1, span.start))
     } else {
       upcoming
     }
 
-    prove every skipped in visited + 1..backup {
-      inherits(timeline, skipped, backups.bases[skipped])
-    }
+    prove every skipped in visited + 1..backup { inherits(timeline, skipped, bases.all[skipped]) }
 
     prove every skipped in visited + 1..backup { is_current(timeline, mentions, skipped) }
   }

@@ -8,7 +8,7 @@ fn timeline_of(reports: [Report]) -> Timeline {
     if report is :stored(version) { mentions.push(Mention { backup, version }) }
   }
 
-  Timeline.new(Chain.new(bases), mentions)
+  Timeline.new(Bases.new(bases), mentions)
 }
 
 fn held(reports: [Report]) -> List<Size?> {

@@ -1,9 +1,9 @@
 // Which backup each one builds on. Backups are numbered in the order that they were taken.
 
-// A complete backup has no base.
-pub type Chain { pub readonly bases: List<Size?>, skips: List<Size> }
-  claim looks_back(@bases) and @skips.size == @bases.size
-  claim every backup in 0..@bases.size { can_skip(@bases, @skips, backup) }
+// `all` has each backup's base, which is none for a complete one.
+pub type Bases { pub readonly all: List<Size?>, skips: List<Size> }
+  claim looks_back(@all) and @skips.size == @all.size
+  claim every backup in 0..@all.size { can_skip(@all, @skips, backup) }
 
 fn looks_back(bases: [Size?]) -> Bool {
   every backup, base in bases { base is none or (base is some(earlier) and earlier < backup) }
@@ -19,25 +19,25 @@ spec fn can_skip(bases: [Size?], skips: [Size], backup: Int) -> Bool {
   if bases[backup] is some(base) { all_build_on(bases, backup, skips[backup], base) } else { true }
 }
 
-pub fn Chain.new(take bases: List<Size?>) -> Chain {
+pub fn Bases.new(take bases: List<Size?>) -> Bases {
   require looks_back(bases)
-  claim result.bases == old bases
+  claim result.all == old bases
 
   var skips = List.filled(bases.size, Size(0))
   for backup in reverse 0..bases.size {
     if bases[backup] is some(base) { skips[backup] = skip(bases, skips, backup + 1, base) }
   }
 
-  Chain { bases, skips }
+  Bases { all: bases, skips }
 }
 
 // Returns the first backup, at or after `from`, that's complete or builds on one before `earliest`.
 // If there's none, returns the number of backups.
-pub fn Chain.next_break(self, from: Size, earliest: Size) -> Size {
-  require from <= @bases.size
-  claim all_build_on(@bases, from, result, earliest)
+pub fn Bases.next_break(self, from: Size, earliest: Size) -> Size {
+  require from <= @all.size
+  claim all_build_on(@all, from, result, earliest)
 
-  skip(@bases, @skips, from, earliest)
+  skip(@all, @skips, from, earliest)
 }
 
 fn skip(bases: [Size?], skips: [Size], from: Size, earliest: Size) -> Size {
