@@ -1,5 +1,6 @@
 // All that the folder says: the backups, the volumes and their sites, and each file's versions.
 import time { Date }
+import ./left_out { Evidence }
 import ./listing { Content }
 import ./piece_index
 import ./register { Register }
@@ -22,10 +23,7 @@ pub type Pieces = List<Volume> where it.size > 0
 // The copies are in the order of their backups.
 pub data Version { content: Content, copies: List<StoredCopy> }
 
-// `mentions` has what the listings say of the file, in the order of their backups. It's kept only
-// if the file has ever been gone, since no other can be left out, and all would take a fifth more
-// memory.
-pub data File { path: Text, versions: List<Version>, mentions: List<Mention>, timeline: Timeline }
+pub data File { path: Text, versions: List<Version>, timeline: Timeline, evidence: Evidence }
 
 // Volumes are in the order of their names, and files in the order of their paths, which keeps each
 // folder's files together.

@@ -222,8 +222,9 @@ fn finish_file(
     }
   }
 
-  // A file's mentions are dropped only if no backup lacks it once it has been stored.
-  claim if succeeds and result.mentions.is_empty() {
+  // A file is without evidence of being left out only if no backup lacks it once it has been
+  // stored.
+  claim if succeeds and not left_out.has_evidence(result) {
     every first in 0..bases.all.size {
       every later in first..bases.all.size {
         if result.timeline.version_at(first) is not none {
@@ -233,41 +234,52 @@ fn finish_file(
     }
   }
 
-  Draft { versions: drafted, deleted_in, .. } = take draft
-  var versions = drafted
-  var mentions = deleted_in.map(listed => Mention { backup: order.backups[listed], version: none })
-  for number, edit version in versions {
-    invariant every mention in mentions {
-      if mention.version is some(done) {
-        done < number and has_copy(versions, done, mention.backup)
-      }
-    }
+  draft.renumber(order)
+  mentions = draft.mentions()
+  check_first_mention(mentions[0], path, backups)
+  resolved = Timeline.new(bases, mentions)
+  prove every backup in draft.deleted_in { resolved.version_at(backup) is none }
+  evidence = Evidence.new(mentions, resolved)
+  File { path, versions: take draft.versions, timeline: resolved, evidence }
+}
 
-    spec before = mentions
-    for place, edit stored in version.copies {
-      invariant mentions.size == before.size + place and mentions[..before.size] == before
-      invariant every done in 0..place {
-        mentions[before.size + done]
-          == Mention { backup: version.copies[done].backup, version: number }
-      }
+// Gives the backups and the volumes their final positions, and puts the copies in that order.
+fn Draft.renumber(edit self, order: Order) {
+  claim @deleted_in == (old @deleted_in).map(listed => order.backups[listed])
 
+  @deleted_in = @deleted_in.map(listed => order.backups[listed])
+  for edit version in @versions {
+    for edit stored in version.copies {
       stored.backup = order.backups[stored.backup]
       stored.pieces = stored.pieces.map(volume => order.volumes[Int(volume)])
-      mentions.push(Mention { backup: stored.backup, version: number })
     }
 
     version.copies.sort_by_int(stored => stored.backup)
   }
+}
 
-  mentions.sort_by_int(mention => mention.backup)
-
-  // This is a folder or a misspelling. Passing over it would show what was meant to be deleted.
-  if mentions[0].version is none {
-    fail Mismatch.unknown_deletion(backups[mentions[0].backup].name, path)
+// Returns what the listings say of the file, in the order of their backups.
+fn Draft.mentions(self) -> List<Mention> {
+  claim every backup in @deleted_in { result.has(Mention { backup, version: none }) }
+  claim every mention in result {
+    if mention.version is some(number) { has_copy(@versions, number, mention.backup) }
   }
 
-  resolved = Timeline.new(bases, mentions)
-  prove every listed in deleted_in { resolved.version_at(order.backups[listed]) is none }
-  if resolved.spans.all(span => span.version is not none) { mentions = [] }
-  File { path, versions, mentions, timeline: resolved }
+  var mentions = @deleted_in.map(backup => Mention { backup, version: none })
+  for number, version in @versions {
+    for stored in version.copies {
+      mentions.push(Mention { backup: stored.backup, version: number })
+    }
+  }
+
+  mentions.sort_by_int(mention => mention.backup)
+  mentions
+}
+
+// A path that's deleted before it's stored is a folder or a misspelling. Passing over it would show
+// what was meant to be deleted.
+fn check_first_mention(first: Mention, path: Str, backups: [Backup]) {
+  if first.version is none {
+    fail Mismatch.unknown_deletion(backups[first.backup].name, path)
+  }
 }

@@ -2,6 +2,20 @@
 // outside the chain had them gone. The chain is the backup, its base, and so on back to a complete
 // one.
 import ./catalog { Backup, Catalog, File }
+import ./timeline { Mention, Timeline }
+
+// What's needed to tell whether a file is left out: what the listings say of it, in the order of
+// their backups. It's private because it's empty for most files, and so is no record of a history.
+pub type Evidence { mentions: List<Mention> }
+
+// A file that has never been gone can't be left out. Keeping the mentions of those too would take a
+// fifth more memory.
+pub fn Evidence.new(take mentions: List<Mention>, history: Timeline) -> Evidence {
+  has_been_gone = history.spans.any(span => span.version is none)
+  Evidence { mentions: if has_been_gone { mentions } else { [] } }
+}
+
+pub spec fn has_evidence(file: File) -> Bool { not file.evidence.mentions.is_empty() }
 
 spec fn is_in_chain(backups: [Backup], member: Int, backup: Size) -> Bool {
   claim if result { member <= backup }
@@ -15,10 +29,10 @@ spec fn is_in_chain(backups: [Backup], member: Int, backup: Size) -> Bool {
 
 // Whether the file is stored by the last listing in this backup's chain that mentions it.
 spec fn is_given(file: File, backups: [Backup], backup: Size) -> Bool {
-  any at, stored in file.mentions {
+  any at, stored in file.evidence.mentions {
     stored.version is not none
       and is_in_chain(backups, stored.backup, backup)
-      and every later, other in file.mentions {
+      and every later, other in file.evidence.mentions {
         if later > at { not is_in_chain(backups, other.backup, backup) }
       }
   }
@@ -79,6 +93,8 @@ fn chain_of(backups: [Backup], backup: Size) -> List<Bool> {
 }
 
 fn gives(chain: [Bool], file: File) -> Bool {
-  last = file.mentions.last_where(mention => mention.backup < chain.size and chain[mention.backup])
+  last = file.evidence.mentions.last_where(
+    mention => mention.backup < chain.size and chain[mention.backup]
+  )
   last?.version is not none
 }
