@@ -2,6 +2,7 @@
 import fcntl
 import os
 import pty
+import resource
 import select
 import struct
 import termios
@@ -42,3 +43,11 @@ def printed_after(folder, keys):
     assert status == 0 and b"panic" not in drawn, drawn[-2000:]
     with open("printed.txt") as printed:
         return printed.read()
+
+
+def run_timed(folder, keys):
+    """Returns the lines that were printed, and the seconds that the program took."""
+    # This is processor time, which a busy machine changes little.
+    before = resource.getrusage(resource.RUSAGE_CHILDREN).ru_utime
+    lines = printed_after(folder, keys).splitlines()
+    return lines, resource.getrusage(resource.RUSAGE_CHILDREN).ru_utime - before

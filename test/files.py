@@ -3,11 +3,10 @@
 
 The number of files may be given as an argument, to time a larger run by hand.
 """
-import os
-import resource
 import sys
 
-from driver import printed_after
+from driver import run_timed
+from folder import FOLDER, file_line, volume_at, write_listing, write_register
 
 FILES = int(sys.argv[1]) if len(sys.argv) > 1 else 100_000
 SITES = 48
@@ -15,22 +14,10 @@ SITES = 48
 # f has three times p's lines. Looking at every file for each volume would go far past this.
 MAX_SLOWDOWN = 10
 
-
-def run_timed(keys):
-    # This is processor time, which a busy machine changes little.
-    before = resource.getrusage(resource.RUSAGE_CHILDREN).ru_utime
-    lines = printed_after("listings", keys).splitlines()
-    return lines, resource.getrusage(resource.RUSAGE_CHILDREN).ru_utime - before
-
-
 # Each record has a volume of its own, and the archive has a piece on every one.
-volumes = [f"S{number % SITES:02}-{number}" for number in range(FILES)]
-os.mkdir("listings")
-with open("listings/full", "w") as listing:
-    listing.write("backup full\ntaken 2026-01-01T23:00\ncomplete\n")
-    for number, volume in enumerate(volumes):
-        listing.write(f"file 2025-12-31T09:00 1000 x {volume} records/{number}.pdf\n")
-    listing.write(f"file 2025-12-31T09:00 1000 x {','.join(volumes)} archive.tar\nend\n")
+volumes = [volume_at(number % SITES, number) for number in range(FILES)]
+records = [file_line(f"records/{number}.pdf", [volume]) for number, volume in enumerate(volumes)]
+write_listing("full", "2026-01-01T23:00", [*records, file_line("archive.tar", volumes)])
 
 taken_from = {
     volume: [f"/archive.tar  (piece {number + 1} of {FILES})", f"/records/{number}.pdf"]
@@ -39,8 +26,8 @@ taken_from = {
 
 
 def check(indent):
-    plain, plain_seconds = run_timed("pq")
-    lines, seconds = run_timed("fq")
+    plain, plain_seconds = run_timed(FOLDER, "pq")
+    lines, seconds = run_timed(FOLDER, "fq")
     expected = []
     for line in plain:
         pieces = taken_from.get(line.strip(), [])
@@ -52,8 +39,5 @@ def check(indent):
 
 check(" " * 4)
 
-with open("listings/sites", "w") as register:
-    sites = [f"site S{site:02}-* Site {site}" for site in range(SITES)]
-    register.write("\n".join(["sites", *sites, "end"]))
-
+write_register(SITES)
 check(" " * 6)

@@ -4,15 +4,14 @@
 The number of files may be given as an argument, to time a larger run by hand.
 """
 import datetime
-import os
 import sys
 
 from driver import printed_after
+from folder import FOLDER, file_line, write_listing
 
 FILES = int(sys.argv[1]) if len(sys.argv) > 1 else 100_000
 DAYS = 365
 
-os.mkdir("listings")
 modified = ["2025-12-31"] * FILES
 volume_of = [""] * FILES
 for day in range(DAYS):
@@ -22,18 +21,18 @@ for day in range(DAYS):
         modified[number] = str(date)
 
     is_complete = day % 92 == 0
-    with open(f"listings/{day}", "w") as listing:
-        kind = "complete" if is_complete else f"changes-since day{day - 1}"
-        listing.write(f"backup day{day}\ntaken {date}T23:00\n{kind}\n")
-        for number in range(FILES) if is_complete else changed:
-            volume_of[number] = f"V{day:03}-{number % 3}"
-            path = f"registry{number % 10}/box{number % 1000}/Record {number}.pdf"
-            listing.write(f"file {modified[number]}T09:00 1000 x {volume_of[number]} {path}\n")
-        listing.write("end\n")
+    stored = []
+    for number in range(FILES) if is_complete else changed:
+        volume_of[number] = f"V{day:03}-{number % 3}"
+        path = f"registry{number % 10}/box{number % 1000}/Record {number}.pdf"
+        stored.append(file_line(path, [volume_of[number]], f"{modified[number]}T09:00"))
+
+    base = None if is_complete else f"day{day - 1}"
+    write_listing(f"day{day}", f"{date}T23:00", stored, base)
 
 # This marks the last volume, filters, steps back and forward, and chooses the top folder.
 END = "\x1b[F"
-lines = printed_after("listings", f"v{END} v/record 7\r[]pq").splitlines()
+lines = printed_after(FOLDER, f"v{END} v/record 7\r[]pq").splitlines()
 
 last = max(volume_of)
 needed = sorted(set(volume_of) - {last})

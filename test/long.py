@@ -1,11 +1,10 @@
 #!/usr/bin/env python3
 """A history that's eight times as long has to open in about eight times the time."""
 import datetime
-import os
-import resource
 import shutil
 
-from driver import printed_after
+from driver import run_timed
+from folder import FOLDER, deleted_line, file_line, write_listing
 
 FEW, MANY = 2_500, 20_000
 LINES = range(5)
@@ -21,7 +20,7 @@ def time_of(day):
 
 
 def stored(day, folder):
-    return [f"file {time_of(day)} 1 x V {folder}/{line}" for line in LINES]
+    return [file_line(f"{folder}/{line}", ["V"], time_of(day)) for line in LINES]
 
 
 # Each shape gives a day's base, its lines, and the number of folders that there then are.
@@ -34,7 +33,8 @@ def changed_files(day):
 
 
 def deleted_files(day):
-    return day - 1, stored(day, day) + [f"deleted {day - 1}/{line}" for line in LINES if day], 1
+    deleted = [deleted_line(f"{day - 1}/{line}") for line in LINES if day]
+    return day - 1, stored(day, day) + deleted, 1
 
 
 def cumulative_listings(day):
@@ -53,21 +53,14 @@ def complete_listings(day):
 
 
 def seconds_to_restore(shape, days):
-    os.mkdir("listings")
     for day in range(days):
         base, lines, folders = shape(day)
-        kind = "complete" if base < 0 else f"changes-since day{base}"
-        heading = [f"backup day{day}", f"taken {time_of(day)}", kind]
-        with open(f"listings/{day}", "w") as listing:
-            listing.write("\n".join([*heading, *lines, "end"]))
+        write_listing(f"day{day}", time_of(day), lines, None if base < 0 else f"day{base}")
 
-    # This is processor time, which a busy machine changes little.
-    before = resource.getrusage(resource.RUSAGE_CHILDREN).ru_utime
-    printed = printed_after("listings", "pq")
-    seconds = resource.getrusage(resource.RUSAGE_CHILDREN).ru_utime - before
+    printed, seconds = run_timed(FOLDER, "pq")
     files = folders * len(LINES)
     assert f"Recoverable: {files:,} of {files:,} files" in printed, printed
-    shutil.rmtree("listings")
+    shutil.rmtree(FOLDER)
     return seconds
 
 

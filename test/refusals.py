@@ -5,8 +5,9 @@ import shutil
 import subprocess
 from pathlib import Path
 
-sample = Path(__file__).resolve().parent.parent / "sample"
-LISTING = b"backup late\ntaken 2026-05-01T02:00\ncomplete\nend\n"
+from folder import FOLDER, SAMPLE, listing_text
+
+LISTING = listing_text("late", "2026-05-01T02:00", []).encode()
 Path("outside.txt").write_bytes(LISTING)
 
 ADDITIONS = {
@@ -18,10 +19,10 @@ ADDITIONS = {
 }
 
 for name, add in ADDITIONS.items():
-    shutil.copytree(sample, "listings")
-    add(Path("listings") / name)
+    shutil.copytree(SAMPLE, FOLDER)
+    add(FOLDER / name)
     ended = subprocess.run(
-        [os.environ["PROGRAM"], "listings"],
+        [os.environ["PROGRAM"], FOLDER],
         stdin=subprocess.DEVNULL,
         capture_output=True,
         start_new_session=True,
@@ -29,4 +30,4 @@ for name, add in ADDITIONS.items():
     )
     assert ended.returncode == 1 and not ended.stdout, (name, ended)
     assert name.encode() in ended.stderr, (name, ended)
-    shutil.rmtree("listings")
+    shutil.rmtree(FOLDER)

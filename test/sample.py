@@ -1,14 +1,19 @@
 #!/usr/bin/env python3
 """Restores the sample's land registry while a volume is unavailable."""
-from pathlib import Path
-
 from driver import printed_after
+from folder import SAMPLE
 
 DOWN = "\x1b[B"
-sample = Path(__file__).resolve().parent.parent / "sample"
+TO_LAND = DOWN * 4
+
+
+def marking(volume):
+    row = ["LUX-01", "LUX-02", "LUX-03", "LUX-04"].index(volume)
+    return f"v{DOWN * row} v"
+
 
 # The map has a piece on LUX-02, but a later backup stored the same version in Suva.
-printed = printed_after(str(sample), f"d2026-03-20\rv{DOWN} v{DOWN * 4}pq")
+printed = printed_after(SAMPLE, f"d2026-03-20\r{marking('LUX-02')}{TO_LAND}pq")
 assert printed == """\
 To restore /land/ as of 2026-03-20
 Backup: weekly-0315, taken 2026-03-15 02:00
@@ -23,7 +28,7 @@ Volumes needed (4):
 """, printed
 
 # This is the example in README.md.
-printed = printed_after(str(sample), f"v{DOWN * 3} v{DOWN * 4}pq")
+printed = printed_after(SAMPLE, f"{marking('LUX-04')}{TO_LAND}pq")
 assert printed == """\
 To restore /land/ as of 2026-04-05
 Backup: weekly-0405, taken 2026-04-05 02:00

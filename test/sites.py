@@ -3,11 +3,10 @@
 
 The number of files may be given as an argument, to time a larger run by hand.
 """
-import os
-import resource
 import sys
 
-from driver import printed_after
+from driver import run_timed
+from folder import FOLDER, file_line, volume_at, write_listing, write_register
 
 FILES = int(sys.argv[1]) if len(sys.argv) > 1 else 50_000
 SITES = 48
@@ -26,31 +25,17 @@ def path_of(number):
     return f"registry{number % 10}/Record {number}.pdf"
 
 
-def run_timed(keys):
-    # This is processor time, which a busy machine changes little.
-    before = resource.getrusage(resource.RUSAGE_CHILDREN).ru_utime
-    printed = printed_after("listings", keys)
-    return printed, resource.getrusage(resource.RUSAGE_CHILDREN).ru_utime - before
-
-
-os.mkdir("listings")
 for month in MONTHS:
-    with open(f"listings/{month}", "w") as listing:
-        listing.write(f"backup month{month}\ntaken 2026-{month:02}-01T23:00\ncomplete\n")
-        for number in range(FILES):
-            volume = f"S{site_of(number, month):02}-{month}"
-            listing.write(f"file 2025-12-31T09:00 1000 x {volume} {path_of(number)}\n")
-        listing.write("end\n")
+    volumes = [volume_at(site_of(number, month), month) for number in range(FILES)]
+    stored = [file_line(path_of(number), [volume]) for number, volume in enumerate(volumes)]
+    write_listing(f"month{month}", f"2026-{month:02}-01T23:00", stored)
 
 # This leaves the first volume marked, or with a register the first site.
 KEYS = "v" + " []" * 41 + "v"
-_, seconds_without = run_timed(KEYS + "pq")
+_, seconds_without = run_timed(FOLDER, KEYS + "pq")
 
-with open("listings/sites", "w") as register:
-    lines = [f"site S{site:02}-* Site {site}" for site in range(SITES)]
-    register.write("\n".join(["sites", *lines, "end"]))
-
-printed, seconds_with = run_timed(KEYS + "rsq")
+write_register(SITES)
+printed, seconds_with = run_timed(FOLDER, KEYS + "rsq")
 assert seconds_with < MAX_SLOWDOWN * seconds_without, (seconds_with, seconds_without)
 
 recoverable = 0
@@ -71,4 +56,4 @@ for site in range(1, SITES):
     heading = f"Depending on Site {site} ({len(dependents[site]):,}):"
     expected += ["", heading, *sorted(dependents[site])]
 
-assert printed.splitlines()[2:] == expected, printed[:2000]
+assert printed[2:] == expected, printed[:20]
