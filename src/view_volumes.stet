@@ -77,9 +77,3 @@ fn mark_label(indent: Str, name: Str, marked: Int, total: Int) {
     name_label("{indent}[ ] ", name)
   }
 }
-
-fn unavailable_line(app: App, records: Catalog) {
-  if app.unavailable.is_empty() { return ui.label(" All volumes are available.", style: muted) }
-  count = app.unavailable.size.with_noun("volume")
-  ui.label(" {count} unavailable: {wording.marks_text(app.unavailable, records)}", style: bad)
-}
