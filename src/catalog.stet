@@ -72,6 +72,8 @@ pub fn Catalog.volume_names(self, volumes: [Volume]) -> Text {
   volumes.map(volume => @volume_name(volume)).join(", ")
 }
 
+pub fn Catalog.has_register(self) -> Bool { @sites is not none }
+
 pub fn Catalog.site_count(self) -> Size { @sites?.all.size else 0 }
 
 pub fn Catalog.site(self, position: Size) -> read Site {

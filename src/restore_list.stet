@@ -120,7 +120,7 @@ fn add_volume(edit lines: List<Line>, volume: Volume, picks: Picks, records: Cat
 
 // With a register, a volume is under its site's heading.
 fn volume_depth(records: Catalog) -> Size {
-  if records.sites is none { 1 } else { 2 }
+  if records.has_register() { 2 } else { 1 }
 }
 
 fn volume_line(volume: Volume, records: Catalog) -> Line {

@@ -6,7 +6,7 @@ import ./tree { Tally }
 
 fn details(app: App, records: Catalog) {
   row = app.selected_row()
-  ui.column(height: :fixed(if records.sites is none { 3 } else { 4 }), padding: (1, 0), () => {
+  ui.column(height: :fixed(details_height(records)), padding: (1, 0), () => {
     is_fruitless =
       app.outline.filter.is_on() and app.rows.size == 1 and row.kind is :folder(_, true)
     if is_fruitless {
@@ -16,24 +16,37 @@ fn details(app: App, records: Catalog) {
     }
 
     match row.kind {
-      :folder(tally, _) => folder_details(tally, records.sites is not none)
+      :folder(tally, _) => for line in folder_lines(tally, records) {
+        ui.label(line.text, style: line.style)
+      }
       :file(number) => file_details(number, app, records)
     }
   })
 }
 
-fn folder_details(tally: Tally, has_sites: Bool) {
-  recoverable = tally.files - tally.lost
-  ui.label("{recoverable.with_commas()} of {tally.files.with_noun("file")} can be recovered.")
+// The details keep one height, so that the tree doesn't move with the selection. That's a row for
+// the path, and room for the longest description, which is of a folder that has lost files.
+fn details_height(records: Catalog) -> Size {
+  1 + folder_lines(Tally { files: 1, lost: 1 }, records).size
+}
+
+fn folder_lines(tally: Tally, records: Catalog) -> List<Run> {
+  recoverable = (tally.files - tally.lost).with_commas()
+  var lines: List<Run> = [
+    Run { text: "{recoverable} of {tally.files.with_noun("file")} can be recovered." },
+  ]
   if tally.lost > 0 {
-    older = tally.with_older.with_commas()
-    ui.label("{tally.lost.with_commas()} lost, {older} with an older version.", style: bad)
+    (lost, older) = (tally.lost.with_commas(), tally.with_older.with_commas())
+    lines.push(Run { text: "{lost} lost, {older} with an older version.", style: bad })
   }
 
-  if has_sites {
+  if records.has_register() {
     count = tally.dependent.with_noun("file depends", "files depend")
-    ui.label("{count} on a site.", style: if tally.dependent > 0 { warning } else { muted })
+    style = if tally.dependent > 0 { warning } else { muted }
+    lines.push(Run { text: "{count} on a site.", style })
   }
+
+  lines
 }
 
 fn file_details(number: Size, app: App, records: Catalog) {
@@ -44,7 +57,7 @@ fn file_details(number: Size, app: App, records: Catalog) {
     modified = stamp.format(version.content.modified)
     volumes = records.volume_names(recovery.pieces_of(file, source))
     ui.label("{modified}  recoverable from {volumes}", style: good)
-    if records.sites is not none {
+    if records.has_register() {
       verdict =
         site_verdict(dependence.needed_sites(records, number, fate, app.unavailable), records)
       ui.text(verdict.text, style: verdict.style)

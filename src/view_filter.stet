@@ -14,12 +14,8 @@ fn filter_keys(edit screen: Screen, records: Catalog) {
     screen.app.set_filter(records, Filter { ..filter, only_lost: not filter.only_lost })
   }
 
-  if ui.is_pressed(:char('r')) {
-    if records.sites is none {
-      screen.says_no_register = true
-    } else {
-      screen.app.set_filter(records, Filter { ..filter, only_dependent: not filter.only_dependent })
-    }
+  if is_site_key_pressed('r', edit screen, records) {
+    screen.app.set_filter(records, Filter { ..filter, only_dependent: not filter.only_dependent })
   }
 
   if filter.is_on() and ui.is_pressed(:escape) { screen.app.set_filter(records, Filter {}) }

@@ -17,12 +17,8 @@ fn print_keys(edit screen: Screen, records: Catalog) {
     }
   }
 
-  if ui.is_pressed(:char('s')) {
-    if records.sites is none {
-      screen.says_no_register = true
-    } else if screen.app.backup is some(backup) {
-      screen.choose("Site report", site_report.report_for(records, request_at(screen.app, backup)))
-    }
+  if is_site_key_pressed('s', edit screen, records) and screen.app.backup is some(backup) {
+    screen.choose("Site report", site_report.report_for(records, request_at(screen.app, backup)))
   }
 }
 
