@@ -30,9 +30,9 @@ None.
 - Every backup covers all of the registries. A file that a complete backup doesn't list counts as
   deleted, so registries that are backed up apart each need their own folder of listings.
 - Blanks before a listing's path are padding.
-- In the register, only a `*` at the end of an entry is special, and an entry has to match a volume's
-  case. It may be given twice to the same site. An `unavailable` entry goes by a volume's name,
-  whichever site that volume is at.
+- In the register, only a `*` at the end of an entry is special, and an entry has to match a
+  volume's case. It may be given twice to the same site. An `unavailable` entry goes by a volume's
+  name, whichever site that volume is at.
 - Whatever is refused stops the browser from starting, with exit code 1 and a message that names the
   cause and the listing or the register. Besides what README.md rules out, it refuses these:
   - In the folder: no listings, a subfolder, a link that leads outside, or a second register.
@@ -44,10 +44,10 @@ None.
     that matches nothing. Of several volumes with no site, the first is named, and a `site` entry
     that names no volume comes ahead of those.
   - Two volumes' or two sites' names that differ only in whether an accented letter was typed as one
-    character or two. As with case, that goes even within one listing, or for a site with no volumes.
-    The message has both spellings, and for a volume the first listing that has each, in the order of
-    their files' names. In a site's name, a tab or a no-break space is a blank, but `Apia vault` and
-    `Apiavault` are different sites.
+    character or two. As with case, that goes even within one listing, or for a site with no
+    volumes. The message has both spellings, and for a volume the first listing that has each, in
+    the order of their files' names. In a site's name, a tab or a no-break space is a blank, but
+    `Apia vault` and `Apiavault` are different sites.
 
 ### Dates
 - A date before the first backup shows no files.
@@ -73,8 +73,8 @@ None.
 - The count of files that are left out doesn't change with the selection, the filter or the marks.
   A folder that has only such files has no row, so choose one around it.
 - The middle is cut from a name in its row, the path in the details, the path in the title of a
-  file's versions, and a volume's or a site's name in the panel. Other lines wrap, or lose their end.
-  `…` takes one column. The name's end gets half of the remaining room, rounded up, and its
+  file's versions, and a volume's or a site's name in the panel. Other lines wrap, or lose their
+  end. `…` takes one column. The name's end gets half of the remaining room, rounded up, and its
   beginning gets the rest. A character is never split or parted from its accents, so either side may
   leave some of its share unused. A folder's slash is part of its name, and a tab counts as the
   blanks that it would be in the whole name. When a title cuts the path, the whole path is wrapped

@@ -6,7 +6,7 @@ The number of files may be given as an argument, to time a larger run by hand.
 import sys
 
 from driver import run_timed
-from folder import FOLDER, file_line, volume_at, write_listing, write_register
+from folder import FOLDER, file_line, numbered_sites, volume_at, write_listing, write_register
 
 FILES = int(sys.argv[1]) if len(sys.argv) > 1 else 100_000
 SITES = 48
@@ -39,5 +39,5 @@ def check(indent):
 
 check(" " * 4)
 
-write_register(SITES)
+write_register(numbered_sites(SITES))
 check(" " * 6)

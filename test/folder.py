@@ -23,12 +23,16 @@ def write_listing(name, taken, lines, base=None):
     (FOLDER / name).write_text(listing_text(name, taken, lines, base))
 
 
-def volume_at(site, number):
-    """Returns the name of a volume that `write_register` puts at this site."""
-    return f"S{site:02}-{number}"
-
-
-def write_register(site_count):
-    """Its sites are called Site 0, Site 1 and so on."""
-    lines = [f"site {volume_at(site, '*')} Site {site}" for site in range(site_count)]
+def write_register(sites):
+    """Takes each site's name, by its entries."""
+    lines = [f"site {entries} {name}" for entries, name in sites.items()]
     (FOLDER / "sites").write_text("\n".join(["sites", *lines, "end"]))
+
+
+def numbered_sites(count):
+    return {volume_at(site, "*"): f"Site {site}" for site in range(count)}
+
+
+def volume_at(site, number):
+    """Returns the name of a volume that's at this one of the numbered sites."""
+    return f"S{site:02}-{number}"

@@ -1,7 +1,9 @@
 #!/usr/bin/env python3
-"""Restores the sample's land registry while a volume is unavailable."""
+"""Restores the sample's land registry while a volume is unavailable, and reports on its sites."""
+import shutil
+
 from driver import printed_after
-from folder import SAMPLE
+from folder import FOLDER, SAMPLE, write_register
 
 DOWN = "\x1b[B"
 TO_LAND = DOWN * 4
@@ -27,7 +29,7 @@ Volumes needed (4):
   TALLINN-02
 """, printed
 
-# This is the example in README.md.
+# These two are examples in README.md.
 printed = printed_after(SAMPLE, f"{marking('LUX-04')}{TO_LAND}pq")
 assert printed == """\
 To restore /land/ as of 2026-04-05
@@ -45,4 +47,24 @@ Lost files (2):
   /land/parcels.db
     2026-04-02 10:05  lost without LUX-04
     2026-03-27 10:10  older version, offered from TALLINN-04
+""", printed
+
+shutil.copytree(SAMPLE, FOLDER)
+write_register({"TALLINN-*": "Tallinn data embassy", "LUX-*,SUVA-02": "Luxembourg", "SUVA-*": "Suva"})
+printed = printed_after(FOLDER, f"{TO_LAND}sq")
+assert printed == """\
+Sites for /land/ as of 2026-04-05
+Backup: weekly-0405, taken 2026-04-05 02:00
+Unavailable: none
+Recoverable: 6 of 6 files
+Safe from the loss of any one site: 2 of 6 files
+
+Depending on Tallinn data embassy (2):
+  /land/deeds/north-0412.pdf
+  /land/deeds/south-0097.pdf
+
+Depending on Luxembourg (2):
+  /land/deeds/south-0098.pdf
+  /land/parcels.db
+    2026-03-27 10:10  older version, would be offered from TALLINN-04
 """, printed

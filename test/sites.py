@@ -6,7 +6,7 @@ The number of files may be given as an argument, to time a larger run by hand.
 import sys
 
 from driver import run_timed
-from folder import FOLDER, file_line, volume_at, write_listing, write_register
+from folder import FOLDER, file_line, numbered_sites, volume_at, write_listing, write_register
 
 FILES = int(sys.argv[1]) if len(sys.argv) > 1 else 50_000
 SITES = 48
@@ -34,7 +34,7 @@ for month in MONTHS:
 KEYS = "v" + " []" * 41 + "v"
 _, seconds_without = run_timed(FOLDER, KEYS + "pq")
 
-write_register(SITES)
+write_register(numbered_sites(SITES))
 printed, seconds_with = run_timed(FOLDER, KEYS + "rsq")
 assert seconds_with < MAX_SLOWDOWN * seconds_without, (seconds_with, seconds_without)
 
