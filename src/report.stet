@@ -34,6 +34,7 @@ pub fn assemble(
   request: Request,
   records: Catalog,
 ) -> List<Line> {
+  claim every line in old top { result.has(line) }
   claim every line in old parts { result.has(line) }
   claim every number in left_out.files_in(records, request.folder, request.backup) {
     result.has(path_line(records.files[number]))

@@ -14,7 +14,12 @@ pub data Line {
 
 const indent = "  "
 
-pub fn Line.at_depth(take self, depth: Size) -> Line { Line { ..self, depth } }
+pub fn Line.at_depth(take self, depth: Size) -> Line {
+  // Claims about a list call this too, so they wouldn't notice if it lost an offer's date.
+  claim result.older_date == old @older_date and result.words == old @words
+
+  Line { ..self, depth }
+}
 
 // Names come from the folder, so their control characters are replaced.
 pub fn Line.text(self) -> Text {
