@@ -5,7 +5,7 @@ import ./pick_list { Pick, Picks, picks_for }
 import ./plan { plan_for }
 import ./recovery { fate_of }
 import ./report { Request, path_line }
-import ./report_line { Line, heading_line, part_heading }
+import ./report_line { Depth, Line, heading_line, part_heading }
 import ./wording { loss_text, offer_line }
 
 // `with_files` adds what to take from each volume, and changes no other line.
@@ -119,7 +119,7 @@ fn add_volume(edit lines: List<Line>, volume: Volume, picks: Picks, records: Cat
 }
 
 // With a register, a volume is under its site's heading.
-fn volume_depth(records: Catalog) -> Size {
+fn volume_depth(records: Catalog) -> Depth {
   if records.has_register() { 2 } else { 1 }
 }
 
@@ -146,9 +146,13 @@ fn pick_line(pick: Pick, records: Catalog) -> Line {
 
   file = records.files[pick.file]
   stored = file.versions[pick.source.version].copies[pick.source.stored]
-  count = stored.pieces.size
-  piece: Text = if count > 1 { "  (piece {pick.piece + 1} of {count})" } else { "" }
-  words = "/{file.path}{piece}  in backup {records.backups[stored.backup].name}"
+  backup = records.backups[stored.backup].name
+  words = if stored.pieces.size > 1 {
+    "/{file.path}  (piece {pick.piece + 1} of {stored.pieces.size})  in backup {backup}"
+  } else {
+    "/{file.path}  in backup {backup}"
+  }
+
   depth = volume_depth(records) + 1
   if not pick.is_older { return Line { depth, words } }
   older_date = file.versions[pick.source.version].content.modified
